@@ -1,0 +1,35 @@
+const level = Line { start: Point(0.0, 0.0), end: Point(10.0, 0.0) }
+
+expect level.distance_to(Point(5.0, 2.0)) == 2.0
+expect level.distance_to(Point(13.0, 4.0)) == 5.0
+expect level.has_on_right(Point(5.0, 1.0)) and not level.has_on_right(Point(5.0, -1.0))
+expect Point(0.0, 0.0).toward(Point(0.0, 8.0), 3.0) == Point(0.0, 3.0)
+expect Point(1.0, 0.0).outside(Point(0.0, 0.0), 4.0) == Point(4.0, 0.0)
+expect shortest_angle(1.5 * pi).is_near(-0.5 * pi, 1e-9)
+
+test "a stroke that pauses on a line crosses it once" {
+  (above, upon, below) = (Point(5.0, -1.0), Point(5.0, 0.0), Point(5.0, 1.0))
+  expect not level.crosses(Line { start: above, end: upon })
+  expect level.crosses(Line { start: upon, end: below })
+  expect not level.crosses(Line { start: Point(11.0, -1.0), end: Point(11.0, 1.0) })
+}
+
+test "a tangent that changes sides is the long leg of a right triangle" {
+  expect tangent(Point(0.0, 0.0), 15.0, Point(50.0, 0.0), -15.0).length().is_near(40.0, 1e-9)
+}
+
+test "a tangent touches each circle on the side that was asked for" (
+  x: u8,
+  y: i8,
+  is_first_right: Bool,
+  is_second_right: Bool,
+) {
+  (first, second) = (Point(-40.0, 0.0), Point(F64(x), F64(y)))
+  first_radius = if is_first_right { 14.0 } else { -14.0 }
+  second_radius = if is_second_right { 17.0 } else { -17.0 }
+  line = tangent(first, first_radius, second, second_radius)
+  expect line.distance_to(first).is_near(14.0, 1e-9)
+  expect line.distance_to(second).is_near(17.0, 1e-9)
+  expect line.has_on_right(first) == is_first_right
+  expect line.has_on_right(second) == is_second_right
+}
