@@ -1,0 +1,64 @@
+// A board is some pegs and the band around them. Other files propose changes, and `Board.of`
+// refuses any that would break a rule, so every Board anywhere in the page keeps them all.
+import ./band { Band, Contact, Span }
+import ./geometry { Point }
+import ./peg { Peg, is_on_board, solid_radius, spacing, wrap_radius }
+
+pub const most_pegs = 20
+
+// The band won't stretch further than this, which is about three times around the board.
+pub const longest_band = 8000.0
+
+pub type Board { pub readonly pegs: List<Peg>, pub readonly band: Band }
+  // The band never passes through a peg.
+  claim every span in @band.spans() {
+    every peg in @pegs { is_clear(span, peg) }
+  }
+  // It touches only pegs that are really there, and that it's bending around.
+  claim every contact in @band.contacts { is_supported(contact, @pegs) }
+  claim have_room(@pegs)
+
+fn is_clear(span: Span, peg: Peg) -> Bool { span.line.distance_to(peg.center) >= solid_radius }
+
+fn is_supported(contact: Contact, pegs: [Peg]) -> Bool {
+  :peg(id) = contact.post else return true
+  contact.bend > 0.0
+    and contact.radius == wrap_radius
+    and pegs.has(Peg { id, center: contact.center })
+}
+
+fn are_apart(a: Peg, b: Peg) -> Bool { a.id != b.id and a.center.distance_to(b.center) >= spacing }
+
+fn have_room(pegs: [Peg]) -> Bool {
+  pegs.size <= most_pegs
+    and pegs.all(peg => is_on_board(peg.center))
+    and pegs.size.all_below(i => pegs[..i].all(earlier => are_apart(earlier, pegs[i])))
+}
+
+pub fn Board.of(take pegs: List<Peg>, take band: Band) -> Board? {
+  claim if result is some(board) { identical(board.pegs, pegs) and identical(board.band, band) }
+
+  if not have_room(pegs) or band.length() > longest_band { return none }
+  if not band.contacts.all(contact => is_supported(contact, pegs)) { return none }
+  if not band.spans().all(span => pegs.all(peg => is_clear(span, peg))) { return none }
+  Board { pegs, band }
+}
+
+pub fn Board.peg(self, id: Int) -> Peg? { @pegs.first_where(peg => peg.id == id) }
+
+// The new peg is the last in the list. This is none if there's no room for it.
+pub fn Board.with_peg(self, center: Point) -> Board? {
+  claim if result is some(board) { identical(board.band, @band) }
+
+  var id = 1
+  while @peg(id) is not none { id += 1 }
+  Board.of(@pegs + [Peg { id, center }], @band)
+}
+
+// This is none for a peg that holds the band, since the band is still bending around it.
+pub fn Board.without_peg(self, id: Int) -> Board? {
+  claim if result is some(board) { identical(board.band, @band) }
+  claim if @band.touches(id) { result is none }
+
+  Board.of(@pegs.filter(peg => peg.id != id), @band)
+}
