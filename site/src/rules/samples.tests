@@ -1,5 +1,6 @@
 // Boards that several tests use.
 import ./board { Board }
+import ./geometry { Point }
 import ./layout
 
 // The band goes around pegs 1, 2 and 3, with spans of 400, 300 and 500. Peg 4 stands loose inside
@@ -17,5 +18,50 @@ pub fn visits(board: Board) -> List<Int> {
   board.band.contacts.filter_map(contact => {
     :peg(id) = contact.post else return none
     if contact.turn == :clockwise { id } else { -id }
+  })
+}
+
+// Nine pegs close together, so that a few random moves make a tangle. Many are exactly in line.
+pub fn thicket() -> Board {
+  board_of(
+    "350x200_550x200_550x400_350x400_450x300_450x200_300x300_600x300_450x450-1c90_2c90_3c90_4c90"
+  )
+}
+
+// A place in or around the thicket, for a test to generate.
+pub data Spot { column: Int where 0 <= it <= 20, row: Int where 0 <= it <= 16 }
+
+pub fn Spot.point(self) -> Point { Point(200.0 + 25.0 * F64(@column), 100.0 + 25.0 * F64(@row)) }
+
+// Points along the whole band, worked out by swinging around each post through its bend.
+pub fn outline(board: Board) -> List<Point> {
+  spans = board.band.spans()
+  var points = List<Point>()
+  for i, contact in board.band.contacts {
+    spoke = spans[board.band.before(i)].line.end - contact.center
+    for part in 0..=32 {
+      angle = contact.turn.sign * contact.bend * F64(part) / 32.0
+      points.push(contact.center + spoke * angle.cos() + spoke.turned() * angle.sin())
+    }
+
+    // The arc has to end where the next span starts, or the loop isn't closed.
+    expect points[points.size - 1].distance_to(spans[i].line.start) < 1e-6
+  }
+
+  points
+}
+
+// How many times the band circles each peg. One of these changes whenever the band gets to the
+// other side of a peg, so they show if it has jumped through one between two steps.
+pub fn windings(board: Board) -> List<Int> {
+  points = outline(board)
+  board.pegs.map(peg => {
+    var angle = 0.0
+    for i, point in points {
+      (from, to) = (point - peg.center, points[(i + 1) % points.size] - peg.center)
+      angle += from.cross(to).atan2(from.dot(to))
+    }
+
+    (angle.to_degrees() / 360.0).round().to_int_clamped()
   })
 }

@@ -1,0 +1,55 @@
+// Moves pegs a step at a time, and lets the band settle after each step.
+import ./board { Board }
+import ./geometry { Point }
+import ./peg { Peg, nearest_on_board, spacing, wrap_radius }
+import ./settling { settle, step }
+
+// A move that gains less than this on its target has come to rest against something.
+pub const least_progress = 0.01
+
+// Sliding around an obstacle lengthens a stride a little, and it has to fit in a step even then.
+pub const stride = step - 0.5
+
+// Slides a peg toward the target, around any pegs in its way, for as far as it can go.
+pub fn slide_peg(take start: Board, id: Int, target: Point) -> Board {
+  var board = start
+  loop {
+    peg = board.peg(id) else break
+    center = next_place(board.pegs, peg, target)
+    if not gains_on(target, peg.center, center) { break }
+    board = step_pegs(board, [Peg { id, center }]) else break
+  }
+
+  board
+}
+
+pub fn gains_on(target: Point, from: Point, to: Point) -> Bool {
+  if to == target {
+    from != target
+  } else {
+    to.distance_to(target) < from.distance_to(target) - least_progress
+  }
+}
+
+// Where one stride toward the target takes a peg.
+pub fn next_place(pegs: [Peg], moving: Peg, target: Point) -> Point {
+  var place = moving.center.toward(target, stride)
+  for other in pegs {
+    if other.id != moving.id { place = place.outside(other.center, spacing + 0.001) }
+  }
+
+  nearest_on_board(place)
+}
+
+// Moves some pegs up to one step toward their new places. This is none if that would break a rule.
+pub fn step_pegs(board: Board, moves: [Peg]) -> Board? {
+  var pegs = board.pegs, band = board.band
+  for edit peg in pegs {
+    move = moves.first_where(it => it.id == peg.id) else continue
+    peg.center = peg.center.toward(move.center, step)
+    band.follow(:peg(peg.id), peg.center, wrap_radius)
+  }
+
+  settle(edit band, pegs)
+  Board.of(pegs, band)
+}
