@@ -45,6 +45,8 @@ pub fn Band.through(take contacts: List<Contact>) -> Band? {
 // The posts, in the order that the band visits them.
 pub spec fn Band.route(self) -> [Post] { @contacts.map(contact => contact.post) }
 
+spec fn without(route: [Post], index: Int) -> [Post] { route[..index] + route[index + 1..] }
+
 pub fn Band.after(self, index: Int) -> Int {
   if index + 1 == @contacts.size { 0 } else { index + 1 }
 }
@@ -70,6 +72,9 @@ pub fn Band.length(self) -> F64 {
 pub fn Band.touches(self, peg_id: Int) -> Bool {
   @contacts.any(contact => contact.post == :peg(peg_id))
 }
+
+// The place of the contact that the fingers make, if they're holding the band.
+pub fn Band.find_fingers(self) -> Int? { @contacts.find_where(contact => not contact.is_peg()) }
 
 // The spans give each bend only up to whole turns. Things move a little at a time, so the true one
 // is the nearest to the last.
@@ -106,12 +111,62 @@ pub fn Band.split(edit self, span_index: Int, contact: Contact) {
 pub fn Band.slip(edit self) -> Int? {
   claim if result is none { identical(self, old self) }
   claim if result is some(i) {
-    (old @contacts)[i].bend <= 0.0 and @route() == (old @route())[..i] + (old @route())[i + 1..]
+    (old @contacts)[i].bend <= 0.0 and @route() == without(old @route(), i)
   }
 
   if @contacts.size == 2 { return none }
   index = try @contacts.find_where(contact => contact.is_peg() and contact.bend <= 0.0)
-  _ = @contacts.remove(index)
+  @remove(index)
   @measure_bends()
   index
+}
+
+// Puts another contact in the place of the fingers', such as the peg that they leave the band on.
+pub fn Band.hand_over(edit self, index: Int, contact: Contact) {
+  require 0 <= index < @contacts.size, not @contacts[index].is_peg()
+  claim @route() == (old @route())[..index] + [contact.post] + (old @route())[index + 1..]
+
+  @contacts[index] = contact
+  @measure_bends()
+}
+
+// Takes the fingers out of the ring. Returns false if there would be no ring left.
+pub fn Band.unhand(edit self, index: Int) -> Bool {
+  require 0 <= index < @contacts.size, not @contacts[index].is_peg()
+  claim if result { @route() == without(old @route(), index) }
+
+  claim if not result { identical(self, old self) }
+
+  if @contacts.size == 2 { return false }
+  @remove(index)
+  @measure_bends()
+  true
+}
+
+// Where the band goes from a peg to the fingers and straight back to that peg, closing the loop
+// leaves one contact that bends as far as all three did. Returns false if no ring would be left.
+pub fn Band.close_loop(edit self, index: Int, extra_bend: F64) -> Bool {
+  require 0 <= index < @contacts.size, not @contacts[index].is_peg()
+  require @contacts[@before(index)].post == @contacts[@after(index)].post
+  spec second = (old self).after(index)
+  claim if result {
+    @route() == without(without(old @route(), max(index, second)), min(index, second))
+  }
+
+  claim if not result { identical(self, old self) }
+
+  if @contacts.size <= 3 { return false }
+  (kept, merged) = (@before(index), @after(index))
+  @contacts[kept].bend += extra_bend + @contacts[merged].bend
+  @remove(max(index, merged))
+  @remove(min(index, merged))
+  @measure_bends()
+  true
+}
+
+fn Band.remove(edit self, index: Int) {
+  require 0 <= index < @contacts.size, @contacts.size > 2
+  claim @route() == without(old @route(), index)
+
+  _ = @contacts.remove(index)
 }

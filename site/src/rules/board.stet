@@ -46,6 +46,8 @@ pub fn Board.of(take pegs: List<Peg>, take band: Band) -> Board? {
 
 pub fn Board.peg(self, id: Int) -> Peg? { @pegs.first_where(peg => peg.id == id) }
 
+pub fn Board.with_band(self, take band: Band) -> Board? { Board.of(copy @pegs, band) }
+
 // The new peg is the last in the list. This is none if there's no room for it.
 pub fn Board.with_peg(self, center: Point) -> Board? {
   claim if result is some(board) { identical(board.band, @band) }

@@ -43,7 +43,7 @@ pub fn next_place(pegs: [Peg], moving: Peg, target: Point) -> Point {
 
 // Moves some pegs up to one step toward their new places. This is none if that would break a rule.
 pub fn step_pegs(board: Board, moves: [Peg]) -> Board? {
-  var pegs = board.pegs, band = board.band
+  var pegs = copy board.pegs, band = copy board.band
   for edit peg in pegs {
     move = moves.first_where(it => it.id == peg.id) else continue
     peg.center = peg.center.toward(move.center, step)

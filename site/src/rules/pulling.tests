@@ -1,0 +1,107 @@
+import random
+import ./recoil { let_go }
+import ./samples { Spot, board_of, outline, pair_text, thicket, triangle, visits, windings }
+import ./sliding { slide_peg }
+
+// Pinches a span near the path's first point, and pulls it along the rest.
+fn pulled(start: Board, span_index: Int, path: [(F64, F64)]) -> Board {
+  var board =
+    pinch(start, span_index, Point(path[0].0, path[0].1)) else panic("it can't be pinched")
+  for (x, y) in path { board = pull(board, Point(x, y)) }
+  board
+}
+
+fn at_rest(held: Board) -> Board? { (try let_go(held)).last() }
+
+fn visits_after(start: Board, span_index: Int, path: [(F64, F64)]) -> List<Int>? {
+  visits(try at_rest(pulled(start, span_index, path)))
+}
+
+test "a span that's pulled and let go springs back" {
+  expect visits_after(triangle(), 0, [(300.0, 200.0), (300.0, 140.0)]) == [1, 2, 3]
+}
+
+test "the band stays on a peg that it's left on, or carried over" {
+  expect visits_after(triangle(), 0, [(400.0, 200.0), (400.0, each(110.0, 40.0))]) == [1, 5, 2, 3]
+  expect visits_after(triangle(), 0, [(500.0, 200.0), (500.0, 300.0)]) == [1, -4, 2, 3]
+}
+
+test "carrying the band back over a peg takes it off again" {
+  hooked = at_rest(pulled(triangle(), 0, [(400.0, 200.0), (400.0, 100.0)])) else panic("it's slack")
+  path = [(340.0, 120.0), (340.0, 30.0), (400.0, 30.0), (400.0, 170.0)]
+  expect visits_after(hooked, 0, path) == [1, 2, 3]
+}
+
+test "the band comes back over a peg even when both its strands are pressing on it" {
+  board = board_of("350x500_450x500_400x100-1c180_2c180")
+  path = [(400.0, 486.0), (400.0, 70.0), (400.0, 200.0)]
+  expect visits(pulled(board, 0, path[..2])) == [1, 3, 3, 2]
+  expect visits_after(board, 0, path[..2]) == [1, 3, 2]
+  expect visits_after(board, 0, path) == [1, 2]
+}
+
+test "a band that's led around a peg catches on it, and unwinds when it's let go" {
+  path = [(300.0, 200.0), (300.0, 50.0), (500.0, 50.0), (500.0, 150.0)]
+  expect visits(pulled(triangle(), 0, path[..2])) == [1, -5, 2, 3]
+
+  // Both strands go around the peg, one on the way to the fingers and one on the way back.
+  expect visits(pulled(triangle(), 0, path)) == [1, 5, -5, 2, 3]
+  expect visits_after(triangle(), 0, path) == [1, 2, 3]
+}
+
+test "a band that's left around one peg can't come to rest" {
+  path = [(450.0, 280.0), (560.0, 240.0), (560.0, 300.0), (400.0, 300.0)]
+  expect visits_after(board_of(pair_text), 0, path) is none
+}
+
+test "the band can't be pinched twice" {
+  expect pinch(pulled(triangle(), 0, [(300.0, 180.0)]), 2, Point(610.0, 300.0)) is none
+}
+
+// Returns the board at rest, after checking that the band got there without crossing a peg.
+fn checked_release(start: Board, held: Board) -> Board {
+  rested = at_rest(held) else {
+    expect windings(held).count(winding => winding != 0) <= 1
+    return start
+  }
+
+  expect windings(rested) == windings(held)
+  rested
+}
+
+test "wherever the band is let go, it springs back without crossing a peg" (
+  span: u8,
+  first: Spot,
+  path: List<Spot>,
+) {
+  var board = pinch(thicket(), Int(span) % 4, first.point()) else panic("it can't be pinched")
+  for spot in path { board = pull(board, spot.point()) }
+  _ = checked_release(thicket(), board)
+}
+
+test "in a long session, the band only changes sides at a peg that the fingers pass over" {
+  set_time_limit(120s)
+  var rng = random.new(each(0..8)), board = thicket()
+  for _ in 0..25 {
+    places = List.filled_by(5, _ => Point(250.0 + rng.float() * 400.0, 100.0 + rng.float() * 400.0))
+    board = slide_peg(board, rng.below(9) + 1, places[0])
+    var held = pinch(board, rng.below(board.band.contacts.size), places[1]) else {
+      // A pinch beside a peg stretches the band a little, which one at its limit refuses.
+      expect board.band.length() > 7997.0
+      continue
+    }
+
+    for target in places[2..] {
+      from = grip_on(held.band)?.fingers.center else panic("the fingers have gone")
+      before = windings(held)
+      held = pull(held, target)
+      for i, winding in windings(held) {
+        // The fingers stray from the straight line when they go around a peg, or over one.
+        is_near = Line { start: from, end: target }.distance_to(held.pegs[i].center) < 40.0
+        expect winding == before[i] or is_near
+      }
+    }
+
+    board = checked_release(board, held)
+  }
+}
