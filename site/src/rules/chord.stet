@@ -1,0 +1,103 @@
+// Names the chord that some notes make. Any notes at all get a name, since the ones that don't fit
+// the best match are listed as added.
+import ./note { letter_of }
+
+// `steps` are semitones above the root. If two kinds fit equally well, the earlier one is chosen.
+pub table Kind    | suffix: Str | words: Str                        | steps: [Int] {
+  major           | ""          | "major"                           | [0, 4, 7]
+  minor           | "m"         | "minor"                           | [0, 3, 7]
+  sus4            | "sus4"      | "suspended fourth"                | [0, 5, 7]
+  sus2            | "sus2"      | "suspended second"                | [0, 2, 7]
+  diminished      | "dim"       | "diminished"                      | [0, 3, 6]
+  augmented       | "aug"       | "augmented"                       | [0, 4, 8]
+  dominant7       | "7"         | "dominant seventh"                | [0, 4, 7, 10]
+  major7          | "maj7"      | "major seventh"                   | [0, 4, 7, 11]
+  minor7          | "m7"        | "minor seventh"                   | [0, 3, 7, 10]
+  major6          | "6"         | "major sixth"                     | [0, 4, 7, 9]
+  minor6          | "m6"        | "minor sixth"                     | [0, 3, 7, 9]
+  half_diminished | "m7♭5"      | "half-diminished"                 | [0, 3, 6, 10]
+  diminished7     | "dim7"      | "diminished seventh"              | [0, 3, 6, 9]
+  minor_major7    | "mMaj7"     | "minor-major seventh"             | [0, 3, 7, 11]
+  suspended7      | "7sus4"     | "suspended seventh"               | [0, 5, 7, 10]
+  dominant9       | "9"         | "dominant ninth"                  | [0, 2, 4, 7, 10]
+  major9          | "maj9"      | "major ninth"                     | [0, 2, 4, 7, 11]
+  minor9          | "m9"        | "minor ninth"                     | [0, 2, 3, 7, 10]
+  six_nine        | "6/9"       | "six-nine"                        | [0, 2, 4, 7, 9]
+  minor11         | "m11"       | "minor eleventh"                  | [0, 2, 3, 5, 7, 10]
+  open_dominant7  | "7no5"      | "seventh without its fifth"       | [0, 4, 10]
+  open_major7     | "maj7no5"   | "major seventh without its fifth" | [0, 4, 11]
+  open_minor7     | "m7no5"     | "minor seventh without its fifth" | [0, 3, 10]
+  power           | "5"         | "power chord"                     | [0, 7]
+  single          | ""          | "alone"                           | [0]
+}
+
+const step_names: List<Text> = ["1", "♭9", "9", "♯9", "3", "11", "♯11", "5", "♭13", "13", "♭7", "7"]
+
+// The root and the bass are semitones above C, and `added` has semitones above the root.
+pub data Chord { root: Int, kind: Kind, added: List<Int> = [], bass: Int }
+
+fn is_sounding(notes: [Int], number: Int) -> Bool {
+  notes.any(note => note.floor_mod(12) == number.floor_mod(12))
+}
+
+pub fn Chord.of(notes: [Int]) -> Chord? {
+  // The name accounts for every note that's sounding, and for no other.
+  claim if result is some(chord) {
+    every step in 0..12 {
+      is_sounding(notes, chord.root + step) == (chord.kind.steps.has(step) or chord.added.has(step))
+    }
+  }
+
+  bass = (try notes.min()).floor_mod(12)
+  candidates = Kind.all.flat_map(kind => List.filled_by(12, root => (root, kind)))
+  matches =
+    candidates.filter(((root, kind)) => kind.steps.all(step => is_sounding(notes, root + step)))
+  (root, kind) = try matches.min_by(((root, kind)) => (-kind.steps.size, root != bass))
+  added = List
+    .filled_by(12, step => step)
+    .filter(step => is_sounding(notes, root + step) and not kind.steps.has(step))
+  Chord { root, kind, added, bass }
+}
+
+// The chord as a songbook writes it, such as "Am7/C". This leaves out its added notes.
+pub fn Chord.symbol(self) -> Text {
+  if @kind == :single {
+    return ([0] + @added).map(step => letter_of(@root + step)).join("·")
+  }
+
+  over = if @bass == @root { "" } else { "/{letter_of(@bass)}" }
+  "{letter_of(@root)}{@kind.suffix}{over}"
+}
+
+// The rest of the symbol, such as "add 9 11".
+pub fn Chord.additions(self) -> Text {
+  if @kind == :single or @added.is_empty() { return "" }
+  "add {@added.map(step => step_names[step]).join(" ")}"
+}
+
+pub fn Chord.in_words(self) -> Text {
+  if @kind == :single and @added.size == 1 { return interval_name(@added[0]) }
+  if @kind == :single and @added.size > 1 { return "A cluster of notes" }
+
+  var words = "{letter_of(@root)} {@kind.words}"
+  if @bass != @root { words += " over {letter_of(@bass)}" }
+  if not @added.is_empty() {
+    words += ", with {@added.map(step => letter_of(@root + step)).join(" and ")} added"
+  }
+
+  words
+}
+
+table interval_name(semitones: Int) -> Str {
+  1    => "A semitone apart"
+  2    => "A whole tone apart"
+  3    => "A minor third apart"
+  4    => "A major third apart"
+  5    => "A fourth apart"
+  6    => "A tritone apart"
+  7    => "A fifth apart"
+  8    => "A minor sixth apart"
+  9    => "A major sixth apart"
+  10   => "A minor seventh apart"
+  else => "A major seventh apart"
+}
