@@ -22,7 +22,7 @@ pub table Kind    | suffix: Str | words: Str                        | steps: [In
   dominant9       | "9"         | "dominant ninth"                  | [0, 2, 4, 7, 10]
   major9          | "maj9"      | "major ninth"                     | [0, 2, 4, 7, 11]
   minor9          | "m9"        | "minor ninth"                     | [0, 2, 3, 7, 10]
-  six_nine        | "6/9"       | "six-nine"                        | [0, 2, 4, 7, 9]
+  six_nine        | "6add9"     | "six-nine"                        | [0, 2, 4, 7, 9]
   minor11         | "m11"       | "minor eleventh"                  | [0, 2, 3, 5, 7, 10]
   open_dominant7  | "7no5"      | "seventh without its fifth"       | [0, 4, 10]
   open_major7     | "maj7no5"   | "major seventh without its fifth" | [0, 4, 11]
@@ -52,7 +52,14 @@ pub fn Chord.of(notes: [Int]) -> Chord? {
   candidates = Kind.all.flat_map(kind => List.filled_by(12, root => (root, kind)))
   matches =
     candidates.filter(((root, kind)) => kind.steps.all(step => is_sounding(notes, root + step)))
-  (root, kind) = try matches.min_by(((root, kind)) => (-kind.steps.size, root != bass))
+
+  // An exact fit is best, then a full chord that stands on the bass, and then the largest.
+  tone_count = Set.of(notes.map(note => note.floor_mod(12))).size
+  (root, kind) = try matches.min_by(((root, kind)) => {
+    size = kind.steps.size
+    (size != tone_count, root != bass or size < 3, -size, root != bass)
+  })
+
   added = List
     .filled_by(12, step => step)
     .filter(step => is_sounding(notes, root + step) and not kind.steps.has(step))

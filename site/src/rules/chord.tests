@@ -11,6 +11,7 @@ expect described([55, 59, 62, 65]) == "G7||G dominant seventh"
 expect described([59, 62, 65, 69]) == "Bm7♭5||B half-diminished"
 expect described([53, 57, 60, 64, 67]) == "Fmaj9||F major ninth"
 expect described([60, 62, 64, 67]) == "C|add 9|C major, with D added"
+expect described([50, 52, 53, 55, 57]) == "Dm|add 9 11|D minor, with E and G added"
 expect described([50, 62]) == "D||D alone"
 expect described([62, 66]) == "D·F♯||A major third apart"
 expect described([60, 61, 62]) == "C·C♯·D||A cluster of notes"

@@ -1,0 +1,48 @@
+import random
+import ./note { Note }
+import ./samples { board_of, pair_text, triangle, windings }
+import ./shapes { Shape }
+import ./sliding { slide_peg }
+
+fn tuned(board: Board, goal: Goal) -> Board {
+  tune(board, goal)?.last() else panic("it couldn't be tuned")
+}
+
+fn retuned(board: Board, home: Board, goal: Goal) -> Board {
+  retune(board, home, goal)?.last() else panic("it couldn't be tuned")
+}
+
+fn notes_of(board: Board) -> List<Note> { pitch.frequencies(board.band).map(Note.nearest) }
+
+expect choose_notes([60.2, 60.9, 67.0], :chord(0, :major)) == [60, 64, 67]
+expect tune(board_of(pair_text), :chord(0, :major)) is none
+
+test "tuning up brings each span to the note that it was nearest" {
+  sour = slide_peg(triangle(), 2, Point(640.0, 170.0))
+  expect not notes_of(sour).all(note => note.is_in_tune())
+  sweet = tuned(sour, :nearest_notes)
+  expect notes_of(sweet).map(note => note.number) == notes_of(sour).map(note => note.number)
+  expect notes_of(sweet).all(note => note.cents.abs() <= 2)
+  expect sweet.pegs[3..] == sour.pegs[3..]
+}
+
+test "every shape can follow a long song, and the band never crosses a peg" {
+  set_time_limit(120s)
+  start = each(Shape.all).board()
+  var board = start, rng = random.new(1)
+  for _ in 0..100 {
+    (root, is_minor) = (rng.below(12), rng.below(2) == 0)
+    board = retuned(board, start, :chord(root, if is_minor { :minor } else { :major }))
+    steps = Set.of(notes_of(board).map(note => (note.number - root) % 12))
+    expect steps == Set.of([0, if is_minor { 3 } else { 4 }, 7])
+    expect notes_of(board).all(note => note.is_in_tune())
+    expect windings(board) == windings(start)
+  }
+}
+
+test "a chord has the same notes whichever chord came before it" {
+  home = Shape.shoebox.board()
+  direct = retuned(home, home, :chord(7, :major))
+  roundabout = retuned(retuned(home, home, :chord(each(0..12), :minor)), home, :chord(7, :major))
+  expect notes_of(roundabout).map(note => note.number) == notes_of(direct).map(note => note.number)
+}
