@@ -1,0 +1,32 @@
+// A paper tag that names the chord, and says how tight the band is and where it runs.
+import ../rules/band { Band }
+import ../rules/board { longest_band }
+import ../rules/pitch { rest_length }
+import ../state/bench
+
+pub view ChordCard() {
+  live length = bench.board.band.length()
+
+  <section class="tag" aria-label="Chord">
+    if bench.harmony is some(chord) {
+      is_long = chord.symbol().char_count() + chord.additions().char_count() / 2 > 8
+      <p class="symbol" class.long={is_long}>
+        {chord.symbol()} " " <small>{chord.additions()}</small>
+      </p>
+      <p class="words">{chord.in_words()}</p>
+    }
+    <dl>
+      <dt>"Tension"</dt>
+      <dd class="stretch">
+        <span class="gauge"><span style.width="{100.0 * @length / longest_band}%"></span></span>
+        "{(@length / rest_length).to_fixed(1)}× stretch"
+      </dd>
+      <dt>"Pegs"</dt>
+      <dd class="route">{route_of(bench.board.band)}</dd>
+    </dl>
+  </section>
+}
+
+fn route_of(band: Band) -> Text {
+  band.contacts.map(contact => if contact.post is :peg(id) { "{id}" } else { "you" }).join(" › ")
+}

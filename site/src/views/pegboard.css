@@ -1,0 +1,41 @@
+.box {
+  margin-bottom: 0.6rem;
+  padding: clamp(5px, 1vw, 10px);
+  border-radius: 14px;
+  background: linear-gradient(160deg, #c99d66, #ad7f4b);
+  box-shadow: inset 0 1px 0 #f0d3a4, 0 9px 0 #7b5530, 0 22px 30px #0009;
+}
+
+.surface {
+  position: relative;
+  border-radius: 6px;
+  background: radial-gradient(ellipse at 35% 25%, #e8c795, #d2a870);
+  box-shadow: 0 0 0 1px #8a633955;
+}
+
+#board {
+  position: relative;
+  display: block;
+  width: 100%;
+  overflow: visible;
+  touch-action: none;
+  user-select: none;
+  -webkit-user-select: none;
+  will-change: transform;
+}
+
+text { text-anchor: middle; font-weight: 700; fill: var(--ink) }
+
+.band { fill: none; stroke-linejoin: round }
+.shadow { stroke: #3d230d; opacity: 0.22 }
+.edge { stroke: #9c2517 }
+.rubber { stroke: var(--rubber) }
+
+.label rect { stroke: #5b3c1e66 }
+.label text { font-size: 16px }
+
+.cast { fill: #3d230d; opacity: 0.3 }
+.head { fill: var(--paper); stroke: #6b4a28 }
+.peg text { font-size: 11px }
+.holding .head { fill: #1f5d55; stroke: #10332e }
+.holding text { fill: var(--paper) }

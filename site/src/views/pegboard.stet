@@ -1,0 +1,67 @@
+// The shoebox, with its pegs, its band and a label for each span.
+import ../rules/geometry { Point }
+import ../rules/note { Note }
+import ../rules/peg { Peg, board_height, board_width }
+import ../state/bench
+import ./drawing { band_path, hue_of, label_places }
+import ./lid { Lid }
+
+pub view Pegboard() {
+  live places = label_places(bench.board)
+
+  <div class="box">
+    <div class="surface">
+      <Lid width={board_width} height={board_height}/>
+      <svg id="board" viewBox="0 0 {board_width} {board_height}" role="group" aria-label="Pegboard">
+        <defs>
+          <radialGradient id="shine" cx="0.35" cy="0.3" r="0.8">
+            <stop offset="0" stop-color="#fff" stop-opacity="0.4"/>
+            <stop offset="0.55" stop-color="#fff" stop-opacity="0"/>
+            <stop offset="1" stop-color="#000" stop-opacity="0.3"/>
+          </radialGradient>
+        </defs>
+        <RubberBand/>
+        for i, string in bench.in_band_order key i {
+          <Label note={string.note} place={@places[i]}/>
+        }
+        for peg in bench.board.pegs {
+          <PegHead peg={peg}/>
+        }
+      </svg>
+    </div>
+  </div>
+}
+
+view RubberBand() {
+  live path = band_path(bench.board.band)
+
+  // Rubber gets thinner as it's stretched.
+  live thickness = (8.0 - bench.board.band.length() / 1500.0).clamp(3.5, 6.5)
+
+  <g class="band" stroke-width={@thickness}>
+    <path class="shadow" d={@path} transform="translate(4 6)"/>
+    <path class="edge" d={@path}/>
+    <path class="rubber" d={@path} stroke-width={@thickness - 2.0}/>
+  </g>
+}
+
+view Label(note: Note, place: Point) {
+  <g class="label" transform="translate({place.x} {place.y})">
+    <rect x="-25" y="-13" width="50" height="26" rx="13" fill="oklch(0.9 0.09 {hue_of(note)})"/>
+    <text y="5.5">{note.name()}</text>
+  </g>
+}
+
+view PegHead(peg: Peg) {
+  <g
+    class="peg"
+    id="peg-{peg.id}"
+    class.holding={bench.board.band.touches(peg.id)}
+    transform="translate({peg.center.x} {peg.center.y})"
+  >
+    <circle class="cast" cx="3" cy="5" r="12"/>
+    <circle class="head" r="11"/>
+    <circle r="11" fill="url(#shine)"/>
+    <text y="4">{peg.id}</text>
+  </g>
+}
