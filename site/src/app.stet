@@ -1,5 +1,10 @@
+import widgets/toasts
+import ./audio/speaker { Speaker, WebSpeaker }
 import ./views/chord_card { ChordCard }
 import ./views/pegboard { Pegboard }
+import ./views/span_keys { SpanKeys }
+
+with Speaker = WebSpeaker {}
 
 view Page() {
   <main class="workbench dark">
@@ -8,9 +13,11 @@ view Page() {
     </header>
     <div class="stack">
       <Pegboard/>
+      <SpanKeys/>
     </div>
     <aside class="stack">
       <ChordCard/>
     </aside>
+    <toasts.ToastList/>
   </main>
 }

@@ -27,6 +27,7 @@
 text { text-anchor: middle; font-weight: 700; fill: var(--ink) }
 
 .band { fill: none; stroke-linejoin: round }
+.blur { fill: var(--rubber); opacity: 0.35 }
 .shadow { stroke: #3d230d; opacity: 0.22 }
 .edge { stroke: #9c2517 }
 .rubber { stroke: var(--rubber) }

@@ -3,7 +3,8 @@ import ../rules/geometry { Point }
 import ../rules/note { Note }
 import ../rules/peg { Peg, board_height, board_width }
 import ../state/bench
-import ./drawing { band_path, hue_of, label_places }
+import ../state/ringing
+import ./drawing { band_path, blur_path, hue_of, label_places }
 import ./lid { Lid }
 
 pub view Pegboard() {
@@ -22,7 +23,7 @@ pub view Pegboard() {
         </defs>
         <RubberBand/>
         for i, string in bench.in_band_order key i {
-          <Label note={string.note} place={@places[i]}/>
+          <Label note={string.note} place={@places[i]} loudness={ringing.loudness_of(string)}/>
         }
         for peg in bench.board.pegs {
           <PegHead peg={peg}/>
@@ -33,11 +34,15 @@ pub view Pegboard() {
 }
 
 view RubberBand() {
-  live path = band_path(bench.board.band)
+  live path = band_path(bench.board, ringing.waves)
 
   // Rubber gets thinner as it's stretched.
   live thickness = (8.0 - bench.board.band.length() / 1500.0).clamp(3.5, 6.5)
 
+  for i, string in bench.in_band_order key i {
+    wave = ringing.waves.get(string.id) else continue
+    <path class="blur" d={blur_path(string.span.line, wave, bench.board.pegs)}/>
+  }
   <g class="band" stroke-width={@thickness}>
     <path class="shadow" d={@path} transform="translate(4 6)"/>
     <path class="edge" d={@path}/>
@@ -45,8 +50,8 @@ view RubberBand() {
   </g>
 }
 
-view Label(note: Note, place: Point) {
-  <g class="label" transform="translate({place.x} {place.y})">
+view Label(note: Note, place: Point, loudness: F64) {
+  <g class="label" transform="translate({place.x} {place.y}) scale({1.0 + 0.4 * loudness})">
     <rect x="-25" y="-13" width="50" height="26" rx="13" fill="oklch(0.9 0.09 {hue_of(note)})"/>
     <text y="5.5">{note.name()}</text>
   </g>

@@ -1,0 +1,36 @@
+// Plucks strings, and keeps track of the ones that can still be seen to quiver.
+import ../audio/speaker { Speaker }
+import ../audio/synth { Pluck }
+import ../rules/peg { board_width }
+import ../rules/strings { BandString }
+
+// `strength` dies away from 1 at most, and `fraction` is how far along the string it was plucked.
+pub data Wave { strength: F64, fraction: F64, seconds: F64 = 0.0 }
+
+// These are kept by the ids of their strings.
+pub var waves = Map<Int, Wave>()
+
+pub fn loudness_of(string: BandString) -> F64 { @waves.get(string.id)?.strength else 0.0 }
+
+pub fn pluck(string: BandString, strength: F64 = 0.7, fraction: F64 = 0.35) {
+  @waves[string.id] = Wave { strength, fraction }
+  pan = 0.2 + 0.6 * string.span.line.point_at(0.5).x / board_width
+  Speaker.send(:pluck(Pluck { id: string.id, hertz: string.hertz, strength, fraction, pan }))
+}
+
+task fade {
+  run while not @waves.is_empty()
+
+  var last_frame = await Window.next_frame()
+  loop {
+    now = await Window.next_frame()
+    seconds = (now - last_frame) / 1000.0
+    last_frame = now
+    for _, edit wave in @waves {
+      wave.seconds += seconds
+      wave.strength *= (-2.2 * seconds).exp()
+    }
+
+    @waves.retain((_, wave) => wave.strength > 0.02)
+  }
+}

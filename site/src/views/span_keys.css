@@ -1,0 +1,24 @@
+.keys { display: flex; gap: 5px; padding: 3px 3px 6px; overflow-x: auto }
+
+.key {
+  flex: 1 0 3.9rem;
+  display: flex;
+  flex-direction: column;
+  align-items: start;
+  gap: 1px;
+  height: auto;
+  padding: 0.4rem 0.45rem;
+  border-radius: 8px;
+  color: var(--ink);
+  line-height: 1.2;
+  white-space: nowrap;
+  box-shadow: 0 3px 0 #0007;
+  user-select: none;
+  cursor: pointer;
+}
+
+.key:active { translate: 0 2px; box-shadow: 0 1px 0 #0007 }
+strong { font: 700 1.2rem / 1.1 var(--font-heading) }
+small { font-size: 0.72rem; color: #54422f }
+.sour { color: #9c2517; font-weight: 700 }
+.bar { height: 4px; margin: 2px 0; border-radius: 2px; background: var(--rubber) }

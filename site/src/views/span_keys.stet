@@ -1,0 +1,35 @@
+// A key for each span, from the longest and lowest to the shortest and highest.
+import ../rules/note { Note }
+import ../rules/strings { BandString }
+import ../state/bench
+import ../state/ringing
+import ./drawing { hue_of }
+
+pub view SpanKeys() {
+  <div class="keys" role="group" aria-label="Spans, from low to high">
+    for i, string in bench.low_to_high key i {
+      <SpanKey string={string} longest={bench.low_to_high[0].length()}/>
+    }
+  </div>
+}
+
+view SpanKey(string: BandString, longest: F64) {
+  // A key sounds as it goes down. A click with no count comes from the keyboard.
+  <button
+    class="plain key"
+    aria-label="Pluck {string.note.name()}"
+    style.background-color="oklch(0.92 {0.05 + 0.16 * ringing.loudness_of(string)} {hue_of(string.note)})"
+    on.pointerdown={if event.button == 0 { ringing.pluck(string) }}
+    on.click={if event.click_count == 0 { ringing.pluck(string) }}
+  >
+    <strong>{string.note.name()}</strong>
+    <small class="cents" class.sour={not string.note.is_in_tune()}>{tuning_of(string.note)}</small>
+    <span class="bar" style.width="{(100.0 * string.length() / longest).round()}%"></span>
+    <small class="hertz">"{string.hertz.to_fixed(0)} Hz"</small>
+  </button>
+}
+
+fn tuning_of(note: Note) -> Text {
+  if note.is_in_tune() { return "in tune" }
+  "{note.cents.abs()}¢ {if note.cents > 0 { "sharp" } else { "flat" }}"
+}
