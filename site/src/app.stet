@@ -1,6 +1,7 @@
 import widgets/toasts
 import ./audio/speaker { Speaker, WebSpeaker }
 import ./views/chord_card { ChordCard }
+import ./views/hint { Hint }
 import ./views/pegboard { Pegboard }
 import ./views/span_keys { SpanKeys }
 
@@ -13,6 +14,7 @@ view Page() {
     </header>
     <div class="stack">
       <Pegboard/>
+      <Hint/>
       <SpanKeys/>
     </div>
     <aside class="stack">

@@ -1,4 +1,5 @@
 // What page tests use to act as a player, and to hear what the page plays.
+import test_tabs { BrowserTab, css, wait }
 import ./audio/speaker { Speaker }
 import ./audio/synth { Command }
 
@@ -15,3 +16,24 @@ pub fn heard() -> List<Int> {
     pluck.hertz.round().to_int()
   })
 }
+
+// Presses at the first point of the board, and moves through the others without letting go.
+pub fn hold_along(tab: BrowserTab, path: [(F64, F64)]) {
+  for i, (x, y) in path {
+    tab.point_at(css("#board"), x, y)
+    if i == 0 { tab.pointer_down() }
+  }
+}
+
+pub fn drag_along(tab: BrowserTab, path: [(F64, F64)]) {
+  hold_along(tab, path)
+  tab.pointer_up()
+  wait(500ms)
+}
+
+pub fn text_of(tab: BrowserTab, selector: Str) -> Text { tab.texts(css(selector)).join(" ") }
+pub fn route(tab: BrowserTab) -> Text { text_of(tab, ".route").replace(" › ", " ") }
+pub fn labels(tab: BrowserTab) -> Text { text_of(tab, ".label") }
+
+pub const first_route = "1 2 3 4 5 6"
+pub const first_labels = "C4 B3 G4 E4 G3 C3"

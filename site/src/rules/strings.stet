@@ -13,6 +13,8 @@ pub fn BandString.ends_at(self, peg_id: Int) -> Bool {
   @span.from == :peg(peg_id) or @span.to == :peg(peg_id)
 }
 
+pub fn BandString.is_between_pegs(self) -> Bool { @span.from is :peg(_) and @span.to is :peg(_) }
+
 pub fn strings_of(band: Band) -> List<BandString> {
   (spans, frequencies) = (band.spans(), pitch.frequencies(band))
   List.filled_by(spans.size, i => BandString {

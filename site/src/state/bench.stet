@@ -1,10 +1,60 @@
 // The board that's on the bench, and what follows from it.
+import ../rules/board { Board }
 import ../rules/chord { Chord }
 import ../rules/shapes { Shape }
 import ../rules/strings { strings_of }
+import ./ringing
 
+// A change takes effect here at once, and `board`, which is what's seen and heard, catches up. So
+// there's never a change half made, whatever interrupts its animation.
+pub var resting = Shape.shoebox.board()
 pub var board = Shape.shoebox.board()
+
+// While the player is holding a peg or the band, nothing else may change the board.
+pub var is_held = false
 
 pub live in_band_order = strings_of(@board.band)
 pub live low_to_high = @in_band_order.sorted_by(string => string.hertz)
 pub live harmony = Chord.of(@in_band_order.map(string => string.note.number))
+
+// `twang` is how hard a span sounds if it has just been made, by a split or a join.
+pub fn show(take next: Board, twang: F64 = 0.35) {
+  before = strings_of(@board.band)
+  @board = next
+  ringing.follow(before, @in_band_order, twang)
+}
+
+pub fn skip_animation() {
+  animate.stop()
+  if @board != @resting { show(@resting) }
+}
+
+pub fn take_hold() { @is_held = true }
+
+// Puts back whatever has been moved since the board was last at rest.
+pub fn revert() {
+  @is_held = false
+  show(@resting, twang: 0.0)
+}
+
+// Makes the last of these boards the resting one, and plays through them all.
+pub fn keep(take boards: List<Board>, milliseconds: F64 = 0.0, twang: F64 = 0.35) {
+  @resting = boards.last() else return
+  @is_held = false
+  animate(boards, milliseconds, twang)
+}
+
+action animate(boards: List<Board>, milliseconds: F64, twang: F64) {
+  restart if running
+
+  // A pluck's recoil is too brief to see, and waiting for a frame would only delay its sound.
+  if milliseconds > 30.0 {
+    start = await Window.next_frame()
+    loop {
+      progress = (await Window.next_frame() - start) / milliseconds
+      show(boards.get((progress * F64(boards.size)).to_int_clamped()) else break, twang: twang)
+    }
+  }
+
+  show(@resting, twang: twang)
+}

@@ -18,6 +18,31 @@ pub fn pluck(string: BandString, strength: F64 = 0.7, fraction: F64 = 0.35) {
   Speaker.send(:pluck(Pluck { id: string.id, hertz: string.hertz, strength, fraction, pan }))
 }
 
+// Retunes whatever is ringing, and sounds each string that has just formed between two pegs.
+pub fn follow(before: [BandString], after: [BandString], twang: F64) {
+  frequencies = Map.of(after, string => (string.id, string.hertz))
+  @waves.retain((id, _) => frequencies.has(id))
+  Speaker.send(:retune(frequencies))
+
+  for string in after {
+    is_new = not before.any(earlier => earlier.id == string.id)
+    if is_new and string.is_between_pegs() and twang > 0.0 { pluck(string, strength: twang) }
+  }
+}
+
+// A dragged peg's strings sound softly at each new note, so that the player can tune by ear.
+pub fn creak(before: [BandString], after: [BandString], peg_id: Int) {
+  for string in after {
+    earlier = before.first_where(it => it.id == string.id) else continue
+    has_just_sounded = @waves.get(string.id) is some(wave) and wave.seconds < 0.15
+    if string.ends_at(peg_id)
+        and string.note.number != earlier.note.number
+        and not has_just_sounded {
+      pluck(string, strength: 0.22)
+    }
+  }
+}
+
 task fade {
   run while not @waves.is_empty()
 

@@ -40,3 +40,11 @@ text { text-anchor: middle; font-weight: 700; fill: var(--ink) }
 .peg text { font-size: 11px }
 .holding .head { fill: #1f5d55; stroke: #10332e }
 .holding text { fill: var(--paper) }
+
+#board { cursor: crosshair }
+.reach { cursor: grab }
+#board.held, .held .reach { cursor: grabbing }
+.peg { cursor: grab; outline: none }
+.peg .reach { fill: transparent; transition: fill 0.12s }
+.peg:hover .reach { fill: #fff5 }
+.peg.lit .reach { fill: #fff6; stroke: #fff; stroke-width: 2 }

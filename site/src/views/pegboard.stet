@@ -3,6 +3,7 @@ import ../rules/geometry { Point }
 import ../rules/note { Note }
 import ../rules/peg { Peg, board_height, board_width }
 import ../state/bench
+import ../state/hands { Touch }
 import ../state/ringing
 import ./drawing { band_path, blur_path, hue_of, label_places }
 import ./lid { Lid }
@@ -13,7 +14,17 @@ pub view Pegboard() {
   <div class="box">
     <div class="surface">
       <Lid width={board_width} height={board_height}/>
-      <svg id="board" viewBox="0 0 {board_width} {board_height}" role="group" aria-label="Pegboard">
+      <svg
+        id="board"
+        viewBox="0 0 {board_width} {board_height}"
+        role="group"
+        aria-label="Pegboard"
+        class.held={bench.is_held}
+        on.pointerdown={if event.button == 0 { hands.press(touch_of(event)) }}
+        on.pointermove={hands.move(touch_of(event))}
+        on.pointerup={hands.lift(event.id)}
+        on.pointercancel={hands.cancel(event.id)}
+      >
         <defs>
           <radialGradient id="shine" cx="0.35" cy="0.3" r="0.8">
             <stop offset="0" stop-color="#fff" stop-opacity="0.4"/>
@@ -33,6 +44,11 @@ pub view Pegboard() {
   </div>
 }
 
+fn touch_of(event: PointerEvent) -> Touch {
+  place = Point(event.x, event.y) * (board_width / event.width)
+  Touch { pointer: event.id, place, milliseconds: event.time_stamp, is_finger: event.touch }
+}
+
 view RubberBand() {
   live path = band_path(bench.board, ringing.waves)
 
@@ -47,6 +63,7 @@ view RubberBand() {
     <path class="shadow" d={@path} transform="translate(4 6)"/>
     <path class="edge" d={@path}/>
     <path class="rubber" d={@path} stroke-width={@thickness - 2.0}/>
+    <path class="reach" d={@path} stroke="transparent" stroke-width={2.0 * hands.band_reach}/>
   </g>
 }
 
@@ -61,9 +78,11 @@ view PegHead(peg: Peg) {
   <g
     class="peg"
     id="peg-{peg.id}"
+    class.lit={hands.is_on_peg(peg.id)}
     class.holding={bench.board.band.touches(peg.id)}
     transform="translate({peg.center.x} {peg.center.y})"
   >
+    <circle class="reach" r={hands.peg_reach}/>
     <circle class="cast" cx="3" cy="5" r="12"/>
     <circle class="head" r="11"/>
     <circle r="11" fill="url(#shine)"/>

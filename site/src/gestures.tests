@@ -1,0 +1,84 @@
+// On the first board, the lowest span runs along the bottom, from peg 6 to peg 1. Peg 11 stands
+// just below it, at (340, 555), and peg 4 dents the top of the band, at (560, 220).
+import test_tabs { css, open_tab, wait }
+import ./audio/speaker { Speaker }
+import ./player {
+  SilentSpeaker, drag_along, first_labels, first_route, heard, hold_along, labels, route, text_of,
+}
+
+with test_tabs, Speaker = SilentSpeaker {}
+
+test "a span sounds once when it's tapped, and once when it's pulled and let go" {
+  tab = open_tab("/")
+  drag_along(tab, [(600.0, 518.0)])
+  expect heard() == [131]
+  hold_along(tab, [(600.0, 518.0), (600.0, 470.0)])
+  expect heard() == [131] and route(tab) == "1 2 3 4 5 6 you"
+  tab.pointer_up()
+  expect heard() == [131, 131] and labels(tab) == first_labels
+}
+
+test "a swipe plucks each span that it crosses, and only while it's pressed" {
+  tab = open_tab("/")
+  drag_along(tab, [(50.0, 420.0), (450.0, 420.0), (860.0, 420.0)])
+  tab.point_at(css("#board"), 450.0, 420.0)
+  expect heard() == [262, 196]
+}
+
+test "pulling a peg lowers the two spans beside it and raises all the others" {
+  tab = open_tab("/")
+  drag_along(tab, [(164.0, 487.0), (40.0, 500.0)])
+
+  // The band grows from 2202 to 2342, which raises it by 57 cents.
+  expect labels(tab) == "C4 C4 A♭4 F4 A♭3 A2"
+  expect tab.texts(css(".key .hertz"))
+    == ["112 Hz", "203 Hz", "255 Hz", "257 Hz", "341 Hz", "404 Hz"]
+  expect tab.texts(css(".key .cents"))[1] == "43¢ flat"
+  :retune(frequencies) = Speaker.send.calls.last()?.args.command else panic("nothing was retuned")
+  expect frequencies.values().map(hertz => hertz.round()).sorted()
+    == [112.0, 203.0, 255.0, 257.0, 341.0, 404.0]
+}
+
+test "a peg splits the span that it's pushed into, and slips free when it backs out" {
+  tab = open_tab("/")
+  hold_along(tab, [(340.0, 555.0), (340.0, 440.0)])
+  expect route(tab) == "1 2 3 4 5 6 11" and tab.count(css(".key")) == 7
+  tab.point_at(css("#board"), 340.0, 550.0)
+  expect route(tab) == first_route and labels(tab) == first_labels
+}
+
+test "the band hooks on the peg that it's dropped on" {
+  tab = open_tab("/")
+  hold_along(tab, [(785.0, 300.0), (846.0, 256.0)])
+  expect text_of(tab, ".hint") == "Let go to hook the band on peg 10."
+  tab.pointer_up()
+  expect route(tab) == "1 2 3 4 5 10 6" and heard().size == 2
+}
+
+test "one pull can lace the band over two pegs" {
+  tab = open_tab("/")
+  drag_along(tab, [(784.0, 398.0), (650.0, 380.0), (270.0, 330.0), (220.0, 323.0)])
+  expect route(tab) == "1 2 3 4 5 4 8 6"
+}
+
+test "a touch that's interrupted leaves the board as it was" {
+  tab = open_tab("/")
+  (x, y) = each((560.0, 220.0), (600.0, 518.0))
+  tab.finger_down(css("#board"), x, y)
+  tab.finger_move(css("#board"), 500.0, 400.0)
+  expect labels(tab) != first_labels
+  tab.cancel_touch()
+  expect labels(tab) == first_labels
+}
+
+test "while one finger holds a peg, a second strums and can't take another" {
+  tab = open_tab("/")
+  tab.finger_down(css("#board"), 560.0, 220.0)
+  tab.finger_down(css("#board"), 340.0, 555.0, finger: 2)
+  tab.finger_move(css("#board"), 340.0, 440.0, finger: 2)
+  tab.finger_up(finger: 2)
+  expect heard() == [131] and route(tab) == first_route
+  tab.finger_move(css("#board"), 560.0, 40.0)
+  tab.finger_up()
+  expect route(tab) == "1 2 3 5 6"
+}

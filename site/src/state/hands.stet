@@ -1,0 +1,150 @@
+// Turns the pointer into gestures. One pointer at a time can hold a peg or the band, and any others
+// strum, so a note can be bent with one finger while it's played with another.
+import widgets/toasts
+import ../rules/geometry { Line, Point }
+import ../rules/peg { Peg, board_height, board_width, nearest_on_board, nearest_within }
+import ../rules/pulling { pinch, pull }
+import ../rules/recoil { let_go }
+import ../rules/sliding { slide_peg }
+import ../rules/strings { BandString }
+import ./bench
+import ./ringing
+
+// How near the pointer has to be to take hold of something. A finger is given some more.
+pub const peg_reach = 23.0
+pub const band_reach = 13.0
+const finger_allowance = 9.0
+
+// A press on the band that moves less than this is a tap.
+const tap_distance = 5.0
+
+pub data Touch { pointer: Int, place: Point, milliseconds: F64, is_finger: Bool }
+
+// A peg's `offset` is from the pointer to its center. A span becomes the band once it's pulled.
+type Grasp = peg(id: Int, offset: Point) | span(index: Int) | band
+data Hold { start: Touch, grasp: Grasp }
+
+var hold: Hold? = none
+
+// Where each pointer that's strumming was last seen.
+var strokes = Map<Int, Touch>()
+
+pub live held_peg = if @hold?.grasp is some(:peg(id, _)) { some(id) } else { none }
+
+// Whether this peg is being held, or has the band held above it.
+pub fn is_on_peg(id: Int) -> Bool {
+  @held_peg == id or bench.board.band.contacts.any(contact => contact.post == :above(id))
+}
+
+fn Touch.allowance(self) -> F64 {
+  if @is_finger { finger_allowance } else { 0.0 }
+}
+
+fn grasp_at(touch: Touch) -> Grasp? {
+  if nearest_within(bench.board.pegs, touch.place, peg_reach + touch.allowance()) is some(peg) {
+    return :peg(peg.id, peg.center - touch.place)
+  }
+
+  distances = bench.in_band_order.map(string => string.span.line.distance_to(touch.place))
+  nearest = try distances.min()
+  if nearest <= band_reach + touch.allowance() { :span(try distances.find(nearest)) } else { none }
+}
+
+pub fn press(touch: Touch) {
+  // The browser may never have said that this pointer's last press ended.
+  cancel(touch.pointer)
+
+  // A strum lets the pegs go on moving, but they have to be at rest before anything is picked up.
+  if @hold is none and grasp_at(touch) is not none { bench.skip_animation() }
+  if @hold is none and grasp_at(touch) is some(grasp) {
+    @hold = Hold { start: touch, grasp }
+    bench.take_hold()
+  } else {
+    @strokes[touch.pointer] = touch
+  }
+}
+
+pub fn move(touch: Touch) {
+  if @strokes.get(touch.pointer) is some(last) {
+    strum(last, touch)
+    @strokes[touch.pointer] = touch
+  } else if @hold is some(hold) and hold.start.pointer == touch.pointer {
+    match hold.grasp {
+      :peg(id, offset) => drag_peg(id, touch.place + offset)
+      :span(index) => start_pulling(hold.start, index, touch.place)
+      :band => pull_band(touch.place)
+    }
+  }
+}
+
+pub fn lift(pointer: Int) {
+  released = release(pointer) else return
+  match released.grasp {
+    :peg(_, _) => bench.keep([bench.board])
+    :span(index) => {
+      bench.revert()
+      pluck_at(bench.in_band_order[index], released.start.place, 0.7)
+    }
+    :band => let_band_go()
+  }
+}
+
+pub fn cancel(pointer: Int) {
+  if release(pointer) is not none { bench.revert() }
+}
+
+// Forgets a pointer, and returns what it was holding.
+fn release(pointer: Int) -> Hold? {
+  _ = @strokes.swap_remove(pointer)
+  if @hold?.start.pointer == pointer { @hold.take() } else { none }
+}
+
+fn drag_peg(id: Int, target: Point) {
+  before = copy bench.in_band_order
+  bench.show(slide_peg(bench.board, id, nearest_on_board(target)))
+  ringing.creak(before, bench.in_band_order, id)
+}
+
+fn start_pulling(start: Touch, span_index: Int, place: Point) {
+  if start.place.distance_to(place) < tap_distance { return }
+  bench.show(pinch(bench.board, span_index, start.place) else return)
+  @hold = Hold { start, grasp: :band }
+  pull_band(place)
+}
+
+fn pull_band(place: Point) {
+  bench.show(
+    pull(bench.board, Point(place.x.clamp(0.0, board_width), place.y.clamp(0.0, board_height)))
+  )
+}
+
+fn let_band_go() {
+  boards = let_go(bench.board) else {
+    bench.revert()
+    toasts.show("The band needs two pegs to hold it, so that pull was undone.")
+    return
+  }
+
+  // The further the band has to spring back, the longer that takes and the louder it sounds.
+  strides = F64(boards.size)
+  bench.keep(
+    boards,
+    milliseconds: min(0.7 * strides, 400.0),
+    twang: min(0.55 + strides / 60.0, 1.0),
+  )
+}
+
+// Plucks each string that the pointer has crossed, and harder if it was moving quickly.
+fn strum(last: Touch, now: Touch) {
+  stroke = Line { start: last.place, end: now.place }
+  speed = stroke.length() / max(now.milliseconds - last.milliseconds, 4.0)
+  for string in bench.in_band_order {
+    if string.span.line.crosses(stroke) {
+      pluck_at(string, now.place, min(0.45 + 0.2 * speed, 1.0))
+    }
+  }
+}
+
+fn pluck_at(string: BandString, place: Point, strength: F64) {
+  ringing.pluck(string, strength: strength, fraction: string.span.line.fraction_nearest(place))
+}

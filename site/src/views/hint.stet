@@ -1,0 +1,28 @@
+// One line under the board, which says what the player can do just now.
+import ../rules/board { longest_band }
+import ../state/bench
+import ../state/hands
+
+pub view Hint() {
+  <p class="hint">{advice()}</p>
+}
+
+fn advice() -> Text {
+  band = bench.board.band
+  if band.length() > longest_band - 20.0 { return "The band won't stretch any further." }
+
+  for contact in band.contacts {
+    if contact.post is :above(id) { return "Let go to hook the band on peg {id}." }
+    if contact.post == :pinch { return "Let go to pluck it, or carry it over a peg." }
+  }
+
+  if hands.held_peg is some(id) {
+    return if band.touches(id) {
+      "The band slips off this peg when it stops bending around it."
+    } else {
+      "Push this peg into the band to split a span in two."
+    }
+  }
+
+  "Swipe across the band to strum it. Drag a peg to retune it, or pull the band onto a loose peg."
+}
