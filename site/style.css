@@ -45,6 +45,18 @@ body {
 .workbench h1 { margin: 0; font-size: 1.6rem; color: var(--paper) }
 .workbench > .stack { --gap: 0.7rem; align-content: start; min-width: 0 }
 
+.panel {
+  display: grid;
+  gap: 0.6rem;
+  padding: 0.85rem;
+  border: 1px solid #ffffff14;
+  border-radius: var(--radius);
+  background: #0c1f1cb3;
+}
+
+.pair { display: grid; grid-template-columns: 1fr 1fr; align-items: center; gap: 0.5rem }
+.setting { display: grid; grid-template-columns: 3.6rem minmax(0, 1fr); align-items: center }
+
 @media (max-width: 860px) {
   .workbench { grid-template-columns: minmax(0, 36rem); align-content: start; padding: 0.75rem }
   .workbench h1 { font-size: 1.25rem }

@@ -3,6 +3,7 @@ import ./audio/speaker { Speaker, WebSpeaker }
 import ./views/chord_card { ChordCard }
 import ./views/hint { Hint }
 import ./views/pegboard { Pegboard }
+import ./views/picking_panel { PickingPanel }
 import ./views/span_keys { SpanKeys }
 
 with Speaker = WebSpeaker {}
@@ -19,6 +20,7 @@ view Page() {
     </div>
     <aside class="stack">
       <ChordCard/>
+      <PickingPanel/>
     </aside>
     <toasts.ToastList/>
   </main>

@@ -20,3 +20,32 @@ test "a plucked span quivers, and then comes to rest" {
   wait(2s)
   expect tab.count(css(".blur")) == 0 and tab.attribute(css(".rubber"), "d") == at_rest
 }
+
+test "Strum plucks every span once, from low to high" {
+  tab = open_tab("/")
+  tab.click("Strum")
+  wait(1s)
+  expect heard() == [131, 196, 247, 262, 330, 391]
+}
+
+test "Play picks the chosen pattern at two notes a beat, until it's stopped" {
+  tab = open_tab("/")
+  tab.type("Pattern", "Around the band")
+  tab.type("Tempo", "60")
+  tab.click("Play")
+  wait(1700ms)
+  tab.click("Stop")
+  wait(2s)
+  expect heard() == [262, 247, 391, 330]
+}
+
+test "the picking rests while the tab is hidden" {
+  tab = open_tab("/")
+  tab.click("Play")
+  tab.hide()
+  wait(5s)
+  expect heard().size == 1
+  tab.show()
+  wait(1s)
+  expect heard().size > 1
+}

@@ -13,6 +13,7 @@ pub var board = Shape.shoebox.board()
 // While the player is holding a peg or the band, nothing else may change the board.
 pub var is_held = false
 
+pub live is_animating = animate.running
 pub live in_band_order = strings_of(@board.band)
 pub live low_to_high = @in_band_order.sorted_by(string => string.hertz)
 pub live harmony = Chord.of(@in_band_order.map(string => string.note.number))
