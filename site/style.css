@@ -1,6 +1,6 @@
 @import "stet/look";
 
-@palette { color: #f0a63c; gray: warm }
+@palette { color: #f0a63c; gray: neutral }
 
 :root {
   --radius: 10px;
@@ -9,6 +9,11 @@
   --ink: #33241a;
   --faint-ink: #6f5a48;
   --rubber: #dc432e;
+  --background: light-dark(#fff, #10241f);
+  --card: light-dark(#fff, #142b27);
+  --popover: light-dark(#fff, #142b27);
+  --secondary: light-dark(#eee, #25453f);
+  --accent: light-dark(#eee, #25453f);
 }
 
 /* The box sits on a green cutting mat. */
@@ -56,6 +61,7 @@ body {
 
 .pair { display: grid; grid-template-columns: 1fr 1fr; align-items: center; gap: 0.5rem }
 .setting { display: grid; grid-template-columns: 3.6rem minmax(0, 1fr); align-items: center }
+.setting > * { grid-column: auto; margin: 0 }
 
 @media (max-width: 860px) {
   .workbench { grid-template-columns: minmax(0, 36rem); align-content: start; padding: 0.75rem }

@@ -5,6 +5,7 @@ import ./views/hint { Hint }
 import ./views/pegboard { Pegboard }
 import ./views/picking_panel { PickingPanel }
 import ./views/span_keys { SpanKeys }
+import ./views/tuning_panel { TuningPanel }
 
 with Speaker = WebSpeaker {}
 
@@ -20,6 +21,7 @@ view Page() {
     </div>
     <aside class="stack">
       <ChordCard/>
+      <TuningPanel/>
       <PickingPanel/>
     </aside>
     <toasts.ToastList/>

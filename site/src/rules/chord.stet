@@ -66,6 +66,13 @@ pub fn Chord.of(notes: [Int]) -> Chord? {
   Chord { root, kind, added, bass }
 }
 
+// Whether the notes are all of this chord's and no others, in any octaves.
+pub fn Chord.is_made_by(self, notes: [Int]) -> Bool {
+  12.all_below(
+    step => is_sounding(notes, @root + step) == (@kind.steps.has(step) or @added.has(step))
+  )
+}
+
 // The chord as a songbook writes it, such as "Am7/C". This leaves out its added notes.
 pub fn Chord.symbol(self) -> Text {
   if @kind == :single {

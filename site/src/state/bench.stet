@@ -10,13 +10,21 @@ import ./ringing
 pub var resting = Shape.shoebox.board()
 pub var board = Shape.shoebox.board()
 
+// The board as the player last left it, before the tuner moved any pegs.
+pub var home = Shape.shoebox.board()
+
 // While the player is holding a peg or the band, nothing else may change the board.
 pub var is_held = false
 
 pub live is_animating = animate.running
 pub live in_band_order = strings_of(@board.band)
 pub live low_to_high = @in_band_order.sorted_by(string => string.hertz)
-pub live harmony = Chord.of(@in_band_order.map(string => string.note.number))
+pub live notes = @in_band_order.map(string => string.note.number)
+pub live harmony = Chord.of(@notes)
+
+// This looks ahead to where moving pegs will stop, so that it doesn't flicker between two chords.
+pub live is_in_tune = strings_of(if @is_held { @board.band } else { @resting.band })
+  .all(string => string.note.is_in_tune())
 
 // `twang` is how hard a span sounds if it has just been made, by a split or a join.
 pub fn show(take next: Board, twang: F64 = 0.35) {
@@ -39,8 +47,14 @@ pub fn revert() {
 }
 
 // Makes the last of these boards the resting one, and plays through them all.
-pub fn keep(take boards: List<Board>, milliseconds: F64 = 0.0, twang: F64 = 0.35) {
+pub fn keep(
+  take boards: List<Board>,
+  milliseconds: F64 = 0.0,
+  twang: F64 = 0.35,
+  is_by_tuner: Bool = false,
+) {
   @resting = boards.last() else return
+  if not is_by_tuner { @home = @resting }
   @is_held = false
   animate(boards, milliseconds, twang)
 }

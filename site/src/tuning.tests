@@ -1,0 +1,56 @@
+import test_tabs { css, open_tab, wait }
+import ./audio/speaker { Speaker }
+import ./player {
+  SilentSpeaker, drag_along, first_route, heard, hold_along, labels, route, text_of,
+}
+
+with test_tabs, Speaker = SilentSpeaker {}
+
+test "Tune up brings a sour band to the notes on its labels, and strums them" {
+  tab = open_tab("/")
+  expect tab.is_disabled("In tune")
+  drag_along(tab, [(164.0, 487.0), (40.0, 500.0)])
+  expect tab.count(css(".sour")) == 6
+  tab.click("Tune up")
+  wait(1s)
+  expect tab.count(css(".sour")) == 0 and labels(tab) == "C4 C4 A♭4 F4 A♭3 A2"
+  expect heard()[heard().size - 6] == 110
+}
+
+test "a pad slides the pegs to its chord, and lights up" {
+  tab = open_tab("/")
+  tab.click("Tune to Am")
+  wait(1s)
+  expect labels(tab) == "C4 C4 A4 E4 A3 C3" and route(tab) == first_route
+  expect text_of(tab, ".symbol") == "Am/C" and text_of(tab, ".sounding strong") == "Am"
+}
+
+test "the pads follow the key and the sevenths" {
+  tab = open_tab("/")
+  expect text_of(tab, ".pad strong") == "C Dm Em F G Am"
+  tab.type("Key", "Key of G")
+  tab.click("Sevenths")
+  expect text_of(tab, ".pad strong") == "Gmaj7 Am7 Bm7 Cmaj7 D7 Em7"
+  expect text_of(tab, ".sounding strong") == "Cmaj7"
+}
+
+test "the last of several quick presses wins" {
+  tab = open_tab("/")
+  for name in ["G", "Dm", "Am"] {
+    tab.click("Tune to {name}")
+    wait(100ms)
+  }
+
+  wait(1s)
+  expect labels(tab) == "C4 C4 A4 E4 A3 C3"
+}
+
+test "grabbing a peg in the middle of a slide finishes it, and a pad can't move pegs under the hand" {
+  tab = open_tab("/")
+  tab.click("Tune to Am")
+  hold_along(tab, [(190.0, 70.0)])
+  expect labels(tab) == "C4 C4 A4 E4 A3 C3"
+  tab.press_in("Tune to G", "enter")
+  wait(1s)
+  expect labels(tab) == "C4 C4 A4 E4 A3 C3"
+}

@@ -1,0 +1,57 @@
+import icons { Icon }
+import ../rules/note { letter_of }
+import ../rules/scale { Degree }
+import ../state/bench
+import ../state/tuning
+
+pub view TuningPanel() {
+  <section class="panel" aria-label="Tuning">
+    <button
+      class.wanted={not bench.is_in_tune}
+      disabled={bench.is_in_tune}
+      on.click={tuning.tune_up()}
+    >
+      if bench.is_in_tune {
+        <Icon name={icons.check}/>"In tune"
+      } else {
+        <Icon name={icons.wand_sparkles}/>"Tune up"
+      }
+    </button>
+    <h2>"Slide the pegs to a chord"</h2>
+    <div class="pads">
+      for degree in Degree.all {
+        <Pad degree={degree}/>
+      }
+    </div>
+    <div class="pair">
+      <select aria-label="Key" value={tuning.tonic} on.change={tuning.set_tonic(value)}>
+        for tonic in 0..12 {
+          <option value={tonic}>"Key of {letter_of(tonic)}"</option>
+        }
+      </select>
+      <label>
+        <input
+          type="checkbox"
+          role="switch"
+          checked={tuning.has_sevenths}
+          on.change={tuning.set_sevenths(checked)}
+        />
+        "Sevenths"
+      </label>
+    </div>
+  </section>
+}
+
+view Pad(degree: Degree) {
+  live chord = tuning.chord_on(degree)
+
+  <button
+    class="pad"
+    aria-label="Tune to {@chord.symbol()}"
+    class.sounding={@chord.is_made_by(bench.notes)}
+    on.click={tuning.tune_to(degree)}
+  >
+    <strong>{@chord.symbol()}</strong>
+    <small>{degree.numeral}</small>
+  </button>
+}
