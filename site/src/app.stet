@@ -5,6 +5,7 @@ import ./views/hint { Hint }
 import ./views/pegboard { Pegboard }
 import ./views/picking_panel { PickingPanel }
 import ./views/span_keys { SpanKeys }
+import ./views/toolbar { Toolbar }
 import ./views/tuning_panel { TuningPanel }
 
 with Speaker = WebSpeaker {}
@@ -13,6 +14,7 @@ view Page() {
   <main class="workbench dark">
     <header>
       <h1>"Rubber Band Pegboard"</h1>
+      <Toolbar/>
     </header>
     <div class="stack">
       <Pegboard/>

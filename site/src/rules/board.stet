@@ -46,7 +46,37 @@ pub fn Board.of(take pegs: List<Peg>, take band: Band) -> Board? {
 
 pub fn Board.peg(self, id: Int) -> Peg? { @pegs.first_where(peg => peg.id == id) }
 
+// Whether two boards are the same, apart from rounding and from which contact their bands list
+// first.
+pub fn Board.looks_like(self, other: Board) -> Bool {
+  (ours, theirs) = (@band.contacts, other.band.contacts)
+  if @pegs != other.pegs or ours.size != theirs.size { return false }
+  ours.size.any_below(
+    shift => ours.size.all_below(i => are_alike(ours[i], theirs[(i + shift) % ours.size]))
+  )
+}
+
+fn are_alike(a: Contact, b: Contact) -> Bool {
+  a.post == b.post and a.turn == b.turn and a.bend.is_near(b.bend, 0.001)
+}
+
 pub fn Board.with_band(self, take band: Band) -> Board? { Board.of(copy @pegs, band) }
+
+// The place on a coarse grid that's furthest from the pegs and the band.
+pub fn Board.roomiest_place(self) -> Point {
+  spans = @band.spans()
+  var best = Point(0.0, 0.0), most_room = 0.0
+  for x in 90..=810 by 30 {
+    for y in 90..=510 by 30 {
+      place = Point(F64(x), F64(y))
+      distances = @pegs.map(peg => peg.center.distance_to(place) - spacing + solid_radius)
+        + spans.map(span => span.line.distance_to(place))
+      if distances.min() is some(room) and room > most_room { (best, most_room) = (place, room) }
+    }
+  }
+
+  best
+}
 
 // The new peg is the last in the list. This is none if there's no room for it.
 pub fn Board.with_peg(self, center: Point) -> Board? {

@@ -1,4 +1,5 @@
 // The board that's on the bench, and what follows from it.
+import extra/undo { History }
 import ../rules/board { Board }
 import ../rules/chord { Chord }
 import ../rules/shapes { Shape }
@@ -13,9 +14,13 @@ pub var board = Shape.shoebox.board()
 // The board as the player last left it, before the tuner moved any pegs.
 pub var home = Shape.shoebox.board()
 
+var history = History<Board>.new(max_steps: 200)
+
 // While the player is holding a peg or the band, nothing else may change the board.
 pub var is_held = false
 
+pub live can_undo = @history.can_undo()
+pub live can_redo = @history.can_redo()
 pub live is_animating = animate.running
 pub live in_band_order = strings_of(@board.band)
 pub live low_to_high = @in_band_order.sorted_by(string => string.hertz)
@@ -53,8 +58,15 @@ pub fn keep(
   twang: F64 = 0.35,
   is_by_tuner: Bool = false,
 ) {
-  @resting = boards.last() else return
-  if not is_by_tuner { @home = @resting }
+  last = boards.last() else return
+
+  // A pluck ends where it began, and leaves nothing to undo.
+  if not last.looks_like(@resting) {
+    @history.record(@resting)
+    @resting = last
+    if not is_by_tuner { @home = last }
+  }
+
   @is_held = false
   animate(boards, milliseconds, twang)
 }
@@ -72,4 +84,17 @@ action animate(boards: List<Board>, milliseconds: F64, twang: F64) {
   }
 
   show(@resting, twang: twang)
+}
+
+pub fn undo() {
+  if not @is_held and @history.undo(edit @resting) { jump() }
+}
+
+pub fn redo() {
+  if not @is_held and @history.redo(edit @resting) { jump() }
+}
+
+fn jump() {
+  @home = @resting
+  animate([], 0.0, 0.0)
 }

@@ -8,6 +8,7 @@ import ../rules/recoil { let_go }
 import ../rules/sliding { slide_peg }
 import ../rules/strings { BandString }
 import ./bench
+import ./editing
 import ./ringing
 
 // How near the pointer has to be to take hold of something. A finger is given some more.
@@ -91,6 +92,15 @@ pub fn lift(pointer: Int) {
 
 pub fn cancel(pointer: Int) {
   if release(pointer) is not none { bench.revert() }
+}
+
+// Two taps on a span are just two plucks.
+pub fn double_click(touch: Touch) {
+  match grasp_at(touch) {
+    none => editing.add_peg(nearest_on_board(touch.place))
+    some(:peg(id, _)) => editing.remove_peg(id)
+    else => {}
+  }
 }
 
 // Forgets a pointer, and returns what it was holding.

@@ -32,6 +32,7 @@ text { text-anchor: middle; font-weight: 700; fill: var(--ink) }
 .edge { stroke: #9c2517 }
 .rubber { stroke: var(--rubber) }
 
+.label { cursor: pointer }
 .label rect { stroke: #5b3c1e66 }
 .label text { font-size: 16px }
 

@@ -1,12 +1,12 @@
 // The shoebox, with its pegs, its band and a label for each span.
 import ../rules/geometry { Point }
-import ../rules/note { Note }
 import ../rules/peg { Peg, board_height, board_width }
 import ../state/bench
 import ../state/hands { Touch }
 import ../state/ringing
 import ./drawing { band_path, blur_path, hue_of, label_places }
 import ./lid { Lid }
+import ../rules/strings { BandString }
 
 pub view Pegboard() {
   live places = label_places(bench.board)
@@ -24,6 +24,7 @@ pub view Pegboard() {
         on.pointermove={hands.move(touch_of(event))}
         on.pointerup={hands.lift(event.id)}
         on.pointercancel={hands.cancel(event.id)}
+        on.dblclick={hands.double_click(touch_of(event))}
       >
         <defs>
           <radialGradient id="shine" cx="0.35" cy="0.3" r="0.8">
@@ -34,7 +35,7 @@ pub view Pegboard() {
         </defs>
         <RubberBand/>
         for i, string in bench.in_band_order key i {
-          <Label note={string.note} place={@places[i]} loudness={ringing.loudness_of(string)}/>
+          <Label string={string} place={@places[i]}/>
         }
         for peg in bench.board.pegs {
           <PegHead peg={peg}/>
@@ -67,10 +68,26 @@ view RubberBand() {
   </g>
 }
 
-view Label(note: Note, place: Point, loudness: F64) {
-  <g class="label" transform="translate({place.x} {place.y}) scale({1.0 + 0.4 * loudness})">
-    <rect x="-25" y="-13" width="50" height="26" rx="13" fill="oklch(0.9 0.09 {hue_of(note)})"/>
-    <text y="5.5">{note.name()}</text>
+// A label plucks its span too, and keeps its presses from the board below it.
+view Label(string: BandString, place: Point) {
+  <g
+    class="label"
+    transform="translate({place.x} {place.y}) scale({1.0 + 0.4 * ringing.loudness_of(string)})"
+    on.pointerdown={
+      event.stop_propagation()
+      ringing.pluck(string)
+    }
+    on.dblclick={event.stop_propagation()}
+  >
+    <rect
+      x="-25"
+      y="-13"
+      width="50"
+      height="26"
+      rx="13"
+      fill="oklch(0.9 0.09 {hue_of(string.note)})"
+    />
+    <text y="5.5">{string.note.name()}</text>
   </g>
 }
 

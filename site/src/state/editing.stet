@@ -1,0 +1,35 @@
+// Changes to the board that aren't made by dragging.
+import widgets/toasts
+import ../rules/board { most_pegs }
+import ../rules/geometry { Point }
+import ../rules/shapes { Shape }
+import ./bench
+import ./picking
+
+pub fn start_from(shape: Shape) {
+  if bench.is_held { return }
+  bench.keep([shape.board()], twang: 0.0)
+  if not picking.is_playing { picking.strum() }
+}
+
+pub fn add_peg(place: Point) {
+  if bench.is_held { return }
+  if bench.resting.with_peg(place) is some(changed) {
+    bench.keep([changed])
+  } else if bench.resting.pegs.size == most_pegs {
+    toasts.show("All {most_pegs} pegs are on the board.")
+  } else {
+    toasts.show("There's no room for a peg there.")
+  }
+}
+
+pub fn remove_peg(id: Int) {
+  if bench.is_held { return }
+  if bench.resting.without_peg(id) is some(changed) {
+    bench.keep([changed])
+  } else {
+    toasts.show(
+      "Peg {id} is holding the band. Slide it until the band slips free, and then it'll come out."
+    )
+  }
+}

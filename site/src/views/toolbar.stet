@@ -1,0 +1,52 @@
+import icons { Icon }
+import widgets/menus
+import widgets/tooltips
+import ../rules/peg { board_height, board_width }
+import ../rules/shapes { Shape }
+import ../state/bench
+import ../state/editing
+import ./drawing { band_path }
+
+pub view Toolbar() {
+  <div class="toolbar">
+    <menus.Menu>
+      view label() { <Icon name={icons.shapes}/>"Shapes" }
+      for shape in Shape.all {
+        <menus.MenuItem on.click={editing.start_from(shape)}>
+          <Thumbnail shape={shape}/>{shape.title}
+        </menus.MenuItem>
+      }
+    </menus.Menu>
+    <button
+      data-tip="Or double-click the board"
+      on.click={editing.add_peg(bench.resting.roomiest_place())}
+    >
+      <Icon name={icons.plus}/>"Add peg"
+    </button>
+    <button
+      class="ghost icon"
+      aria-label="Undo"
+      data-tip="Undo"
+      disabled={not bench.can_undo}
+      on.click={bench.undo()}
+    >
+      <Icon name={icons.undo_2}/>
+    </button>
+    <button
+      class="ghost icon"
+      aria-label="Redo"
+      data-tip="Redo"
+      disabled={not bench.can_redo}
+      on.click={bench.redo()}
+    >
+      <Icon name={icons.redo_2}/>
+    </button>
+    <tooltips.Tooltips/>
+  </div>
+}
+
+view Thumbnail(shape: Shape) {
+  <svg class="thumbnail" viewBox="0 0 {board_width} {board_height}" aria-hidden="true">
+    <path d={band_path(shape.board(), Map())}/>
+  </svg>
+}
