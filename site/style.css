@@ -14,6 +14,7 @@
   --popover: light-dark(#fff, #142b27);
   --secondary: light-dark(#eee, #25453f);
   --accent: light-dark(#eee, #25453f);
+  --muted-foreground: light-dark(#555, #b4c9c1);
 }
 
 /* The box sits on a green cutting mat. */

@@ -1,4 +1,5 @@
 import random
+import ./layout
 import ./recoil { let_go }
 import ./samples { Spot, board_of, outline, pair_text, thicket, triangle, visits, windings }
 import ./sliding { slide_peg }
@@ -66,6 +67,9 @@ fn checked_release(start: Board, held: Board) -> Board {
   }
 
   expect windings(rested) == windings(held)
+
+  // However tangled it is, it can be saved and opened again.
+  expect layout.read(layout.write(rested) else "") is some(opened) and opened.looks_like(rested)
   rested
 }
 

@@ -1,18 +1,22 @@
 // The board that's on the bench, and what follows from it.
+import storage
 import extra/undo { History }
 import ../rules/board { Board }
 import ../rules/chord { Chord }
+import ../rules/layout
 import ../rules/shapes { Shape }
 import ../rules/strings { strings_of }
 import ./ringing
 
+live saved = storage.slot<Text>("board", "")
+
 // A change takes effect here at once, and `board`, which is what's seen and heard, catches up. So
 // there's never a change half made, whatever interrupts its animation.
-pub var resting = Shape.shoebox.board()
-pub var board = Shape.shoebox.board()
+pub var resting = layout.read(@saved.value) else Shape.shoebox.board()
+pub var board = @resting
 
 // The board as the player last left it, before the tuner moved any pegs.
-pub var home = Shape.shoebox.board()
+pub var home = @resting
 
 var history = History<Board>.new(max_steps: 200)
 
@@ -65,6 +69,7 @@ pub fn keep(
     @history.record(@resting)
     @resting = last
     if not is_by_tuner { @home = last }
+    save()
   }
 
   @is_held = false
@@ -96,5 +101,10 @@ pub fn redo() {
 
 fn jump() {
   @home = @resting
+  save()
   animate([], 0.0, 0.0)
+}
+
+fn save() {
+  @saved.set(layout.write(@resting) else panic("nobody is holding a resting band"))
 }

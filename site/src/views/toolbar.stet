@@ -5,6 +5,7 @@ import ../rules/peg { board_height, board_width }
 import ../rules/shapes { Shape }
 import ../state/bench
 import ../state/editing
+import ../state/sharing
 import ./drawing { band_path }
 
 pub view Toolbar() {
@@ -40,6 +41,14 @@ pub view Toolbar() {
       on.click={bench.redo()}
     >
       <Icon name={icons.redo_2}/>
+    </button>
+    <button
+      class="ghost icon"
+      aria-label="Copy a link"
+      data-tip="Copy a link to this board"
+      on.click={await sharing.copy_link()}
+    >
+      <Icon name={icons.link}/>
     </button>
     <tooltips.Tooltips/>
   </div>
