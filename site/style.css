@@ -64,6 +64,20 @@ body {
 .setting { display: grid; grid-template-columns: 3.6rem minmax(0, 1fr); align-items: center }
 .setting > * { grid-column: auto; margin: 0 }
 
+/* This names a button's shortcut, in its corner. */
+.key-cap {
+  position: absolute;
+  top: 0.3rem;
+  right: 0.35rem;
+  font: 600 0.62rem / 1 ui-monospace, monospace;
+  text-transform: uppercase;
+  opacity: 0.6;
+}
+
+@media (hover: none) {
+  .key-cap { display: none }
+}
+
 @media (max-width: 860px) {
   .workbench { grid-template-columns: minmax(0, 36rem); align-content: start; padding: 0.75rem }
   .workbench h1 { font-size: 1.25rem }

@@ -1,6 +1,8 @@
 import widgets/toasts
 import ./audio/speaker { Speaker, WebSpeaker }
+import ./state/keyboard
 import ./views/chord_card { ChordCard }
+import ./views/help { Help }
 import ./views/hint { Hint }
 import ./views/pegboard { Pegboard }
 import ./views/picking_panel { PickingPanel }
@@ -11,7 +13,7 @@ import ./views/tuning_panel { TuningPanel }
 with Speaker = WebSpeaker {}
 
 view Page() {
-  <main class="workbench dark">
+  <main class="workbench dark" on.keydown={keyboard.press(event)}>
     <header>
       <h1>"Rubber Band Pegboard"</h1>
       <Toolbar/>
@@ -26,6 +28,7 @@ view Page() {
       <TuningPanel/>
       <PickingPanel/>
     </aside>
+    if keyboard.is_help_open { <Help on.close={keyboard.set_help_open(false)}/> }
     <toasts.ToastList/>
   </main>
 }

@@ -3,8 +3,10 @@ import widgets/toasts
 import ../rules/board { most_pegs }
 import ../rules/geometry { Point }
 import ../rules/shapes { Shape }
+import ../rules/sliding { slide_peg }
 import ./bench
 import ./picking
+import ./ringing
 
 pub fn start_from(shape: Shape) {
   if bench.is_held { return }
@@ -21,6 +23,14 @@ pub fn add_peg(place: Point) {
   } else {
     toasts.show("There's no room for a peg there.")
   }
+}
+
+pub fn nudge_peg(id: Int, offset: Point) {
+  if bench.is_held { return }
+  peg = bench.resting.peg(id) else return
+  before = copy bench.in_band_order
+  bench.keep([slide_peg(bench.resting, id, peg.center + offset)])
+  ringing.creak(before, bench.in_band_order, id)
 }
 
 pub fn remove_peg(id: Int) {

@@ -94,6 +94,10 @@ pub fn cancel(pointer: Int) {
   if release(pointer) is not none { bench.revert() }
 }
 
+pub fn put_back() {
+  if @hold is some(hold) { cancel(hold.start.pointer) }
+}
+
 // Two taps on a span are just two plucks.
 pub fn double_click(touch: Touch) {
   match grasp_at(touch) {

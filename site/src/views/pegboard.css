@@ -49,3 +49,4 @@ text { text-anchor: middle; font-weight: 700; fill: var(--ink) }
 .peg .reach { fill: transparent; transition: fill 0.12s }
 .peg:hover .reach { fill: #fff5 }
 .peg.lit .reach { fill: #fff6; stroke: #fff; stroke-width: 2 }
+.peg:focus-visible .reach { fill: #fff6; stroke: #10332e; stroke-width: 3 }

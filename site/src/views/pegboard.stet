@@ -2,6 +2,7 @@
 import ../rules/geometry { Point }
 import ../rules/peg { Peg, board_height, board_width }
 import ../state/bench
+import ../state/editing
 import ../state/hands { Touch }
 import ../state/ringing
 import ./drawing { band_path, blur_path, hue_of, label_places }
@@ -91,12 +92,32 @@ view Label(string: BandString, place: Point) {
   </g>
 }
 
+fn press_on_peg(id: Int, event: KeyEvent) {
+  distance = if event.shift { 1.0 } else { 10.0 }
+  match event.key {
+    "ArrowLeft" => editing.nudge_peg(id, Point(-distance, 0.0))
+    "ArrowRight" => editing.nudge_peg(id, Point(distance, 0.0))
+    "ArrowUp" => editing.nudge_peg(id, Point(0.0, -distance))
+    "ArrowDown" => editing.nudge_peg(id, Point(0.0, distance))
+    "Delete" | "Backspace" => editing.remove_peg(id)
+    else => return
+  }
+
+  event.prevent_default()
+}
+
 view PegHead(peg: Peg) {
+  live is_holding = bench.board.band.touches(peg.id)
+
   <g
     class="peg"
     id="peg-{peg.id}"
+    tabindex="0"
+    role="button"
+    aria-label="Peg {peg.id}, {if @is_holding { "holding the band" } else { "loose" }}"
+    on.keydown={press_on_peg(peg.id, event)}
     class.lit={hands.is_on_peg(peg.id)}
-    class.holding={bench.board.band.touches(peg.id)}
+    class.holding={@is_holding}
     transform="translate({peg.center.x} {peg.center.y})"
   >
     <circle class="reach" r={hands.peg_reach}/>

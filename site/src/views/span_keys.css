@@ -1,6 +1,7 @@
 .keys { display: flex; gap: 5px; padding: 3px 3px 6px; overflow-x: auto }
 
 .key {
+  position: relative;
   flex: 1 0 3.9rem;
   display: flex;
   flex-direction: column;

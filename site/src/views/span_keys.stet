@@ -2,18 +2,19 @@
 import ../rules/note { Note }
 import ../rules/strings { BandString }
 import ../state/bench
+import ../state/keyboard
 import ../state/ringing
 import ./drawing { hue_of }
 
 pub view SpanKeys() {
   <div class="keys" role="group" aria-label="Spans, from low to high">
     for i, string in bench.low_to_high key i {
-      <SpanKey string={string} longest={bench.low_to_high[0].length()}/>
+      <SpanKey string={string} longest={bench.low_to_high[0].length()} place={i}/>
     }
   </div>
 }
 
-view SpanKey(string: BandString, longest: F64) {
+view SpanKey(string: BandString, longest: F64, place: Int) {
   // A key sounds as it goes down. A click with no count comes from the keyboard.
   <button
     class="plain key"
@@ -22,6 +23,7 @@ view SpanKey(string: BandString, longest: F64) {
     on.pointerdown={if event.button == 0 { ringing.pluck(string) }}
     on.click={if event.click_count == 0 { ringing.pluck(string) }}
   >
+    if keyboard.pluck_keys.get(place) is some(keys) { <span class="key-cap">{keys}</span> }
     <strong>{string.note.name()}</strong>
     <small class="cents" class.sour={not string.note.is_in_tune()}>{tuning_of(string.note)}</small>
     <span class="bar" style.width="{(100.0 * string.length() / longest).round()}%"></span>

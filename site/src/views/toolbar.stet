@@ -5,6 +5,7 @@ import ../rules/peg { board_height, board_width }
 import ../rules/shapes { Shape }
 import ../state/bench
 import ../state/editing
+import ../state/keyboard
 import ../state/sharing
 import ./drawing { band_path }
 
@@ -49,6 +50,14 @@ pub view Toolbar() {
       on.click={await sharing.copy_link()}
     >
       <Icon name={icons.link}/>
+    </button>
+    <button
+      class="ghost icon"
+      aria-label="Help"
+      data-tip="How to play"
+      on.click={keyboard.set_help_open(true)}
+    >
+      <Icon name={icons.circle_question_mark}/>
     </button>
     <tooltips.Tooltips/>
   </div>

@@ -2,6 +2,7 @@ import icons { Icon }
 import ../rules/note { letter_of }
 import ../rules/scale { Degree }
 import ../state/bench
+import ../state/keyboard
 import ../state/tuning
 
 pub view TuningPanel() {
@@ -53,5 +54,6 @@ view Pad(degree: Degree) {
   >
     <strong>{@chord.symbol()}</strong>
     <small>{degree.numeral}</small>
+    <span class="key-cap">{keyboard.chord_keys[Int(degree)]}</span>
   </button>
 }

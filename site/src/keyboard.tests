@@ -1,0 +1,55 @@
+import test_tabs { css, open_tab, role, wait }
+import ./audio/speaker { Speaker }
+import ./player { SilentSpeaker, first_labels, heard, hold_along, labels, route, text_of }
+
+with test_tabs, Speaker = SilentSpeaker {}
+
+test "the number keys pluck from low to high, once for each press" {
+  tab = open_tab("/")
+  tab.press("1")
+  tab.press("7")
+  tab.key_down("6")
+  tab.key_repeat("6")
+  expect heard() == [131, 391]
+}
+
+test "a letter chooses a chord, and the usual keys undo and redo it" {
+  tab = open_tab("/")
+  tab.press("y")
+  wait(1s)
+  tab.press("ctrl+z")
+  expect labels(tab) == first_labels
+  tab.press("ctrl+shift+z")
+  expect text_of(tab, ".symbol") == "Am/C"
+}
+
+test "the arrows push a peg into the band, and it can't be deleted until it's free again" {
+  tab = open_tab("/")
+  tab.focus("Peg 11, loose")
+  for _ in 0..4 { tab.press("up") }
+  tab.press("shift+right")
+  tab.press("delete")
+  expect tab.attribute(css("#peg-11"), "transform") == "translate(341 515)"
+  expect route(tab) == "1 2 3 4 5 6 11"
+  tab.press("down")
+  tab.press("delete")
+  expect tab.count(css(".peg")) == 10 and labels(tab) == first_labels
+}
+
+test "Escape calls off a drag, and the rest of that drag does nothing" {
+  tab = open_tab("/")
+  hold_along(tab, [(560.0, 220.0), (560.0, 400.0)])
+  expect labels(tab) != first_labels
+  tab.press("escape")
+  tab.point_at(css("#board"), 500.0, 400.0)
+  tab.pointer_up()
+  expect labels(tab) == first_labels and tab.is_disabled("Undo")
+}
+
+test "the help opens and closes" {
+  tab = open_tab("/")
+  tab.click("Help")
+  expect tab.has_text(role(:dialog), "Call off a drag")
+  tab.click("Close")
+  expect not tab.is_visible(role(:dialog))
+}

@@ -1,0 +1,67 @@
+// The keyboard's shortcuts. One list feeds both the keys and the help.
+import widgets/shortcuts { Command, Keys }
+import ../rules/scale { Degree }
+import ./bench
+import ./editing
+import ./hands
+import ./picking
+import ./ringing
+import ./tuning
+
+pub type Order =
+  | pluck(place: Int)
+  | chord(Degree)
+  | strum
+  | play
+  | tune_up
+  | add_peg
+  | undo
+  | redo
+  | put_back
+  | help
+
+pub const pluck_keys: List<Keys> = ["1", "2", "3", "4", "5", "6", "7", "8", "9", "0"]
+pub const chord_keys: List<Keys> = ["q", "w", "e", "r", "t", "y"]
+
+pub const listed_commands: List<Command<Order>> = [
+  Command { id: :strum, label: "Strum", keys: "s" },
+  Command { id: :play, label: "Play or stop", keys: "p" },
+  Command { id: :tune_up, label: "Tune up", keys: "u" },
+  Command { id: :add_peg, label: "Add a peg", keys: "a" },
+  Command { id: :undo, label: "Undo", keys: "mod+z" },
+  Command { id: :redo, label: "Redo", keys: "mod+shift+z" },
+  Command { id: :put_back, label: "Call off a drag", keys: "escape" },
+  Command { id: :help, label: "Show this help", keys: "?" },
+]
+
+// Escape is left to the menus unless there's a drag to call off.
+live commands = listed_commands.filter(command => command.id != :put_back or bench.is_held)
+  + List.filled_by(pluck_keys.size, i => Command {
+    id: Order.pluck(i),
+    label: "Pluck",
+    keys: pluck_keys[i],
+  })
+  + Degree.all.map(it => Command { id: Order.chord(it), label: "Tune", keys: chord_keys[Int(it)] })
+
+var listener = shortcuts.Listener()
+pub var is_help_open = false
+
+pub fn set_help_open(is_open: Bool) { @is_help_open = is_open }
+
+pub fn press(event: KeyEvent) {
+  order = @listener.press(event, @commands) else return
+  if event.repeat and order is not (:undo | :redo) { return }
+
+  match order {
+    :pluck(place) => if bench.low_to_high.get(place) is some(string) { ringing.pluck(string) }
+    :chord(degree) => tuning.tune_to(degree)
+    :strum => picking.strum()
+    :play => picking.toggle()
+    :tune_up => tuning.tune_up()
+    :add_peg => editing.add_peg(bench.resting.roomiest_place())
+    :undo => bench.undo()
+    :redo => bench.redo()
+    :put_back => hands.put_back()
+    :help => @is_help_open = true
+  }
+}

@@ -1,0 +1,40 @@
+import widgets/dialog
+import widgets/shortcuts
+import ../state/keyboard
+
+pub view Help(on.close) {
+  <dialog.Dialog class="help" aria-label="How to play" on.close={on.close()}>
+    <header>
+      <h2>"How to play"</h2>
+      <button on.click={on.close()}>"Close"</button>
+    </header>
+    <div class="columns">
+      <div class="wide stack">
+        <Tip title="Pluck.">"Tap a span, pull it and let go, or swipe across several."</Tip>
+        <Tip title="Retune.">
+          "Drag a peg. A shorter span sounds higher, and a tighter band raises every span at once."
+        </Tip>
+        <Tip title="Split a span.">
+          "Push a loose peg into it, or pull the band over a peg and let go."
+        </Tip>
+        <Tip title="Join two spans.">
+          "Slide their peg until the band runs straight and slips free. Or pull the band out behind the peg, and carry it back over the top."
+        </Tip>
+        <Tip title="Change the pegs.">
+          "Double-click the board to add one, or a loose peg to take it out."
+        </Tip>
+        <Tip title="Make a song.">"Press Play, and then try the chords I, V, vi and IV."</Tip>
+      </div>
+      <div class="stack">
+        <p>
+          "The number keys pluck, and Q to Y choose the chords. Tab to a peg, and the arrows move it, finely with Shift. Delete takes it out."
+        </p>
+        <shortcuts.Sheet commands={keyboard.listed_commands}/>
+      </div>
+    </div>
+  </dialog.Dialog>
+}
+
+view Tip(title: Str, children: view()) {
+  <p><strong>"{title} "</strong>children()</p>
+}
