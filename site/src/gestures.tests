@@ -82,3 +82,12 @@ test "while one finger holds a peg, a second strums and can't take another" {
   tab.finger_up()
   expect route(tab) == "1 2 3 5 6"
 }
+
+test "on a phone the box stands on end, fits the screen and still follows the pointer" {
+  tab = open_tab("/")
+  tab.resize(360, 740)
+  expect tab.attribute(css("#board"), "viewBox") == "0 0 600 900"
+  expect not tab.overflows_horizontally(css("html"))
+  drag_along(tab, [(555.0, 340.0), (440.0, 340.0)])
+  expect route(tab) == "1 2 3 4 5 6 11"
+}

@@ -25,6 +25,7 @@
 }
 
 text { text-anchor: middle; font-weight: 700; fill: var(--ink) }
+.in-hole { fill: #f3d9ae; font-family: var(--font-heading); dominant-baseline: central }
 
 .band { fill: none; stroke-linejoin: round }
 .blur { fill: var(--rubber); opacity: 0.35 }

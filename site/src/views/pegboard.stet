@@ -5,6 +5,7 @@ import ../state/bench
 import ../state/editing
 import ../state/hands { Touch }
 import ../state/ringing
+import ../state/screen
 import ./drawing { band_path, blur_path, hue_of, label_places }
 import ./lid { Lid }
 import ../rules/strings { BandString }
@@ -14,10 +15,10 @@ pub view Pegboard() {
 
   <div class="box">
     <div class="surface">
-      <Lid width={board_width} height={board_height}/>
+      <Lid width={screen.size.x} height={screen.size.y}/>
       <svg
         id="board"
-        viewBox="0 0 {board_width} {board_height}"
+        viewBox="0 0 {screen.size.x} {screen.size.y}"
         role="group"
         aria-label="Pegboard"
         class.held={bench.is_held}
@@ -34,21 +35,48 @@ pub view Pegboard() {
             <stop offset="1" stop-color="#000" stop-opacity="0.3"/>
           </radialGradient>
         </defs>
-        <RubberBand/>
-        for i, string in bench.in_band_order key i {
-          <Label string={string} place={@places[i]}/>
-        }
-        for peg in bench.board.pegs {
-          <PegHead peg={peg}/>
-        }
+        <ChordInHole/>
+        <g transform={screen.flip}>
+          <RubberBand/>
+          for i, string in bench.in_band_order key i {
+            <Label string={string} place={@places[i]}/>
+          }
+          for peg in bench.board.pegs {
+            <PegHead peg={peg}/>
+          }
+        </g>
       </svg>
     </div>
   </div>
 }
 
 fn touch_of(event: PointerEvent) -> Touch {
-  place = Point(event.x, event.y) * (board_width / event.width)
+  place = screen.flipped(Point(event.x, event.y) * (screen.size.x / event.width))
   Touch { pointer: event.id, place, milliseconds: event.time_stamp, is_finger: event.touch }
+}
+
+// This repeats the chord card, which a phone has no room to show beside the board.
+view ChordInHole() {
+  live symbol = bench.harmony?.symbol() else ""
+
+  <text
+    class="in-hole"
+    x={screen.size.x / 2.0}
+    y={screen.size.y / 2.0}
+    font-size={min(44, 180 / max(@symbol.char_count(), 1))}
+    aria-hidden="true"
+  >
+    {@symbol}
+  </text>
+  <text
+    class="in-hole"
+    x={screen.size.x / 2.0}
+    y={screen.size.y / 2.0 + 30.0}
+    font-size="13"
+    aria-hidden="true"
+  >
+    {bench.harmony?.additions() else ""}
+  </text>
 }
 
 view RubberBand() {
@@ -73,7 +101,7 @@ view RubberBand() {
 view Label(string: BandString, place: Point) {
   <g
     class="label"
-    transform="translate({place.x} {place.y}) scale({1.0 + 0.4 * ringing.loudness_of(string)})"
+    transform="translate({place.x} {place.y}) {screen.flip} scale({1.0 + 0.4 * ringing.loudness_of(string)})"
     on.pointerdown={
       event.stop_propagation()
       ringing.pluck(string)
@@ -94,11 +122,12 @@ view Label(string: BandString, place: Point) {
 
 fn press_on_peg(id: Int, event: KeyEvent) {
   distance = if event.shift { 1.0 } else { 10.0 }
+  (right, down) = (screen.flipped(Point(distance, 0.0)), screen.flipped(Point(0.0, distance)))
   match event.key {
-    "ArrowLeft" => editing.nudge_peg(id, Point(-distance, 0.0))
-    "ArrowRight" => editing.nudge_peg(id, Point(distance, 0.0))
-    "ArrowUp" => editing.nudge_peg(id, Point(0.0, -distance))
-    "ArrowDown" => editing.nudge_peg(id, Point(0.0, distance))
+    "ArrowLeft" => editing.nudge_peg(id, -right)
+    "ArrowRight" => editing.nudge_peg(id, right)
+    "ArrowUp" => editing.nudge_peg(id, -down)
+    "ArrowDown" => editing.nudge_peg(id, down)
     "Delete" | "Backspace" => editing.remove_peg(id)
     else => return
   }
@@ -124,6 +153,6 @@ view PegHead(peg: Peg) {
     <circle class="cast" cx="3" cy="5" r="12"/>
     <circle class="head" r="11"/>
     <circle r="11" fill="url(#shine)"/>
-    <text y="4">{peg.id}</text>
+    <text y="4" transform={screen.flip}>{peg.id}</text>
   </g>
 }
