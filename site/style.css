@@ -12,8 +12,8 @@
   --background: light-dark(#fff, #10241f);
   --card: light-dark(#fff, #142b27);
   --popover: light-dark(#fff, #142b27);
-  --secondary: light-dark(#eee, #25453f);
-  --accent: light-dark(#eee, #25453f);
+  --secondary: light-dark(#eee, #213f3a);
+  --accent: light-dark(#eee, #213f3a);
   --muted-foreground: light-dark(#555, #b4c9c1);
 }
 

@@ -9,3 +9,22 @@ test "the page opens on a shoebox that's tuned to C major seventh" {
   expect tab.texts(css(".route")) == ["1 › 2 › 3 › 4 › 5 › 6"]
   expect tab.count(css(".peg")) == 11 and tab.count(css(".peg.holding")) == 6
 }
+
+// The band is 2202 long, of the 8000 that it can take, and its spans are 604, 404, 320, 302, 240
+// and 202.
+test "the gauge and the keys' bars are drawn from the band's real lengths" {
+  tab = open_tab("/")
+  expect tab.texts(css(".stretch")) == ["13.8× stretch"]
+  gauge = tab.bounding_box(css(".gauge span")).width / tab.bounding_box(css(".gauge")).width
+  expect gauge.is_near(0.275, 0.002)
+  bars = tab.bounding_boxes(css(".bar"))
+  expect bars.map(bar => (100.0 * bar.width / bars[0].width).round())
+    == [100.0, 67.0, 53.0, 50.0, 40.0, 33.0]
+}
+
+test "nothing that's pressed at random breaks the page" {
+  set_time_limit(120s)
+  tab = open_tab("/")
+  tab.run_random_steps(60)
+  expect tab.count(css(".key")) >= 2
+}

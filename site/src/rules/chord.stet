@@ -95,11 +95,12 @@ pub fn Chord.in_words(self) -> Text {
 
   var words = "{letter_of(@root)} {@kind.words}"
   if @bass != @root { words += " over {letter_of(@bass)}" }
-  if not @added.is_empty() {
-    words += ", with {@added.map(step => letter_of(@root + step)).join(" and ")} added"
+  match @added.map(step => letter_of(@root + step)) {
+    [] => words
+    [only] => "{words}, with {only} added"
+    [first, second] => "{words}, with {first} and {second} added"
+    else => "{words}, with {@added.size} notes added"
   }
-
-  words
 }
 
 table interval_name(semitones: Int) -> Str {

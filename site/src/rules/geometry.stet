@@ -53,6 +53,11 @@ pub fn Line.distance_to(self, point: Point) -> F64 {
   @point_at(@fraction_nearest(point)).distance_to(point)
 }
 
+// Whether two lines have the same ends, in either order.
+pub fn Line.coincides_with(self, other: Line) -> Bool {
+  [@start, @end].all(end => min(end.distance_to(other.start), end.distance_to(other.end)) < 1e-6)
+}
+
 // Whether someone walking along the line has the point on their right.
 pub fn Line.has_on_right(self, point: Point) -> Bool { (@end - @start).cross(point - @start) > 0.0 }
 

@@ -25,6 +25,16 @@ pub fn strings_of(band: Band) -> List<BandString> {
   })
 }
 
+// Where several turns of the band lie on top of each other, the player sees and plays one string.
+pub fn distinct(strings: [BandString]) -> List<BandString> {
+  var kept = List<BandString>()
+  for string in strings {
+    if not kept.any(other => other.span.line.coincides_with(string.span.line)) { kept.push(string) }
+  }
+
+  kept
+}
+
 fn end_id(contact: Contact) -> Int {
   :peg(id) = contact.post else return 0
   if contact.turn == :clockwise { 2 * id } else { 2 * id + 1 }

@@ -152,7 +152,7 @@ fn let_band_go() {
 fn strum(last: Touch, now: Touch) {
   stroke = Line { start: last.place, end: now.place }
   speed = stroke.length() / max(now.milliseconds - last.milliseconds, 4.0)
-  for string in bench.in_band_order {
+  for string in bench.low_to_high {
     if string.span.line.crosses(stroke) {
       pluck_at(string, now.place, min(0.45 + 0.2 * speed, 1.0))
     }

@@ -34,3 +34,13 @@ dd { margin: 0; font-variant-numeric: tabular-nums }
 .stretch { display: flex; align-items: center; gap: 0.6rem }
 .gauge { flex: 1; height: 7px; border-radius: 4px; background: #e6d7ba }
 .gauge span { display: block; height: 100%; border-radius: inherit; background: var(--rubber) }
+
+/* Below the board, the controls matter more, and the sound hole already names the chord. */
+@media (max-width: 860px) {
+  .tag { order: 1 }
+}
+
+@media (max-height: 720px) {
+  .tag { padding-block: 0.2rem 0.6rem }
+  .route { height: 1.5em }
+}

@@ -1,4 +1,4 @@
-// Works out where the band and its labels are drawn.
+// Works out how the band is drawn.
 import ../rules/band { Band, Contact }
 import ../rules/board { Board }
 import ../rules/geometry { Line, Point }
@@ -6,9 +6,6 @@ import ../rules/note { Note }
 import ../rules/peg { Peg, nearest_on_board, solid_radius }
 import ../rules/strings { strings_of }
 import ../state/ringing { Wave }
-
-// A label that's this far from everything else is as well placed as it can be.
-const label_room = 26.0
 
 // Notes that are a fifth apart get neighboring colors, so a sweet chord looks calm.
 pub fn hue_of(note: Note) -> Int { (note.number * 7 + 3).floor_mod(12) * 30 }
@@ -76,32 +73,4 @@ fn arc_around(contact: Contact, start: Point) -> Text {
   }
 
   path
-}
-
-// Each label goes beside the middle of its span, unless there's more room somewhere else along it.
-pub fn label_places(board: Board) -> List<Point> {
-  lines = board.band.spans().map(span => span.line)
-  var places = List<Point>()
-  for line in lines {
-    best = places_beside(line).min_by(place => -room_at(place, board, lines, places))
-    places.push(best else panic("a span has places beside it"))
-  }
-
-  places
-}
-
-fn places_beside(line: Line) -> List<Point> {
-  // A label is wider than it's tall, so it stands further from a steep span.
-  aside = line.direction().turned() * (label_room + 1.0 + 9.0 * line.direction().y.abs())
-  [0.5, 0.35, 0.65, 0.2, 0.8].flat_map(fraction => {
-    [line.point_at(fraction) - aside, line.point_at(fraction) + aside].map(nearest_on_board)
-  })
-}
-
-fn room_at(place: Point, board: Board, lines: [Line], labels: [Point]) -> F64 {
-  var room = label_room
-  for line in lines { room = min(room, line.distance_to(place)) }
-  for peg in board.pegs { room = min(room, peg.center.distance_to(place) - 16.0) }
-  for label in labels { room = min(room, label.distance_to(place) - label_room) }
-  room
 }

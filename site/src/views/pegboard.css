@@ -18,6 +18,7 @@
   display: block;
   width: 100%;
   overflow: visible;
+  cursor: crosshair;
   touch-action: none;
   user-select: none;
   -webkit-user-select: none;
@@ -33,6 +34,7 @@ text { text-anchor: middle; font-weight: 700; fill: var(--ink) }
 .edge { stroke: #9c2517 }
 .rubber { stroke: var(--rubber) }
 
+.thread { stroke: #fff6e3; stroke-width: 2 }
 .label { cursor: pointer }
 .label rect { stroke: #5b3c1e66 }
 .label text { font-size: 16px }
@@ -43,7 +45,6 @@ text { text-anchor: middle; font-weight: 700; fill: var(--ink) }
 .holding .head { fill: #1f5d55; stroke: #10332e }
 .holding text { fill: var(--paper) }
 
-#board { cursor: crosshair }
 .reach { cursor: grab }
 #board.held, .held .reach { cursor: grabbing }
 .peg { cursor: grab; outline: none }

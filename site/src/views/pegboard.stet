@@ -6,12 +6,13 @@ import ../state/editing
 import ../state/hands { Touch }
 import ../state/ringing
 import ../state/screen
-import ./drawing { band_path, blur_path, hue_of, label_places }
+import ./drawing { band_path, blur_path, hue_of }
 import ./lid { Lid }
+import ./tags { tags_on }
 import ../rules/strings { BandString }
 
 pub view Pegboard() {
-  live places = label_places(bench.board)
+  live tags = tags_on(bench.board)
 
   <div class="box">
     <div class="surface">
@@ -37,9 +38,12 @@ pub view Pegboard() {
         </defs>
         <ChordInHole/>
         <g transform={screen.flip}>
+          for i, tag in @tags key i {
+            <line class="thread" x1={tag.knot.x} y1={tag.knot.y} x2={tag.place.x} y2={tag.place.y}/>
+          }
           <RubberBand/>
-          for i, string in bench.in_band_order key i {
-            <Label string={string} place={@places[i]}/>
+          for i, tag in @tags key i {
+            <Label string={tag.string} place={tag.place}/>
           }
           for peg in bench.board.pegs {
             <PegHead peg={peg}/>

@@ -14,4 +14,4 @@ h2 { margin: 0.2rem 0 0; font: 500 0.85rem var(--font-sans); color: #d9e8dd }
 .pad .key-cap { top: auto; bottom: 0.3rem }
 .pad strong { font: 700 1.1rem / 1.3 var(--font-heading) }
 .pad small { color: inherit; opacity: 0.7 }
-.sounding { border-color: #f0a63c; background: #f0a63c26; color: #ffd391 }
+.sounding { background: #f0a63c26; color: #ffd391; box-shadow: inset 0 0 0 2px #f0a63c }
