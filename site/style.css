@@ -15,6 +15,7 @@
   --secondary: light-dark(#eee, #213f3a);
   --accent: light-dark(#eee, #213f3a);
   --muted-foreground: light-dark(#555, #b4c9c1);
+  --input: light-dark(#777, #7f9a92);
 }
 
 /* The box sits on a green cutting mat. */

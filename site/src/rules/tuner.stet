@@ -10,22 +10,31 @@ import ./sliding { next_place, step_pegs, stride }
 
 pub type Goal = nearest_notes | chord(root: Int, kind: Kind)
 
-// In semitones, so this is two cents.
-const tolerance = 0.02
+// These are in semitones. The tuner aims for the first, and settles for the second in a tangle,
+// where spans share so many pegs that they can't all be tuned at once.
+const exact = 0.02
+const passable = 0.3
 
-const most_steps = 250
+// An attempt is given up after this many steps without getting any closer.
+const patience = 40
 
-// The pegs may have no room to reach the closest notes, so the tuner goes on to try notes that are
-// about this many semitones away.
-const shifts = [0.0, 1.0, -1.0, 2.0, -2.0, 4.0, 6.0]
+// The pegs may not be able to reach the closest notes, so the tuner goes on to try notes that are
+// about this many semitones away. A fraction moves some of the notes and leaves the others.
+const shifts = [0.0, 0.3, -0.3, 0.6, -0.6, 1.2, -1.2, 2.1, -2.1, 4.0]
 
-// Returns each board along the way, or none if the pegs can't get there.
+// The boards along the way, and how far out the worst span is on the last of them.
+data Attempt { boards: List<Board>, error: F64 }
+
+// Returns each board along the way, or none if the pegs can't get near.
 pub fn tune(board: Board, goal: Goal) -> List<Board>? {
+  var best: List<Board>? = none, least_error = passable
   for shift in shifts {
-    if approach(board, goal, shift) is some(boards) { return boards }
+    attempt = approach(board, goal, shift)
+    if attempt.error <= exact { return attempt.boards }
+    if attempt.error < least_error { (best, least_error) = (attempt.boards, attempt.error) }
   }
 
-  none
+  best
 }
 
 // Tuning each chord from the last would slowly wear the band's shape away. So this works out the
@@ -33,6 +42,8 @@ pub fn tune(board: Board, goal: Goal) -> List<Board>? {
 pub fn retune(board: Board, home: Board, goal: Goal) -> List<Board>? {
   planned = try (try tune(home, goal)).last()
   boards = glide(board, planned.pegs)
+
+  if boards[boards.size - 1].looks_like(planned) { return boards }
 
   // If something got in the pegs' way, they're tuned from where they stopped.
   boards + (try tune(boards[boards.size - 1], goal))
@@ -49,28 +60,41 @@ fn glide(start: Board, places: [Peg]) -> List<Board> {
   var boards: List<Board> = [start]
   for done in 1..=steps {
     moves = paths.map(((id, path)) => Peg { id, center: path.point_at(F64(done) / F64(steps)) })
-    boards.push(step_pegs(boards[boards.size - 1], moves) else break)
+
+    // The last step goes to the very places, so that rounding doesn't leave a peg just short.
+    boards.push(
+      step_pegs(boards[boards.size - 1], if done == steps { places } else { moves }) else break
+    )
   }
 
   boards
 }
 
-fn approach(start: Board, goal: Goal, shift: F64) -> List<Board>? {
+fn approach(start: Board, goal: Goal, shift: F64) -> Attempt {
   var boards: List<Board> = [start], notes = List<Int>()
-  for _ in 0..most_steps {
+  var least_error = F64.infinity(), best_size = 1
+  while least_error > exact and boards.size < best_size + patience {
     board = boards[boards.size - 1]
     heights = pitch.frequencies(board.band).map(height_of)
 
     // The notes are chosen at the start, and again whenever spans have split or joined.
     if notes.size != heights.size {
-      notes = try choose_notes(heights.map(it => it + shift), goal)
+      notes = choose_notes(heights.map(it => it + shift), goal) else break
     }
 
-    if heights.size.all_below(i => heights[i].is_near(F64(notes[i]), tolerance)) { return boards }
-    boards.push(try step_toward(board, notes))
+    error = worst_error(heights, notes)
+    if error < least_error - 0.001 { (least_error, best_size) = (error, boards.size) }
+    boards.push(step_toward(board, notes) else break)
   }
 
-  none
+  boards.truncate(best_size)
+  Attempt { boards, error: least_error }
+}
+
+fn worst_error(heights: [F64], notes: [Int]) -> F64 {
+  var worst = 0.0
+  for i, height in heights { worst = max(worst, (height - F64(notes[i])).abs()) }
+  worst
 }
 
 // Gives each span a note near its height. This is none if there are too few spans for the chord.
@@ -113,7 +137,8 @@ fn step_toward(board: Board, notes: [Int]) -> Board? {
       if span.to == :peg(peg.id) { pull -= excess }
     }
 
-    pegs[place].center = next_place(pegs, peg, peg.center + pull * 0.25)
+    turns = max(spans.count(span => span.from == :peg(peg.id)), 1)
+    pegs[place].center = next_place(pegs, peg, peg.center + pull * (0.35 / F64(turns)))
   }
 
   step_pegs(board, pegs)

@@ -46,3 +46,16 @@ test "a chord has the same notes whichever chord came before it" {
   roundabout = retuned(retuned(home, home, :chord(each(0..12), :minor)), home, :chord(7, :major))
   expect notes_of(roundabout).map(note => note.number) == notes_of(direct).map(note => note.number)
 }
+
+test "wherever one peg is dragged, the band can be tuned up" {
+  var rng = random.new(1)
+  for _ in 0..100 {
+    target = Point(30.0 + rng.float() * 840.0, 30.0 + rng.float() * 540.0)
+    board = tuned(slide_peg(Shape.shoebox.board(), rng.below(11) + 1, target), :nearest_notes)
+    expect notes_of(board).all(note => note.cents.abs() <= 30)
+
+    // A straight and a crossed span between the same two pegs always differ by a few cents.
+    posts = board.band.contacts.map(contact => contact.post)
+    if Set.of(posts).size == posts.size { expect notes_of(board).all(note => note.is_in_tune()) }
+  }
+}

@@ -17,7 +17,11 @@ pub fn chord_on(degree: Degree) -> Chord { degree.chord_in(@tonic, @has_sevenths
 
 pub fn tune_up() {
   if bench.is_held { return }
-  slide_through(tuner.tune(bench.resting, :nearest_notes))
+  found = tuner.tune(bench.resting, :nearest_notes)
+  slide_through(found)
+  if found is not none and not bench.is_in_tune {
+    toasts.show("That's as close as this shape can get.")
+  }
 }
 
 pub fn tune_to(degree: Degree) {
@@ -35,9 +39,7 @@ pub fn tune_to(degree: Degree) {
 
 fn slide_through(take found: List<Board>?) {
   boards = found else {
-    toasts.show(
-      "The pegs have no room to get there. Try a simpler shape, or move it in from the edge."
-    )
+    toasts.show("The pegs can't get there. Untangle the band a little, or give it more room.")
     return
   }
 
