@@ -30,12 +30,14 @@ fn enqueue(command: Command) {
 
   if @is_unavailable { return }
   context = @audio else return
-  if context.state != :running { wake(context) }
+  wake(context)
   @waiting.push(command)
 }
 
 action wake(context: AudioContext) {
   restart if running
+
+  if context.state == :running { return }
 
   // If the browser isn't ready to allow sound, the next pluck asks again.
   await context.resume() catch _ {}
@@ -45,6 +47,11 @@ task deliver {
   run while @audio is not none
 
   context = @audio else return
+
+  // A phone allows sound only as a finger lifts, and most plucks come before that.
+  document.on_pointerup(_ => wake(context))
+  document.on_click(_ => wake(context))
+
   rate = context.sample_rate
   var (node, synth) = await sound.keep(context, () => Synth(rate), Synth.fill, channels: 2) else {
     @is_unavailable = true
