@@ -91,3 +91,20 @@ test "on a phone the box stands on end, fits the screen and still follows the po
   drag_along(tab, [(555.0, 340.0), (440.0, 340.0)])
   expect route(tab) == "1 2 3 4 5 6 11"
 }
+
+test "a pull that would leave the band on one peg is undone" {
+  tab = open_tab("/#300x300_500x300-1c180_2c180")
+  drag_along(tab, [(450.0, 286.0), (560.0, 240.0), (560.0, 300.0), (400.0, 300.0)])
+  expect tab.is_visible("The band needs two pegs to hold it, so that pull was undone.")
+  expect route(tab) == "1 2"
+}
+
+test "the band can be grabbed again while it's still springing back" {
+  tab = open_tab("/")
+  hold_along(tab, [(600.0, 518.0), (600.0, 590.0), (40.0, 590.0)])
+  tab.pointer_up()
+  wait(50ms)
+  expect route(tab).contains("you")
+  drag_along(tab, [(785.0, 300.0), (846.0, 256.0)])
+  expect route(tab) == "1 2 3 4 5 10 6"
+}

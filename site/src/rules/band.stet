@@ -134,7 +134,6 @@ pub fn Band.hand_over(edit self, index: Int, contact: Contact) {
 pub fn Band.unhand(edit self, index: Int) -> Bool {
   require 0 <= index < @contacts.size, not @contacts[index].is_peg()
   claim if result { @route() == without(old @route(), index) }
-
   claim if not result { identical(self, old self) }
 
   if @contacts.size == 2 { return false }

@@ -38,6 +38,15 @@ fn have_room(pegs: [Peg]) -> Bool {
 pub fn Board.of(take pegs: List<Peg>, take band: Band) -> Board? {
   claim if result is some(board) { identical(board.pegs, pegs) and identical(board.band, band) }
 
+  // No board is refused that keeps the rules.
+  claim (result is not none)
+    == (have_room(pegs)
+      and not (band.length() > longest_band)
+      and (every contact in band.contacts { is_supported(contact, pegs) })
+      and (every span in band.spans() {
+        every peg in pegs { is_clear(span, peg) }
+      }))
+
   if not have_room(pegs) or band.length() > longest_band { return none }
   if not band.contacts.all(contact => is_supported(contact, pegs)) { return none }
   if not band.spans().all(span => pegs.all(peg => is_clear(span, peg))) { return none }

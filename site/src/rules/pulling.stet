@@ -10,8 +10,7 @@ import ./sliding { gains_on, stride }
 // A pinch stays this far from the center of every peg. Above one, the band is held this wide open.
 pub const finger_room = wrap_radius + step
 
-// The fingers rise over a peg that's this near, and come down again when they're this far beyond
-// it.
+// These are how far from a peg's center the fingers rise to pass over it, and come down again.
 const lift_radius = finger_room + 1.0
 const landing_radius = finger_room + 7.0
 
