@@ -9,13 +9,11 @@
   --ink: #33241a;
   --faint-ink: #6f5a48;
   --rubber: #dc432e;
-  --background: light-dark(#fff, #10241f);
-  --card: light-dark(#fff, #142b27);
-  --popover: light-dark(#fff, #142b27);
-  --secondary: light-dark(#eee, #213f3a);
-  --accent: light-dark(#eee, #213f3a);
-  --muted-foreground: light-dark(#555, #b4c9c1);
-  --input: light-dark(#777, #7f9a92);
+  --background: light-dark(#fff, #0c1c19);
+  --card: light-dark(#fff, #0c1c19);
+  --popover: light-dark(#fff, #0c1c19);
+  --secondary: light-dark(#eee, #16322d);
+  --accent: light-dark(#eee, #16322d);
 }
 
 /* The box sits on a green cutting mat. */
@@ -58,7 +56,7 @@ body {
   padding: 0.85rem;
   border: 1px solid #ffffff14;
   border-radius: var(--radius);
-  background: #0c1f1cb3;
+  background: #06120fd9;
 }
 
 .pair { display: grid; grid-template-columns: 1fr 1fr; align-items: center; gap: 0.5rem }
