@@ -108,3 +108,9 @@ test "the band can be grabbed again while it's still springing back" {
   drag_along(tab, [(785.0, 300.0), (846.0, 256.0)])
   expect route(tab) == "1 2 3 4 5 10 6"
 }
+
+test "a dragged peg's span sounds as it reaches a new note" {
+  tab = open_tab("/")
+  hold_along(tab, [(164.0, 487.0), (40.0, 500.0)])
+  expect heard() == [112]
+}

@@ -53,3 +53,11 @@ test "the help opens and closes" {
   tab.click("Close")
   expect not tab.is_visible(role(:dialog))
 }
+
+test "Undo does nothing while the band is being held" {
+  tab = open_tab("/")
+  tab.press("a")
+  hold_along(tab, [(600.0, 518.0), (600.0, 470.0)])
+  tab.press("ctrl+z")
+  expect tab.count(css(".peg")) == 12 and route(tab) == "1 2 3 4 5 6 you"
+}

@@ -13,3 +13,8 @@ test "a ringing span doesn't swing into a peg that's beside it" {
   expect sway(line, wave, []) == 16.0
   expect sway(line, wave, [Peg { id: 1, center: Point(300.0, 120.0) }]).is_near(6.1, 1e-9)
 }
+
+test "an arc sweeps the other way where the band turns counterclockwise" {
+  path = band_path(board_of("300x300_500x300-1a180_2a180"), Map())
+  expect path.starts_with("M 300.0 314.0 L 500.0 314.0 A 14 14 0 0 0 514.0 300.0")
+}
