@@ -1,4 +1,5 @@
 .toolbar { display: flex; flex-wrap: wrap; align-items: center; gap: 0.3rem }
+.toolbar > :global(button:not(.ghost)) { box-shadow: inset 0 0 0 1px #ffffff38 }
 
 .thumbnail {
   width: 3.75rem;
