@@ -33,14 +33,20 @@ pub data Spot { column: Int where 0 <= it <= 20, row: Int where 0 <= it <= 16 }
 
 pub fn Spot.point(self) -> Point { Point(200.0 + 25.0 * F64(@column), 100.0 + 25.0 * F64(@row)) }
 
-// Points along the whole band, worked out by swinging around each post through its bend.
-pub fn outline(board: Board) -> List<Point> {
+// Points along the whole band, worked out by swinging around each post through its bend. They start
+// and end where the band arrives at the contact `first`.
+pub fn outline(board: Board, first: Int = 0) -> List<Point> {
   spans = board.band.spans()
   var points = List<Point>()
-  for i, contact in board.band.contacts {
+  for passed in 0..spans.size {
+    i = (first + passed) % spans.size
+    contact = board.band.contacts[i]
     spoke = spans[board.band.before(i)].line.end - contact.center
-    for part in 0..=32 {
-      angle = contact.turn.sign * contact.bend * F64(part) / 32.0
+
+    // A chord of one radian stays more than 12 from a peg's center.
+    parts = contact.bend.abs().ceil().to_int_clamped(low: 1)
+    for part in 0..=parts {
+      angle = contact.turn.sign * contact.bend * F64(part) / F64(parts)
       points.push(contact.center + spoke * angle.cos() + spoke.turned() * angle.sin())
     }
 
@@ -48,11 +54,11 @@ pub fn outline(board: Board) -> List<Point> {
     expect points[points.size - 1].distance_to(spans[i].line.start) < 1e-6
   }
 
-  points
+  points + [points[0]]
 }
 
-// How many times the band circles each peg. One of these changes whenever the band gets to the
-// other side of a peg, so they show if it has jumped through one between two steps.
+// How many times the band circles each peg. This can compare boards that are any number of steps
+// apart, but misses two strands that jump a peg together. crossings.tests finds those.
 pub fn windings(board: Board) -> List<Int> {
   points = outline(board)
   board.pegs.map(peg => {

@@ -13,14 +13,16 @@ pub const stride = step - 0.5
 // Slides a peg toward the target, around any pegs in its way, for as far as it can go.
 pub fn slide_peg(take start: Board, id: Int, target: Point) -> Board {
   var board = start
-  loop {
-    peg = board.peg(id) else break
-    center = next_place(board.pegs, peg, target)
-    if not gains_on(target, peg.center, center) { break }
-    board = step_pegs(board, [Peg { id, center }]) else break
-  }
-
+  loop { board = slide_once(board, id, target) else break }
   board
+}
+
+// One stride of a slide. This is none once the peg can get no nearer.
+fn slide_once(board: Board, id: Int, target: Point) -> Board? {
+  peg = try board.peg(id)
+  center = next_place(board.pegs, peg, target)
+  if not gains_on(target, peg.center, center) { return none }
+  step_pegs(board, [Peg { id, center }])
 }
 
 pub fn gains_on(target: Point, from: Point, to: Point) -> Bool {

@@ -1,5 +1,20 @@
 import random
+import ./crossings { expect_no_jumps }
 import ./samples { Spot, board_of, pair_text, thicket, triangle, visits, windings }
+
+// Slides a peg, and checks each stride along the way.
+fn checked_slide(start: Board, id: Int, target: Point) -> Board {
+  var boards: List<Board> = [start]
+  loop {
+    boards.push(slide_once(boards[boards.size - 1], id, target) else break)
+  }
+
+  expect_no_jumps(boards)
+
+  slid = slide_peg(start, id, target)
+  expect boards.last() == slid
+  slid
+}
 
 test "a loose peg catches the band from the inside or the outside" {
   expect visits(slide_peg(triangle(), 4, Point(700.0, 300.0))) == [1, 2, 4, 3]
@@ -31,7 +46,7 @@ test "the band winds around a peg until it can stretch no further, and unwinds a
   var board = board_of("40x40_100x100_800x100_800x500_100x500-1c180_2c180")
   var reached = 0
   while reached < 20 {
-    board = slide_peg(board, 1, corners[reached % 4])
+    board = checked_slide(board, 1, corners[reached % 4])
     if board.pegs[0].center != corners[reached % 4] { break }
     reached += 1
   }
@@ -44,7 +59,7 @@ test "the band winds around a peg until it can stretch no further, and unwinds a
 test "no moves get the band to the other side of a peg" (moves: List<(u8, Spot)>) {
   var board = thicket()
   for (number, spot) in moves {
-    board = slide_peg(board, Int(number) % 9 + 1, spot.point())
+    board = checked_slide(board, Int(number) % 9 + 1, spot.point())
     expect windings(board) == windings(thicket())
   }
 }
@@ -55,7 +70,7 @@ test "in a long tangle, the band never jams a peg that has room to move" {
   for _ in 0..60 {
     (id, target) =
       (rng.below(9) + 1, Point(250.0 + rng.float() * 400.0, 100.0 + rng.float() * 400.0))
-    board = slide_peg(board, id, target)
+    board = checked_slide(board, id, target)
     center = board.pegs[id - 1].center
     is_blocked = board.pegs.any(peg => peg.id != id and peg.center.distance_to(center) < 47.0)
     expect center == target or is_blocked or board.band.length() > 7900.0

@@ -1,15 +1,22 @@
 import random
+import ./crossings { expect_no_jumps }
 import ./note { Note }
 import ./samples { board_of, pair_text, triangle, windings }
 import ./shapes { Shape }
 import ./sliding { slide_peg }
 
-fn tuned(board: Board, goal: Goal) -> Board {
-  tune(board, goal)?.last() else panic("it couldn't be tuned")
+// Returns the last of the tuner's boards, after checking each step on the way there.
+fn checked_end(start: Board, found: List<Board>?) -> Board {
+  boards = found else panic("it couldn't be tuned")
+  expect boards[0] == start
+  expect_no_jumps(boards)
+  boards[boards.size - 1]
 }
 
+fn tuned(board: Board, goal: Goal) -> Board { checked_end(board, tune(board, goal)) }
+
 fn retuned(board: Board, home: Board, goal: Goal) -> Board {
-  retune(board, home, goal)?.last() else panic("it couldn't be tuned")
+  checked_end(board, retune(board, home, goal))
 }
 
 fn notes_of(board: Board) -> List<Note> { pitch.frequencies(board.band).map(Note.nearest) }
