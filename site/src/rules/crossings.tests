@@ -8,7 +8,8 @@ import ./band { Contact }
 import ./board { Board }
 import ./geometry { Point }
 import ./peg { Peg }
-import ./samples { board_of, outline, windings }
+import ./pulling { grip_on }
+import ./samples { arcs, board_of, outline, windings }
 
 // The fences are slanted, so that pegs which stand in a column don't share one.
 const fence = Point(0.1379246, -1.0)
@@ -28,7 +29,9 @@ fn fences_crossed(ring: [Point], pegs: [Peg]) -> List<Int> {
       place = fence.cross(peg.center)
       if (start > place) == (end > place) { continue }
       fraction = (place - start) / (end - start)
-      if fence.dot(from + (to - from) * fraction - peg.center) > 0.0 {
+
+      // A fence starts just off its peg's center, since a walk may start right on it.
+      if fence.dot(from + (to - from) * fraction - peg.center) > 1e-6 {
         met.push((fraction, if end > place { peg.id } else { -peg.id }))
       }
     }
@@ -66,8 +69,11 @@ fn fingers_on(board: Board) -> Contact? { board.band.contacts.first_where(it => 
 // A fold that ends in the fingers would cancel itself out. So this walk goes from `base` to the
 // fingers, around the band and back, and has one strand at each end of its list.
 fn crossed_from(base: Point, board: Board) -> List<Int> {
-  first = board.band.find_fingers() else panic("nobody is holding the band")
-  fences_crossed([base] + outline(board, first: first), board.pegs)
+  grip = grip_on(board.band) else panic("nobody is holding the band")
+  all = arcs(board)
+  around = (all[grip.index + 1..] + all[..grip.index]).flat_map(arc => arc)
+  fingers = grip.fingers.center
+  fences_crossed([base, fingers, grip.away.start] + around + [grip.into.end, fingers], board.pegs)
 }
 
 // As the fingers rise over a peg or come down from it, each of the two strands that they hold may

@@ -70,29 +70,31 @@ pub fn pinch(board: Board, span_index: Int, point: Point) -> Board? {
 
 // Carries the fingers toward the target, for as far as they can go.
 pub fn pull(take start: Board, target: Point) -> Board {
-  var board = start
+  var board = start, passed = Set<Int>()
+  loop { board = pull_once(board, target, edit passed) else break }
+  board
+}
 
-  // Lifting the band may lose a little ground, so it's done just once for a peg, to be sure of
-  // ending.
-  var passed = Set<Int>()
-  loop {
-    grip = grip_on(board.band) else break
-    if grip.fingers.post is :above(id) {
-      if grip.fingers.center.distance_to(target) <= landing_radius { break }
-      passed.add(id)
-      board = come_down(board, grip, id, target) else break
-    } else if peg_ahead(board, grip, target) is some(peg)
-        and not passed.has(peg.id)
-        and lift_over(board, grip, peg) is some(lifted) {
-      board = lifted
-    } else {
-      next = clear_of(board.pegs, grip.fingers.center.toward(target, stride))
-      if not gains_on(target, grip.fingers.center, next) { break }
-      board = step_pinch(board, grip, next) else break
-    }
+// Takes one stride, rises above a peg or comes down. This is none once the fingers can get no
+// nearer. Lifting the band may lose a little ground, so to be sure of ending, it isn't lifted again
+// at a peg that it has `passed`.
+fn pull_once(board: Board, target: Point, edit passed: Set<Int>) -> Board? {
+  grip = try grip_on(board.band)
+  if grip.fingers.post is :above(id) {
+    if grip.fingers.center.distance_to(target) <= landing_radius { return none }
+    passed.add(id)
+    return come_down(board, grip, id, target)
   }
 
-  board
+  if peg_ahead(board, grip, target) is some(peg)
+      and not passed.has(peg.id)
+      and lift_over(board, grip, peg) is some(lifted) {
+    return lifted
+  }
+
+  next = clear_of(board.pegs, grip.fingers.center.toward(target, stride))
+  if not gains_on(target, grip.fingers.center, next) { return none }
+  step_pinch(board, grip, next)
 }
 
 pub fn clear_of(pegs: [Peg], point: Point) -> Point {

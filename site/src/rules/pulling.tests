@@ -1,18 +1,39 @@
 import random
+import ./crossings { expect_no_jumps, keeps_its_sides }
 import ./layout
 import ./recoil { let_go }
-import ./samples { Spot, board_of, outline, pair_text, thicket, triangle, visits, windings }
+import ./samples { Spot, board_of, pair_text, thicket, triangle, visits, windings }
 import ./sliding { slide_peg }
+
+// Pulls the band, and checks that it jumps no peg at any step.
+fn checked_pull(start: Board, target: Point) -> Board {
+  var boards: List<Board> = [start], passed = Set<Int>()
+  loop {
+    boards.push(pull_once(boards[boards.size - 1], target, edit passed) else break)
+  }
+
+  expect_no_jumps(boards)
+
+  held = pull(start, target)
+  expect boards.last() == held
+  held
+}
 
 // Pinches a span near the path's first point, and pulls it along the rest.
 fn pulled(start: Board, span_index: Int, path: [(F64, F64)]) -> Board {
   var board =
     pinch(start, span_index, Point(path[0].0, path[0].1)) else panic("it can't be pinched")
-  for (x, y) in path { board = pull(board, Point(x, y)) }
+  expect_no_jumps([start, board])
+  for (x, y) in path { board = checked_pull(board, Point(x, y)) }
   board
 }
 
-fn at_rest(held: Board) -> Board? { (try let_go(held)).last() }
+fn at_rest(held: Board) -> Board? {
+  boards = try let_go(held)
+  expect boards[0] == held
+  expect_no_jumps(boards)
+  boards.last()
+}
 
 fn visits_after(start: Board, span_index: Int, path: [(F64, F64)]) -> List<Int>? {
   visits(try at_rest(pulled(start, span_index, path)))
@@ -50,6 +71,18 @@ test "a band that's led around a peg catches on it, and unwinds when it's let go
   expect visits_after(triangle(), 0, path) == [1, 2, 3]
 }
 
+test "a held fold that jumps a peg is noticed, though it circles each peg as often as before" {
+  around = pulled(triangle(), 0, [(300.0, 200.0), (300.0, 50.0), (500.0, 50.0), (500.0, 150.0)])
+  direct = pulled(triangle(), 0, [(500.0, 200.0), (500.0, 150.0)])
+  expect windings(around) == windings(direct)
+  expect not keeps_its_sides(around, direct)
+}
+
+test "fingers that pass close by a peg lead both strands around it, and don't lift them over" {
+  path = [(380.0, 200.0), (380.0, 80.0), (420.0, 80.0), (420.0, 150.0)]
+  expect visits(pulled(triangle(), 0, path)) == [1, 5, -5, 2, 3]
+}
+
 test "a band that's left around one peg can't come to rest" {
   path = [(450.0, 280.0), (560.0, 240.0), (560.0, 300.0), (400.0, 300.0)]
   expect visits_after(board_of(pair_text), 0, path) is none
@@ -78,8 +111,10 @@ test "wherever the band is let go, it springs back without crossing a peg" (
   first: Spot,
   path: List<Spot>,
 ) {
+  set_time_limit(300s)
   var board = pinch(thicket(), Int(span) % 4, first.point()) else panic("it can't be pinched")
-  for spot in path { board = pull(board, spot.point()) }
+  expect_no_jumps([thicket(), board])
+  for spot in path { board = checked_pull(board, spot.point()) }
   _ = checked_release(thicket(), board)
 }
 
@@ -95,12 +130,14 @@ test "in a long session, the band only changes sides at a peg that the fingers p
       continue
     }
 
+    expect_no_jumps([board, held])
     for target in places[2..] {
       from = grip_on(held.band)?.fingers.center else panic("the fingers have gone")
       before = windings(held)
-      held = pull(held, target)
+      held = checked_pull(held, target)
       for i, winding in windings(held) {
-        // The fingers stray from the straight line when they go around a peg, or over one.
+        // Each step has excused only the peg that the fingers were above. This adds that they
+        // don't stray far from the straight line to find one.
         is_near = Line { start: from, end: target }.distance_to(held.pegs[i].center) < 40.0
         expect winding == before[i] or is_near
       }

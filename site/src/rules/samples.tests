@@ -33,29 +33,27 @@ pub data Spot { column: Int where 0 <= it <= 20, row: Int where 0 <= it <= 16 }
 
 pub fn Spot.point(self) -> Point { Point(200.0 + 25.0 * F64(@column), 100.0 + 25.0 * F64(@row)) }
 
-// Points along the whole band, worked out by swinging around each post through its bend. They start
-// and end where the band arrives at the contact `first`.
-pub fn outline(board: Board, first: Int = 0) -> List<Point> {
+// Points along the band at each contact, worked out by swinging around its post through its bend.
+pub fn arcs(board: Board) -> List<List<Point>> {
   spans = board.band.spans()
-  var points = List<Point>()
-  for passed in 0..spans.size {
-    i = (first + passed) % spans.size
+  List.filled_by(spans.size, i => {
     contact = board.band.contacts[i]
     spoke = spans[board.band.before(i)].line.end - contact.center
 
     // A chord of one radian stays more than 12 from a peg's center.
     parts = contact.bend.abs().ceil().to_int_clamped(low: 1)
-    for part in 0..=parts {
+    points = List.filled_by(parts + 1, part => {
       angle = contact.turn.sign * contact.bend * F64(part) / F64(parts)
-      points.push(contact.center + spoke * angle.cos() + spoke.turned() * angle.sin())
-    }
+      contact.center + spoke * angle.cos() + spoke.turned() * angle.sin()
+    })
 
     // The arc has to end where the next span starts, or the loop isn't closed.
-    expect points[points.size - 1].distance_to(spans[i].line.start) < 1e-6
-  }
-
-  points + [points[0]]
+    expect points[parts].distance_to(spans[i].line.start) < 1e-6
+    points
+  })
 }
+
+pub fn outline(board: Board) -> List<Point> { arcs(board).flat_map(arc => arc) }
 
 // How many times the band circles each peg. This can compare boards that are any number of steps
 // apart, but misses two strands that jump a peg together. crossings.tests finds those.
