@@ -37,10 +37,42 @@ const step_names: List<Text> = ["1", "♭9", "9", "♯9", "3", "11", "♯11", "5
 pub data Chord { root: Int, kind: Kind, added: List<Int> = [], bass: Int }
 
 fn is_sounding(notes: [Int], number: Int) -> Bool {
+  // Some note is a whole number of octaves away.
+  claim result == any note in notes { (note - number) % 12 == 0 }
+
   notes.any(note => note.floor_mod(12) == number.floor_mod(12))
 }
 
+// Each root and kind whose notes are all sounding.
+fn chords_within(notes: [Int]) -> List<(Int, Kind)> {
+  claim every (root, kind) in result {
+    0 <= root < 12 and every step in kind.steps { is_sounding(notes, root + step) }
+  }
+
+  claim notes.is_empty() or not result.is_empty()
+
+  candidates = Kind.all.flat_map(kind => List.filled_by(12, root => (root, kind)))
+
+  // If nothing else fits, one of the notes does by itself.
+  prove if notes.size > 0 { candidates.has((notes[0].floor_mod(12), Kind.single)) }
+  prove if notes.size > 0 {
+    Kind.single.steps.all(step => is_sounding(notes, notes[0].floor_mod(12) + step))
+  }
+
+  candidates.filter(((root, kind)) => kind.steps.all(step => is_sounding(notes, root + step)))
+}
+
 pub fn Chord.of(notes: [Int]) -> Chord? {
+  // Any notes at all have a chord.
+  claim (result is none) == notes.is_empty()
+
+  // Its bass is the lowest of them.
+  claim if result is some(chord) {
+    every note in notes {
+      if notes.all(other => note <= other) { chord.bass == note.floor_mod(12) }
+    }
+  }
+
   // The name accounts for every note that's sounding, and for no other.
   claim if result is some(chord) {
     every step in 0..12 {
@@ -48,10 +80,14 @@ pub fn Chord.of(notes: [Int]) -> Chord? {
     }
   }
 
+  // Its root and its added notes are within an octave, and it adds none that it has already.
+  claim if result is some(chord) {
+    0 <= chord.root < 12
+      and every step in chord.added { 0 < step < 12 and not chord.kind.steps.has(step) }
+  }
+
   bass = (try notes.min()).floor_mod(12)
-  candidates = Kind.all.flat_map(kind => List.filled_by(12, root => (root, kind)))
-  matches =
-    candidates.filter(((root, kind)) => kind.steps.all(step => is_sounding(notes, root + step)))
+  matches = chords_within(notes)
 
   // An exact fit is best, then a full chord that stands on the bass, and then the largest.
   tone_count = Set.of(notes.map(note => note.floor_mod(12))).size
