@@ -9,6 +9,12 @@ pub const most_pegs = 20
 // The band won't stretch further than this, which is about three times around the board.
 pub const longest_band = 8000.0
 
+// The claims about pitch need these too. None of them stops a player: a loop around the two closest
+// pegs is 176 long, a pinch stays 9 along the band from a peg, and the board's diagonal is 1,082.
+pub const shortest_band = 170.0
+pub const shortest_span = 1.0
+pub const longest_span = 1100.0
+
 pub type Board { pub readonly pegs: List<Peg>, pub readonly band: Band }
   // The band never passes through a peg.
   claim every span in @band.spans() {
@@ -17,6 +23,9 @@ pub type Board { pub readonly pegs: List<Peg>, pub readonly band: Band }
   // It touches only pegs that are really there, and that it's bending around.
   claim every contact in @band.contacts { is_supported(contact, @pegs) }
   claim have_room(@pegs)
+  // Its lengths are ones at which a shorter span is proved to sound higher.
+  claim shortest_band <= @band.length() <= longest_band
+  claim every span in @band.spans() { shortest_span <= span.line.length() <= longest_span }
 
 fn is_clear(span: Span, peg: Peg) -> Bool { span.line.distance_to(peg.center) >= solid_radius }
 
@@ -41,15 +50,18 @@ pub fn Board.of(take pegs: List<Peg>, take band: Band) -> Board? {
   // No board is refused that keeps the rules.
   claim (result is not none)
     == (have_room(pegs)
-      and not (band.length() > longest_band)
+      and shortest_band <= band.length() <= longest_band
+      and (every span in band.spans() { shortest_span <= span.line.length() <= longest_span })
       and (every contact in band.contacts { is_supported(contact, pegs) })
       and (every span in band.spans() {
         every peg in pegs { is_clear(span, peg) }
       }))
 
-  if not have_room(pegs) or band.length() > longest_band { return none }
+  if not have_room(pegs) or not (shortest_band <= band.length() <= longest_band) { return none }
   if not band.contacts.all(contact => is_supported(contact, pegs)) { return none }
-  if not band.spans().all(span => pegs.all(peg => is_clear(span, peg))) { return none }
+  spans = band.spans()
+  if not spans.all(span => shortest_span <= span.line.length() <= longest_span) { return none }
+  if not spans.all(span => pegs.all(peg => is_clear(span, peg))) { return none }
   Board { pegs, band }
 }
 

@@ -1,6 +1,7 @@
 // What a span sounds like. As on any string, its frequency is the speed of a wave divided by twice
 // its length, and that speed comes from the tension that all the spans share.
 import ./band { Band }
+import ./board { longest_band, longest_span, shortest_band, shortest_span }
 
 // This is shorter than a loop around the two closest pegs, so the band is never slack.
 pub const rest_length = 160.0
@@ -23,16 +24,27 @@ pub fn frequencies(band: Band) -> List<F64> {
   band.spans().map(span => hertz(band_length, span.line.length()))
 }
 
-// In these two, the ranges take in every band and span that fits on a board. Lengths have to differ
-// by a thousandth of a unit, which leaves room for rounding.
+// Lengths that are closer than this may be given the same frequency by rounding.
+pub const least_difference = 1e-9
+
+// Every Board's lengths are within the ranges that these require.
 pub proof fn shorter_sounds_higher(band_length: F64, shorter: F64, longer: F64) {
-  require 170.0 <= band_length <= 8000.0, 1.0 <= shorter <= 1100.0, 1.0 <= longer <= 1100.0
-  require shorter + 0.001 <= longer
-  claim hertz(band_length, shorter) > hertz(band_length, longer)
+  require shortest_band <= band_length <= longest_band
+  require shortest_span <= shorter <= longest_span, shortest_span <= longer <= longest_span
+  claim if shorter + least_difference <= longer {
+    hertz(band_length, shorter) > hertz(band_length, longer)
+  }
+
+  claim if shorter <= longer { hertz(band_length, shorter) >= hertz(band_length, longer) }
 }
 
 pub proof fn stretching_raises_every_span(looser: F64, tighter: F64, span_length: F64) {
-  require 170.0 <= looser <= 8000.0, 170.0 <= tighter <= 8000.0, 1.0 <= span_length <= 1100.0
-  require looser + 0.001 <= tighter
+  require shortest_band <= looser <= longest_band, shortest_band <= tighter <= longest_band
+  require shortest_span <= span_length <= longest_span, looser + least_difference <= tighter
   claim hertz(tighter, span_length) > hertz(looser, span_length)
+}
+
+pub proof fn every_span_has_a_pitch(band_length: F64, span_length: F64) {
+  require shortest_band <= band_length <= longest_band, shortest_span <= span_length <= longest_span
+  claim 5.0 <= hertz(band_length, span_length) <= 155_000.0
 }

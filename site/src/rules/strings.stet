@@ -1,7 +1,8 @@
 // The band as an instrument, in which each span is a string with a note.
 import ./band { Band, Contact, Span }
+import ./board { Board }
 import ./note { Note }
-import ./pitch
+import ./pitch { least_difference }
 
 // `id` stays the same for as long as the span runs between the same sides of the same two posts, so
 // a string can go on ringing while it's retuned, or while others split and join.
@@ -16,6 +17,13 @@ pub fn BandString.ends_at(self, peg_id: Int) -> Bool {
 pub fn BandString.is_between_pegs(self) -> Bool { @span.from is :peg(_) and @span.to is :peg(_) }
 
 pub fn strings_of(band: Band) -> List<BandString> {
+  // Each span is one string, with the pitch of its own length and the note of that pitch.
+  claim identical(result.map(string => string.span), band.spans())
+  claim every string in result {
+    identical(string.hertz, pitch.hertz(band.length(), string.length()))
+      and string.note == Note.nearest(string.hertz)
+  }
+
   (spans, frequencies) = (band.spans(), pitch.frequencies(band))
   List.filled_by(spans.size, i => BandString {
     id: end_id(band.contacts[i]) * 1000 + end_id(band.contacts[band.after(i)]),
@@ -23,6 +31,36 @@ pub fn strings_of(band: Band) -> List<BandString> {
     hertz: frequencies[i],
     note: Note.nearest(frequencies[i]),
   })
+}
+
+pub proof fn shorter_strings_sound_higher(board: Board) {
+  spec strings = strings_of(board.band)
+  claim every one in strings {
+    every other in strings {
+      (if one.length() <= other.length() { one.hertz >= other.hertz })
+        and if one.length() + least_difference <= other.length() { one.hertz > other.hertz }
+    }
+  } by {
+    pitch.shorter_sounds_higher(board.band.length(), one.length(), other.length())
+  }
+
+  // None is zero, infinite or not a number, which would silence the synthesizer.
+  claim every string in strings { 5.0 <= string.hertz <= 155_000.0 } by {
+    pitch.every_span_has_a_pitch(board.band.length(), string.length())
+  }
+}
+
+// Stretching the band raises each string that hasn't grown longer.
+pub proof fn stretching_raises_every_string(looser: Board, tighter: Board) {
+  require looser.band.length() + least_difference <= tighter.band.length()
+  claim every was in strings_of(looser.band) {
+    every now in strings_of(tighter.band) {
+      if now.length() <= was.length() { now.hertz > was.hertz }
+    }
+  } by {
+    pitch.stretching_raises_every_span(looser.band.length(), tighter.band.length(), was.length())
+    pitch.shorter_sounds_higher(tighter.band.length(), now.length(), was.length())
+  }
 }
 
 // Where several turns of the band lie on top of each other, the player sees and plays one string.
