@@ -33,3 +33,28 @@ test "a tangent touches each circle on the side that was asked for" (
   expect line.has_on_right(first) == is_first_right
   expect line.has_on_right(second) == is_second_right
 }
+
+// Every claim that the band is clear of a peg rests on this distance.
+test "a line's distance is that of the nearest point along it" (
+  start: (i8, i8),
+  end: (i8, i8),
+  x: i8,
+  y: i8,
+) {
+  line = Line { start: Point(F64(start.0), F64(start.1)), end: Point(F64(end.0), F64(end.1)) }
+  var nearest = F64.infinity()
+  for part in 0..=1000 {
+    point = line.start * (F64(1000 - part) / 1000.0) + line.end * (F64(part) / 1000.0)
+    nearest = min(nearest, (point.x - F64(x)).hypot(point.y - F64(y)))
+  }
+
+  // The nearest point may be midway between two that were tried.
+  missed = nearest - line.distance_to(Point(F64(x), F64(y)))
+  expect -1e-9 <= missed <= line.length() / 2000.0 + 1e-9
+}
+
+test "lines coincide only if they share both ends" {
+  expect level.coincides_with(each(level, Line { start: level.end, end: level.start }))
+  expect not level.coincides_with(Line { ..level, end: Point(10.0, 0.001) })
+  expect not level.coincides_with(Line { ..level, start: Point(0.001, 0.0) })
+}

@@ -63,14 +63,37 @@ pub proof fn stretching_raises_every_string(looser: Board, tighter: Board) {
   }
 }
 
+spec fn stands_for(kept: BandString, string: BandString) -> Bool {
+  identical(kept, string) or kept.span.line.coincides_with(string.span.line)
+}
+
 // Where several turns of the band lie on top of each other, the player sees and plays one string.
 pub fn distinct(strings: [BandString]) -> List<BandString> {
+  // It invents no string, and leaves out only those that lie under one that it keeps.
+  claim every string in result {
+    any given in strings { identical(given, string) }
+  }
+
+  claim every string in strings {
+    any kept in result { stands_for(kept, string) }
+  }
+
   var kept = List<BandString>()
   for string in strings {
     if not kept.any(other => other.span.line.coincides_with(string.span.line)) { kept.push(string) }
   }
 
   kept
+}
+
+// The strings as the keys and a strum play them.
+pub fn from_lowest(strings: [BandString]) -> List<BandString> {
+  claim is_permutation(result, distinct(strings))
+  claim if strings.all(string => string.hertz > 0.0) {
+    every i in 1..result.size { result[i - 1].hertz <= result[i].hertz }
+  }
+
+  distinct(strings).sorted_by(string => string.hertz)
 }
 
 fn end_id(contact: Contact) -> Int {

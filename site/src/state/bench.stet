@@ -5,7 +5,7 @@ import ../rules/board { Board }
 import ../rules/chord { Chord }
 import ../rules/layout
 import ../rules/shapes { Shape }
-import ../rules/strings { distinct, strings_of }
+import ../rules/strings { from_lowest, strings_of }
 import ./ringing
 
 live saved = storage.slot<Text>("board", "")
@@ -27,7 +27,7 @@ pub live can_undo = @history.can_undo()
 pub live can_redo = @history.can_redo()
 pub live is_animating = animate.running
 pub live in_band_order = strings_of(@board.band)
-pub live low_to_high = distinct(@in_band_order).sorted_by(string => string.hertz)
+pub live low_to_high = from_lowest(@in_band_order)
 pub live notes = @in_band_order.map(string => string.note.number)
 pub live harmony = Chord.of(@notes)
 
