@@ -2,6 +2,10 @@
 // change that ring, and each of its methods claims what it does to the order of the contacts.
 import ./geometry { Line, Point, shortest_angle, tangent }
 import ./peg { Peg, wrap_radius }
+import ./route {
+  catches, closes_loop, hands_over, held_while_bent, is_lawful, may_become, releases, route_of,
+  runs_straight_past,
+}
 
 // What the band bends around: a peg, a pinch of the fingers, or fingers that are holding it open
 // above a peg.
@@ -31,21 +35,49 @@ pub fn Span.between(from: Contact, to: Contact) -> Span {
   Span { from: from.post, to: to.post, line }
 }
 
-pub type Band { pub readonly contacts: List<Contact> }
+// `history` has every ring of contacts that this band has been, and ends with the present one. Only
+// proofs can read it, so it's never stored.
+pub type Band { pub readonly contacts: List<Contact>, history: ProofOnly<List<List<Contact>>> }
   claim @contacts.size >= 2
+  claim @history.size > 0 and identical(@history[@history.size - 1], @contacts)
+  // No contact has ever been released while the band was bending around it.
+  claim is_lawful(@history)
+  claim every method { @comes_from(old self) }
+
+pub Band is Equal {
+  fn equals(self, other: Band) -> Bool { @contacts == other.contacts }
+}
+
+// Whether this is the earlier band, after any number of the changes that route.stet allows. A band
+// that was built afresh or put back from a copy doesn't count, since it lacks that history.
+pub spec fn Band.comes_from(self, earlier: Band) -> Bool {
+  earlier.history.size <= @history.size
+    and every i in 0..earlier.history.size { identical(@history[i], earlier.history[i]) }
+}
+
+// If a band has left a peg, then at some time in between it had stopped bending around that peg.
+pub proof fn leaves_only_when_straight(earlier: Band, later: Band, peg_id: Int) {
+  require later.comes_from(earlier), earlier.touches(peg_id), not later.touches(peg_id)
+
+  spec (from, to) = (earlier.history.size - 1, later.history.size - 1)
+  claim any i in from..to { runs_straight_past(later.history[i], peg_id) }
+
+  if every i in from..to { not runs_straight_past(later.history[i], peg_id) } {
+    held_while_bent(later.history, from, to, peg_id)
+  }
+}
 
 // Each contact's bend need only be within half a turn of the truth.
 pub fn Band.through(take contacts: List<Contact>) -> Band? {
+  claim (result is none) == (contacts.size < 2)
+  claim if result is some(band) { band.route() == route_of(contacts) }
+
   if contacts.size < 2 { return none }
-  var band = Band { contacts }
-  band.measure_bends()
-  band
+  ring = measured(contacts)
+  Band { history: proof_only([ring]), contacts: ring }
 }
 
-// The posts, in the order that the band visits them.
-pub spec fn Band.route(self) -> [Post] { @contacts.map(contact => contact.post) }
-
-spec fn without(route: [Post], index: Int) -> [Post] { route[..index] + route[index + 1..] }
+pub spec fn Band.route(self) -> [(Post, Turn)] { route_of(@contacts) }
 
 pub fn Band.after(self, index: Int) -> Int {
   if index + 1 == @contacts.size { 0 } else { index + 1 }
@@ -62,7 +94,14 @@ pub fn Band.spans(self) -> List<Span> {
   claim every i in 1..result.size { result[i - 1].to == result[i].from }
   claim result[result.size - 1].to == result[0].from
 
-  List.filled_by(@contacts.size, i => Span.between(@contacts[i], @contacts[@after(i)]))
+  spans_of(@contacts)
+}
+
+fn spans_of(ring: [Contact]) -> List<Span> {
+  List.filled_by(
+    ring.size,
+    i => Span.between(ring[i], ring[if i + 1 == ring.size { 0 } else { i + 1 }]),
+  )
 }
 
 pub fn Band.length(self) -> F64 {
@@ -78,32 +117,47 @@ pub fn Band.find_fingers(self) -> Int? { @contacts.find_where(contact => not con
 
 // The spans give each bend only up to whole turns. Things move a little at a time, so the true one
 // is the nearest to the last.
-fn Band.measure_bends(edit self) {
-  claim @route() == old @route()
+fn measured(take ring: List<Contact>) -> List<Contact> {
+  claim route_of(result) == route_of(ring)
 
-  spans = @spans()
-  for i in 0..@contacts.size {
-    angle = spans[@before(i)].line.angle_to(spans[i].line) * @contacts[i].turn.sign
-    @contacts[i].bend += shortest_angle(angle - @contacts[i].bend)
+  spans = spans_of(ring)
+  for i, span in spans {
+    arriving = spans[if i == 0 { spans.size - 1 } else { i - 1 }]
+    angle = arriving.line.angle_to(span.line) * ring[i].turn.sign
+    ring[i].bend += shortest_angle(angle - ring[i].bend)
   }
+
+  ring
+}
+
+// Every change to the ring is made here.
+fn Band.become(edit self, take ring: List<Contact>) {
+  proved require ring.size >= 2, may_become(@contacts, route_of(ring))
+  claim @route() == route_of(ring)
+
+  @contacts = measured(ring)
+  @history = proof_only(@history + [@contacts])
 }
 
 // Moves a post a little way, and the band with it.
 pub fn Band.follow(edit self, post: Post, center: Point, radius: F64) {
   claim @route() == old @route()
 
-  @contacts =
-    @contacts.map(it => if it.post == post { Contact { ..it, center, radius } } else { it })
-  @measure_bends()
+  @become(@contacts.map(it => if it.post == post { Contact { ..it, center, radius } } else { it }))
 }
 
 // Splits a span in two, at a new contact.
 pub fn Band.split(edit self, span_index: Int, contact: Contact) {
   require 0 <= span_index < @contacts.size
-  claim @route() == old @route()[..span_index + 1] + [contact.post] + old @route()[span_index + 1..]
+  claim @route()
+    == old @route()[..span_index + 1]
+      + [(contact.post, contact.turn)]
+      + old @route()[span_index + 1..]
 
-  @contacts.insert(span_index + 1, contact)
-  @measure_bends()
+  var ring = @contacts
+  ring.insert(span_index + 1, contact)
+  prove catches(@contacts, route_of(ring), span_index + 1)
+  @become(ring)
 }
 
 // Releases a peg that the band has stopped bending around, which joins the spans on either side.
@@ -111,34 +165,35 @@ pub fn Band.split(edit self, span_index: Int, contact: Contact) {
 pub fn Band.slip(edit self) -> Int? {
   claim if result is none { identical(self, old self) }
   claim if result is some(i) {
-    (old @contacts)[i].bend <= 0.0 and @route() == without(old @route(), i)
+    (old @contacts)[i].bend <= 0.0 and @route() == (old @route()).without(i)
   }
 
   if @contacts.size == 2 { return none }
   index = try @contacts.find_where(contact => contact.is_peg() and contact.bend <= 0.0)
-  @remove(index)
-  @measure_bends()
+  @release(index)
   index
 }
 
 // Puts another contact in the place of the fingers', such as the peg that they leave the band on.
 pub fn Band.hand_over(edit self, index: Int, contact: Contact) {
   require 0 <= index < @contacts.size, not @contacts[index].is_peg()
-  claim @route() == (old @route())[..index] + [contact.post] + (old @route())[index + 1..]
+  claim @route()
+    == (old @route())[..index] + [(contact.post, contact.turn)] + (old @route())[index + 1..]
 
-  @contacts[index] = contact
-  @measure_bends()
+  var ring = @contacts
+  ring[index] = contact
+  prove hands_over(@contacts, route_of(ring), index)
+  @become(ring)
 }
 
 // Takes the fingers out of the ring. Returns false if there would be no ring left.
 pub fn Band.unhand(edit self, index: Int) -> Bool {
   require 0 <= index < @contacts.size, not @contacts[index].is_peg()
-  claim if result { @route() == without(old @route(), index) }
+  claim if result { @route() == (old @route()).without(index) }
   claim if not result { identical(self, old self) }
 
   if @contacts.size == 2 { return false }
-  @remove(index)
-  @measure_bends()
+  @release(index)
   true
 }
 
@@ -149,23 +204,29 @@ pub fn Band.close_loop(edit self, index: Int, extra_bend: F64) -> Bool {
   require @contacts[@before(index)].post == @contacts[@after(index)].post
   spec second = (old self).after(index)
   claim if result {
-    @route() == without(without(old @route(), max(index, second)), min(index, second))
+    @route() == (old @route()).without(max(index, second)).without(min(index, second))
   }
 
   claim if not result { identical(self, old self) }
 
   if @contacts.size <= 3 { return false }
   (kept, merged) = (@before(index), @after(index))
-  @contacts[kept].bend += extra_bend + @contacts[merged].bend
-  @remove(max(index, merged))
-  @remove(min(index, merged))
-  @measure_bends()
+  var ring = @contacts
+  ring[kept].bend += extra_bend + ring[merged].bend
+  _ = ring.remove(max(index, merged))
+  _ = ring.remove(min(index, merged))
+  prove closes_loop(@contacts, route_of(ring), index)
+  @become(ring)
   true
 }
 
-fn Band.remove(edit self, index: Int) {
+fn Band.release(edit self, index: Int) {
   require 0 <= index < @contacts.size, @contacts.size > 2
-  claim @route() == without(old @route(), index)
+  proved require not @contacts[index].is_peg() or @contacts[index].bend <= 0.0
+  claim @route() == (old @route()).without(index)
 
-  _ = @contacts.remove(index)
+  var ring = @contacts
+  _ = ring.remove(index)
+  prove releases(@contacts, route_of(ring), index)
+  @become(ring)
 }

@@ -1,4 +1,3 @@
-import ./geometry { Point }
 import ./pulling { pinch, pull }
 import ./samples { Spot, board_of, thicket, triangle }
 import ./sliding { slide_peg }
