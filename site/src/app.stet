@@ -1,5 +1,7 @@
 import widgets/toasts
 import ./audio/speaker { Speaker, WebSpeaker }
+import ./rules/band { Band }
+import ./rules/layout
 import ./state/keyboard
 import ./views/chord_card { ChordCard }
 import ./views/help { Help }
@@ -11,6 +13,9 @@ import ./views/toolbar { Toolbar }
 import ./views/tuning_panel { TuningPanel }
 
 with Speaker = WebSpeaker {}
+
+// A band is only made afresh for a shape, a link or the saved board.
+claim never uses Band.through except [layout.read]
 
 view Page() {
   <main class="workbench dark" on.keydown={keyboard.press(event)}>

@@ -79,6 +79,10 @@ pub fn Band.through(take contacts: List<Contact>) -> Band? {
 
 pub spec fn Band.route(self) -> [(Post, Turn)] { route_of(@contacts) }
 
+pub spec fn Band.has_slack_contact(self) -> Bool {
+  any contact in @contacts { contact.post is :peg(_) and contact.bend <= 0.0 }
+}
+
 pub fn Band.after(self, index: Int) -> Int {
   if index + 1 == @contacts.size { 0 } else { index + 1 }
 }
@@ -164,6 +168,7 @@ pub fn Band.split(edit self, span_index: Int, contact: Contact) {
 // Returns the place that its contact had, or none if there's no such peg.
 pub fn Band.slip(edit self) -> Int? {
   claim if result is none { identical(self, old self) }
+  claim (result is none) == (old @contacts.size == 2 or not (old self).has_slack_contact())
   claim if result is some(i) {
     (old @contacts)[i].bend <= 0.0 and @route() == (old @route()).without(i)
   }

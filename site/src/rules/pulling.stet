@@ -58,6 +58,10 @@ fn Grip.hangs_from(self, peg: Peg) -> Bool {
 
 // Pinches a span at its nearest point to `point`. This is none if the band is being held already.
 pub fn pinch(board: Board, span_index: Int, point: Point) -> Board? {
+  claim if result is some(held) {
+    held.band.comes_from(board.band) and identical(held.pegs, board.pegs)
+  }
+
   if board.band.find_fingers() is not none { return none }
   line = board.band.spans()[span_index].line
   center = clear_of(board.pegs, line.point_at(line.fraction_nearest(point)))
@@ -70,6 +74,12 @@ pub fn pinch(board: Board, span_index: Int, point: Point) -> Board? {
 
 // Carries the fingers toward the target, for as far as they can go.
 pub fn pull(take start: Board, target: Point) -> Board {
+  claim result.band.comes_from(start.band)
+
+  // Only the fingers move.
+  claim identical(result.pegs, start.pegs)
+  claim before Band.follow(_, post, _, _) { post is not :peg(_) }
+
   var board = start, passed = Set<Int>()
   loop { board = pull_once(board, target, edit passed) else break }
   board
@@ -79,6 +89,8 @@ pub fn pull(take start: Board, target: Point) -> Board {
 // nearer. Lifting the band may lose a little ground, so to be sure of ending, it isn't lifted again
 // at a peg that it has `passed`.
 fn pull_once(board: Board, target: Point, edit passed: Set<Int>) -> Board? {
+  claim if result is some(moved) { moved.band.comes_from(board.band) }
+
   grip = try grip_on(board.band)
   if grip.fingers.post is :above(id) {
     if grip.fingers.center.distance_to(target) <= landing_radius { return none }
@@ -103,6 +115,8 @@ pub fn clear_of(pegs: [Peg], point: Point) -> Point {
 }
 
 pub fn step_pinch(board: Board, grip: Grip, target: Point) -> Board? {
+  claim if result is some(moved) { moved.band.comes_from(board.band) }
+
   var band = copy board.band
   carry(edit band, grip.fingers, board.pegs, target, 0.0)
   board.with_band(band)
@@ -118,6 +132,8 @@ fn peg_ahead(board: Board, grip: Grip, target: Point) -> Peg? {
 // usual. If the band is hanging from that peg, the spreading has to straighten it there first. So
 // this is none for a band that's wound too far around.
 fn lift_over(board: Board, grip: Grip, peg: Peg) -> Board? {
+  claim if result is some(moved) { moved.band.comes_from(board.band) }
+
   others = board.pegs.filter(other => other.id != peg.id)
   var band = copy board.band
   if not grip.hangs_from(peg) {
@@ -141,6 +157,8 @@ fn lift_over(board: Board, grip: Grip, peg: Peg) -> Board? {
 
 // Brings the band down beside the peg, and each of its strands falls on the side that it lies over.
 fn come_down(board: Board, grip: Grip, peg_id: Int, target: Point) -> Board? {
+  claim if result is some(moved) { moved.band.comes_from(board.band) }
+
   others = board.pegs.filter(other => other.id != peg_id)
   fingers = Contact { ..grip.fingers, post: :pinch }
   var band = copy board.band
@@ -152,6 +170,9 @@ fn come_down(board: Board, grip: Grip, peg_id: Int, target: Point) -> Board? {
 
 // Takes the fingers to a new place and width, in small steps.
 fn carry(edit band: Band, fingers: Contact, pegs: [Peg], center: Point, radius: F64) {
+  claim band.comes_from(old band)
+  claim before Band.follow(_, post, _, _) { post == fingers.post }
+
   path = Line { start: fingers.center, end: center }
   widening = radius - fingers.radius
   steps = ((path.length() + widening.abs()) / step).ceil().to_int_clamped(low: 1)

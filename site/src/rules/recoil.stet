@@ -1,6 +1,6 @@
 // When the fingers let go, the band springs back, and catches on any pegs in its way.
-import ./band { Contact, Span }
-import ./board { Board }
+import ./band { Band, Contact, Span }
+import ./board { Board, lead_on_from }
 import ./peg { Peg, nearest_within }
 import ./pulling { Grip, clear_of, finger_room, grip_on, step_pinch }
 import ./settling { settle, step }
@@ -16,6 +16,15 @@ pub fn let_go(held: Board) -> List<Board>? {
     boards.size > 0 and boards[boards.size - 1].band.find_fingers() is none
   }
 
+  claim if result is some(boards) { lead_on_from(held, boards) }
+
+  // Only the bend that the fingers made moves.
+  claim if result is some(boards) {
+    every board in boards { identical(board.pegs, held.pegs) }
+  }
+
+  claim before Band.follow(_, post, _, _) { post is not :peg(_) }
+
   var boards: List<Board> = [held]
   for _ in 0..most_strides {
     board = boards[boards.size - 1]
@@ -27,6 +36,8 @@ pub fn let_go(held: Board) -> List<Board>? {
 }
 
 fn recoil(board: Board, grip: Grip) -> Board? {
+  claim if result is some(moved) { moved.band.comes_from(board.band) }
+
   if peg_to_land_on(board, grip) is some(peg) { return land_on(board, grip, peg) }
   if is_nearly_straight(grip) { return straighten(board, grip) }
 
@@ -48,6 +59,8 @@ fn is_nearly_straight(grip: Grip) -> Bool {
 }
 
 fn straighten(board: Board, grip: Grip) -> Board? {
+  claim if result is some(moved) { moved.band.comes_from(board.band) }
+
   var band = board.band
   if not band.unhand(grip.index) { return none }
   settle(edit band, board.pegs)
@@ -56,6 +69,8 @@ fn straighten(board: Board, grip: Grip) -> Board? {
 
 // Either strand may be touching the peg already, and then no new contact is needed.
 fn land_on(board: Board, grip: Grip, peg: Peg) -> Board? {
+  claim if result is some(moved) { moved.band.comes_from(board.band) }
+
   var band = board.band
   match [grip.before, grip.after].count(contact => contact.post == :peg(peg.id)) {
     0 => band.hand_over(grip.index, Contact.on(peg, grip.turn(), grip.bend()))

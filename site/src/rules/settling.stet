@@ -12,7 +12,23 @@ const catch_radius = wrap_radius - 0.001
 // One step changes a few contacts at most. A board refuses a band that hasn't settled by this many.
 const most_changes = 64
 
+spec fn is_pressed(band: Band, pegs: [Peg]) -> Bool {
+  any span in band.spans() {
+    any peg in pegs { span.line.distance_to(peg.center) < catch_radius }
+  }
+}
+
 pub fn settle(edit band: Band, pegs: [Peg]) {
+  claim band.comes_from(old band)
+
+  // It only slips and catches, so it can't free a contact by moving its post.
+  claim never uses Band.follow
+
+  // A band that bends around all its pegs, and that no other is pressing, stays as it is.
+  claim if not (old band).has_slack_contact() and not is_pressed(old band, pegs) {
+    identical(band, old band)
+  }
+
   for _ in 0..most_changes {
     if band.slip() is none and not catch_on_peg(edit band, pegs) { return }
   }

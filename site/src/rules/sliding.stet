@@ -1,4 +1,5 @@
 // Moves pegs a step at a time, and lets the band settle after each step.
+import ./band { Band }
 import ./board { Board }
 import ./geometry { Point }
 import ./peg { Peg, nearest_on_board, spacing, wrap_radius }
@@ -12,6 +13,16 @@ pub const stride = step - 0.5
 
 // Slides a peg toward the target, around any pegs in its way, for as far as it can go.
 pub fn slide_peg(take start: Board, id: Int, target: Point) -> Board {
+  claim result.band.comes_from(start.band)
+
+  // No other peg moves, and nor does the band where it goes around one.
+  claim result.pegs.size == start.pegs.size
+  claim every i, peg in start.pegs {
+    result.pegs[i].id == peg.id and (peg.id == id or identical(result.pegs[i], peg))
+  }
+
+  claim before Band.follow(_, post, _, _) { post == :peg(id) }
+
   var board = start
   loop { board = slide_once(board, id, target) else break }
   board
@@ -45,6 +56,16 @@ pub fn next_place(pegs: [Peg], moving: Peg, target: Point) -> Point {
 
 // Moves some pegs up to one step toward their new places. This is none if that would break a rule.
 pub fn step_pegs(board: Board, moves: [Peg]) -> Board? {
+  claim if result is some(next) { next.band.comes_from(board.band) }
+
+  // It keeps every peg, and moves only those that it's asked to.
+  claim if result is some(next) {
+    next.pegs.size == board.pegs.size and every i, peg in board.pegs {
+      next.pegs[i].id == peg.id
+        and (moves.any(move => move.id == peg.id) or identical(next.pegs[i], peg))
+    }
+  }
+
   var pegs = copy board.pegs, band = copy board.band
   for edit peg in pegs {
     move = moves.first_where(it => it.id == peg.id) else continue

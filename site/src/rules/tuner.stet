@@ -1,6 +1,6 @@
 // Tunes the band the only way that it can be tuned, which is by moving its pegs. They move in the
 // same steps as under the player's hand, so the band goes on catching and slipping meanwhile.
-import ./board { Board }
+import ./board { Board, lead_on_from }
 import ./chord { Kind }
 import ./geometry { Line, Point }
 import ./note { height_of, hertz_of }
@@ -27,6 +27,8 @@ data Attempt { boards: List<Board>, error: F64 }
 
 // Returns each board along the way, or none if the pegs can't get near.
 pub fn tune(board: Board, goal: Goal) -> List<Board>? {
+  claim if result is some(boards) { lead_on_from(board, boards) }
+
   var best: List<Board>? = none, least_error = passable
   for shift in shifts {
     attempt = approach(board, goal, shift)
@@ -40,6 +42,9 @@ pub fn tune(board: Board, goal: Goal) -> List<Board>? {
 // Tuning each chord from the last would slowly wear the band's shape away. So this works out the
 // chord for `home`, the shape that the player made, and takes the pegs there from where they are.
 pub fn retune(board: Board, home: Board, goal: Goal) -> List<Board>? {
+  // The band is carried there, and is never swapped for the one that was planned.
+  claim if result is some(path) { lead_on_from(board, path) }
+
   planned = try (try tune(home, goal)).last()
   boards = glide(board, planned.pegs)
 
@@ -51,6 +56,8 @@ pub fn retune(board: Board, home: Board, goal: Goal) -> List<Board>? {
 
 // Moves all the pegs in straight lines, so that they arrive together.
 fn glide(start: Board, places: [Peg]) -> List<Board> {
+  claim lead_on_from(start, result)
+
   paths = places.filter_map(
     place => (place.id, Line { start: (try start.peg(place.id)).center, end: place.center })
   )
@@ -71,6 +78,8 @@ fn glide(start: Board, places: [Peg]) -> List<Board> {
 }
 
 fn approach(start: Board, goal: Goal, shift: F64) -> Attempt {
+  claim lead_on_from(start, result.boards)
+
   var boards: List<Board> = [start], notes = List<Int>()
   var least_error = F64.infinity(), best_size = 1
   while least_error > exact and boards.size < best_size + patience {
