@@ -115,7 +115,7 @@ def a_strum_has_every_note_without_clipping_and_dies_away(browser):
 
 signal.signal(signal.SIGALRM, lambda *_: sys.exit("Chromium has hung"))
 signal.alarm(240)
-with browser_on(os.environ["SITE"], int(os.environ["PORT"])) as chromium:
+with browser_on(os.environ["SITE"]) as chromium:
     for test in [
         a_first_click_sounds_its_note_on_both_sides,
         a_first_touch_sounds_once_the_finger_lifts,

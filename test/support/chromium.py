@@ -108,12 +108,12 @@ class Tab:
 
 
 @contextlib.contextmanager
-def browser_on(site, port):
+def browser_on(site):
     names = [os.environ.get("CHROME"), os.environ.get("CHROME_PATH"), "chromium", "chromium-browser", "google-chrome"]
     program = next((name for name in names if name and shutil.which(name)), None)
     assert program, "Chromium wasn't found, so set CHROME_PATH"
 
-    server = http.server.ThreadingHTTPServer(("127.0.0.1", port), functools.partial(Handler, directory=site))
+    server = http.server.ThreadingHTTPServer(("127.0.0.1", 0), functools.partial(Handler, directory=site))
     threading.Thread(target=server.serve_forever, daemon=True).start()
     with tempfile.TemporaryDirectory(ignore_cleanup_errors=True) as profile:
         # Chromium reads its commands from descriptor 3, and replies on 4.
