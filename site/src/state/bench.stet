@@ -23,6 +23,10 @@ var history = History<Board>.new(max_steps: 200)
 // While the player is holding a peg or the band, nothing else may change the board.
 pub var is_held = false
 
+// Fingers are never left in the band, and what's seen and heard always catches up with it.
+tested claim @resting.band.find_fingers() is none
+tested claim @is_held or @is_animating or @board == @resting
+
 pub live can_undo = @history.can_undo()
 pub live can_redo = @history.can_redo()
 pub live is_animating = animate.running
