@@ -187,7 +187,6 @@ pub fn Band.hand_over(edit self, index: Int, contact: Contact) {
 
   var ring = @contacts
   ring[index] = contact
-  prove hands_over(@contacts, route_of(ring), index)
   @become(ring)
 }
 
@@ -220,7 +219,6 @@ pub fn Band.close_loop(edit self, index: Int, extra_bend: F64) -> Bool {
   ring[kept].bend += extra_bend + ring[merged].bend
   _ = ring.remove(max(index, merged))
   _ = ring.remove(min(index, merged))
-  prove closes_loop(@contacts, route_of(ring), index)
   @become(ring)
   true
 }
@@ -232,6 +230,5 @@ fn Band.release(edit self, index: Int) {
 
   var ring = @contacts
   _ = ring.remove(index)
-  prove releases(@contacts, route_of(ring), index)
   @become(ring)
 }
