@@ -1,6 +1,6 @@
 // The band is a ring of contacts, with a straight span from each to the next. Only this file can
 // change that ring, and each of its methods claims what it does to the order of the contacts.
-import ./geometry { Line, Point, shortest_angle, tangent }
+import ./geometry { Line, Point, angle_near, tangent }
 import ./peg { Peg, wrap_radius }
 import ./route {
   catches, closes_loop, hands_over, held_while_bent, is_lawful, may_become, releases, route_of,
@@ -128,7 +128,7 @@ fn measured(take ring: List<Contact>) -> List<Contact> {
   for i, span in spans {
     arriving = spans[if i == 0 { spans.size - 1 } else { i - 1 }]
     angle = arriving.line.angle_to(span.line) * ring[i].turn.sign
-    ring[i].bend += shortest_angle(angle - ring[i].bend)
+    ring[i].bend = angle_near(angle, ring[i].bend)
   }
 
   ring

@@ -1,5 +1,5 @@
 // Points, straight lines and tangents. The y axis points down, as it does on a screen.
-import math { pi, tau }
+import math { tau }
 
 pub data Point { x: F64, y: F64 }
 pub Point is vector
@@ -33,8 +33,11 @@ pub fn Point.outside(self, center: Point, radius: F64) -> Point {
   if @distance_to(center) >= radius { self } else { center + (self - center).unit() * radius }
 }
 
-// The same angle, brought to within half a turn of zero.
-pub fn shortest_angle(radians: F64) -> F64 { (radians + pi).floor_mod(tau) - pi }
+// The same angle, brought to within half a turn of `guess`. The guess decides only how many whole
+// turns are added, so none of its rounding gets into the result.
+pub fn angle_near(radians: F64, guess: F64) -> F64 {
+  radians + tau * ((guess - radians) / tau).round()
+}
 
 pub data Line { start: Point, end: Point }
 

@@ -1,3 +1,5 @@
+import math { pi }
+
 const level = Line { start: Point(0.0, 0.0), end: Point(10.0, 0.0) }
 
 expect level.distance_to(Point(5.0, 2.0)) == 2.0
@@ -5,7 +7,8 @@ expect level.distance_to(Point(13.0, 4.0)) == 5.0
 expect level.has_on_right(Point(5.0, 1.0)) and not level.has_on_right(Point(5.0, -1.0))
 expect Point(0.0, 0.0).toward(Point(0.0, 8.0), 3.0) == Point(0.0, 3.0)
 expect Point(1.0, 0.0).outside(Point(0.0, 0.0), 4.0) == Point(4.0, 0.0)
-expect shortest_angle(1.5 * pi).is_near(-0.5 * pi, 1e-9)
+expect angle_near(1.5 * pi, 0.0).is_near(-0.5 * pi, 1e-9)
+expect angle_near(0.0, 0.3) == 0.0 and angle_near(1.0, 6.0) == 1.0 + tau
 
 test "a stroke that pauses on a line crosses it once" {
   (above, upon, below) = (Point(5.0, -1.0), Point(5.0, 0.0), Point(5.0, 1.0))

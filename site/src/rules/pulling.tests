@@ -101,9 +101,15 @@ fn checked_release(start: Board, held: Board) -> Board {
 
   expect windings(rested) == windings(held)
 
-  // However tangled it is, it can be saved and opened again.
-  expect layout.read(layout.write(rested) else "") is some(opened) and opened.looks_like(rested)
+  // However tangled it is, it can be saved and opened again, exactly as it was.
+  expect layout.read(layout.write(rested) else "") == rested
   rested
+}
+
+// Rounding once left a bend of 2e-16 here, and the board that was saved couldn't be opened.
+test "a band that's let go against a peg that it only brushes doesn't hold on to it" {
+  held = pinch(thicket(), 0, Point(450.0, 186.0)) else panic("it can't be pinched")
+  expect visits(checked_release(thicket(), held)) == [1, 2, 3, 4]
 }
 
 test "wherever the band is let go, it springs back without crossing a peg" (
@@ -143,6 +149,22 @@ test "in a long session, the band only changes sides at a peg that the fingers p
       }
     }
 
+    board = checked_release(board, held)
+  }
+}
+
+// Random places are never exactly in line, but arrow keys and links can make pegs that are.
+test "on a grid, where spans brush pegs exactly, the band still jumps none and can be saved" {
+  set_time_limit(120s)
+  var rng = random.new(each(0..100)), board = thicket()
+  for _ in 0..6 {
+    places =
+      List.filled_by(4, _ => Spot { column: 2 * rng.below(11), row: 2 * rng.below(9) }.point())
+    board = slide_peg(board, rng.below(9) + 1, places[0])
+    var held =
+      pinch(board, rng.below(board.band.contacts.size), places[1]) else panic("it can't be pinched")
+    expect_no_jumps([board, held])
+    for target in places[2..2 + rng.below(3)] { held = checked_pull(held, target) }
     board = checked_release(board, held)
   }
 }

@@ -1,5 +1,6 @@
 import random
 import ./crossings { expect_no_jumps }
+import ./layout
 import ./samples { Spot, board_of, pair_text, thicket, triangle, visits, windings }
 
 // Slides a peg, and checks each stride along the way.
@@ -13,6 +14,7 @@ fn checked_slide(start: Board, id: Int, target: Point) -> Board {
 
   slid = slide_peg(start, id, target)
   expect boards.last() == slid
+  expect layout.read(layout.write(slid) else "") == slid
   slid
 }
 
