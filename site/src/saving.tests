@@ -38,3 +38,25 @@ test "a saved board that can't be read gives way to the first one" {
   tab.visit("/")
   expect labels(tab) == first_labels
 }
+
+test "looking at a friend's link and closing the tab doesn't lose the player's own board" {
+  tab = open_tab("/")
+  tab.click("Tune to Am")
+  tab.close()
+  open_tab("/#300x300_500x300-1c180_2c180").close()
+
+  later = open_tab("/")
+  later.click("Undo")
+  expect labels(later) == a_minor
+}
+
+test "a change in a tab that was left open doesn't lose what was made in another" {
+  (forgotten, tab) = (open_tab("/"), open_tab("/"))
+  tab.click("Tune to Am")
+  tab.close()
+  forgotten.click("Add peg")
+
+  later = open_tab("/")
+  later.click("Undo")
+  expect labels(later) == a_minor
+}
