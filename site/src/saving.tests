@@ -1,4 +1,4 @@
-import test_tabs { open_blank_tab, open_tab }
+import test_tabs { BrowserTab, css, open_blank_tab, open_tab }
 import ./audio/speaker { Speaker }
 import ./player { SilentSpeaker, first_labels, labels }
 
@@ -59,4 +59,48 @@ test "a change in a tab that was left open doesn't lose what was made in another
   later = open_tab("/")
   later.click("Undo")
   expect labels(later) == a_minor
+}
+
+type Deed = nudge | open_link | choose_shape | undo | redo | reload
+type Session = List<(Bool, Deed)> where it.size <= 16
+
+// Peg 7 is loose on all these boards. So the labels tell which was opened, and its place tells how
+// often that has been nudged.
+fn board_in(tab: BrowserTab) -> (Text, Text?) {
+  (labels(tab), tab.attribute(css("#peg-7"), "transform"))
+}
+
+fn carry_out(tab: BrowserTab, deed: Deed) {
+  match deed {
+    :nudge => tab.press_in("Peg 7, loose", "shift+up")
+    :open_link => tab.visit("/#300x300_500x300_50x90_150x90_250x90_350x90_450x90-1c180_2c180")
+    :choose_shape => for label in ["Shapes", "Triangle"] { tab.click(label) }
+    :undo => tab.press("ctrl+z")
+    :redo => tab.press("ctrl+shift+z")
+    :reload => tab.reload()
+  }
+}
+
+test "whatever two tabs do, a later one can get back each board as it was left" (session: Session) {
+  set_time_limit(120s)
+  tabs = [open_tab("/"), open_tab("/")]
+  var left = Set<(Text, Text?)>()
+  for (is_second, deed) in session {
+    tab = tabs[if is_second { 1 } else { 0 }]
+    was = board_in(tab)
+    carry_out(tab, deed)
+    now = board_in(tab)
+    if now == was { continue }
+    if now.0 == was.0 and deed is (:nudge | :undo | :redo) { _ = left.swap_remove(was) }
+    left.add(now)
+  }
+
+  later = open_tab("/")
+  var found: List<(Text, Text?)> = [board_in(later)]
+  while not later.is_disabled("Undo") {
+    later.click("Undo")
+    found.push(board_in(later))
+  }
+
+  for board in left { expect found.has(board) }
 }
