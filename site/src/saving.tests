@@ -1,3 +1,4 @@
+import random
 import test_tabs { BrowserTab, css, open_blank_tab, open_tab }
 import ./audio/speaker { Speaker }
 import ./player { SilentSpeaker, first_labels, labels }
@@ -39,6 +40,22 @@ test "a saved board that can't be read gives way to the first one" {
   expect labels(tab) == first_labels
 }
 
+test "a board on the shelf that can't be read is passed over" {
+  tab = open_blank_tab()
+  tab.store(:local, "boards", `[{"layout":"300x300_500x300-1c180_2c180"},{"layout":"300x"}]`)
+  tab.visit("/")
+  expect labels(tab) == "E♭3 E♭3" and tab.is_disabled("Undo")
+}
+
+test "the one board that an earlier release saved is opened, and outlasts a shape" {
+  tab = open_blank_tab()
+  tab.store(:local, "board", `"300x300_500x300-1c180_2c180"`)
+  tab.visit("/")
+  expect labels(tab) == "E♭3 E♭3"
+  for deed in [Deed.choose_shape, :reload, :undo] { carry_out(tab, deed) }
+  expect labels(tab) == "E♭3 E♭3"
+}
+
 test "looking at a friend's link and closing the tab doesn't lose the player's own board" {
   tab = open_tab("/")
   tab.click("Tune to Am")
@@ -62,7 +79,6 @@ test "a change in a tab that was left open doesn't lose what was made in another
 }
 
 type Deed = nudge | open_link | choose_shape | undo | redo | reload
-type Session = List<(Bool, Deed)> where it.size <= 16
 
 // Peg 7 is loose on all these boards. So the labels tell which was opened, and its place tells how
 // often that has been nudged.
@@ -81,12 +97,12 @@ fn carry_out(tab: BrowserTab, deed: Deed) {
   }
 }
 
-test "whatever two tabs do, a later one can get back each board as it was left" (session: Session) {
+test "whatever two tabs do, a later one can get back each board as it was left" {
   set_time_limit(120s)
   tabs = [open_tab("/"), open_tab("/")]
-  var left = Set<(Text, Text?)>()
-  for (is_second, deed) in session {
-    tab = tabs[if is_second { 1 } else { 0 }]
+  var rng = random.new(each(0..8)), left = Set<(Text, Text?)>()
+  for _ in 0..25 {
+    (tab, deed) = (tabs[rng.below(2)], Deed.all[rng.below(Deed.all.size)])
     was = board_in(tab)
     carry_out(tab, deed)
     now = board_in(tab)

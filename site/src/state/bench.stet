@@ -5,20 +5,29 @@ import ../rules/board { Board }
 import ../rules/chord { Chord }
 import ../rules/layout
 import ../rules/shapes { Shape }
+import ../rules/shelf { SavedBoard }
 import ../rules/strings { from_lowest, strings_of }
 import ./ringing
 
-live saved = storage.slot<Text>("board", "")
+// A step of Undo. Each shape, link or saved board is a new `origin`, which changes to it keep.
+data Version { board: Board, origin: Int }
+
+live saved = storage.slot<List<SavedBoard>>("boards", [])
+
+// Earlier releases saved just one board, here.
+live only_saved = storage.slot<Text>("board", "")
+
+var current = saved_versions().last() else panic("there's always a board to start from")
+var history = history_before(saved_versions())
+var next_origin = @current.origin + 1
 
 // A change takes effect here at once, and `board`, which is what's seen and heard, catches up. So
 // there's never a change half made, whatever interrupts its animation.
-pub var resting = layout.read(@saved.value) else Shape.shoebox.board()
+pub live resting = @current.board
 pub var board = @resting
 
 // The board as the player last left it, before the tuner moved any pegs.
 pub var home = @resting
-
-var history = History<Board>.new(max_steps: 200)
 
 // While the player is holding a peg or the band, nothing else may change the board.
 pub var is_held = false
@@ -70,14 +79,29 @@ pub fn keep(
 
   // A pluck ends where it began, and leaves nothing to undo.
   if not last.looks_like(@resting) {
-    @history.record(@resting)
-    @resting = last
+    advance(Version { ..@current, board: last })
     if not is_by_tuner { @home = last }
-    save()
   }
 
   @is_held = false
   animate(boards, milliseconds, twang)
+}
+
+// Starts on another board. The one that was on the bench stays saved.
+pub fn open(other: Board) {
+  if not other.looks_like(@resting) {
+    advance(Version { board: other, origin: @next_origin })
+    @next_origin += 1
+    @home = other
+  }
+
+  animate([], 0.0, 0.0)
+}
+
+fn advance(take next: Version) {
+  left = replace(edit @current, next)
+  save(left)
+  @history.record(left)
 }
 
 action animate(boards: List<Board>, milliseconds: F64, twang: F64) {
@@ -96,19 +120,50 @@ action animate(boards: List<Board>, milliseconds: F64, twang: F64) {
 }
 
 pub fn undo() {
-  if not @is_held and @history.undo(edit @resting) { jump() }
+  left = copy @current
+  if not @is_held and @history.undo(edit @current) { jump(left) }
 }
 
 pub fn redo() {
-  if not @is_held and @history.redo(edit @resting) { jump() }
+  left = copy @current
+  if not @is_held and @history.redo(edit @current) { jump(left) }
 }
 
-fn jump() {
+fn jump(left: Version) {
   @home = @resting
-  save()
+  save(left)
   animate([], 0.0, 0.0)
 }
 
-fn save() {
-  @saved.set(layout.write(@resting) else panic("nobody is holding a resting band"))
+// Saves the current version. It replaces the one that was `left` only if they have one origin.
+fn save(left: Version) {
+  (was, now) = (left.as_saved(), @current.as_saved())
+  outdated = if left.origin == @current.origin { some(copy was.layout) } else { none }
+
+  // Before the first save, the board that the page opened with isn't on the shelf.
+  @saved.change(it => {
+    if it.is_empty() { it.push(was) }
+    it = shelf.put(it, now, outdated)
+  })
+}
+
+fn Version.as_saved(self) -> SavedBoard {
+  SavedBoard { layout: layout.write(@board) else panic("nobody is holding a resting band") }
+}
+
+fn saved_versions() -> List<Version> {
+  var versions = List<Version>()
+  for origin, entry in @saved.value {
+    versions.push(Version { board: layout.read(entry.layout) else continue, origin })
+  }
+
+  if not versions.is_empty() { return versions }
+  [Version { board: layout.read(@only_saved.value) else Shape.shoebox.board(), origin: 0 }]
+}
+
+// Undo goes back from the last of these through the others.
+fn history_before(versions: [Version]) -> History<Version> {
+  var steps = History<Version>.new(max_steps: 200)
+  for version in versions[..versions.size - 1] { steps.record(version) }
+  steps
 }

@@ -10,7 +10,7 @@ import ./ringing
 
 pub fn start_from(shape: Shape) {
   if bench.is_held { return }
-  bench.keep([shape.board()], twang: 0.0)
+  bench.open(shape.board())
   if not picking.is_playing { picking.strum() }
 }
 

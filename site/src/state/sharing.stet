@@ -22,7 +22,7 @@ task open_link {
   await until not bench.is_held
 
   if layout.read(text) is some(board) {
-    bench.keep([board], twang: 0.0)
+    bench.open(board)
   } else {
     toasts.show("That link's board is damaged, so it wasn't opened.", kind: :warning)
   }
