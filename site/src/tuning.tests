@@ -54,3 +54,10 @@ test "grabbing a peg in the middle of a slide finishes it, and a pad can't move 
   wait(1s)
   expect labels(tab) == "C4 C4 A4 E4 A3 C3"
 }
+
+test "undoing a chord doesn't change the shape that the next is worked out from" {
+  tab = open_tab("/")
+  for label in ["Tune to G", "Tune to F", "Undo", "Tune to Dm"] { tab.click(label) }
+  wait(1s)
+  expect labels(tab) == "D4 A3 F4 F4 F3 D3"
+}
