@@ -61,3 +61,30 @@ test "undoing a chord doesn't change the shape that the next is worked out from"
   wait(1s)
   expect labels(tab) == "D4 A3 F4 F4 F3 D3"
 }
+
+// A adds a peg, U tunes up, and the letters from Q to Y are chords.
+test "a pad gives the same notes after any detour that leaves the player's shape alone" {
+  tab = open_tab("/")
+  for key in ["w", "t"] { tab.press(key) }
+
+  detour = each(
+    "u e y",
+    "r ctrl+z",
+    "a ctrl+z",
+    "ctrl+z ctrl+shift+z",
+    "reload",
+    "link ctrl+z",
+    "link reload ctrl+z",
+  )
+  for deed in detour.words() {
+    match deed {
+      "reload" => tab.reload()
+      "link" => tab.visit("/#300x300_500x300-1c180_2c180")
+      else => tab.press(deed)
+    }
+  }
+
+  tab.press("w")
+  wait(1s)
+  expect labels(tab) == "D4 A3 F4 F4 F3 D3"
+}
