@@ -3,7 +3,8 @@ import json { Json }
 
 pub const most_boards = 50
 
-pub data SavedBoard { layout: Text }
+// `home` is the layout from before the tuner moved any pegs.
+pub data SavedBoard { layout: Text, home: Text = "" }
 pub SavedBoard is Json
 
 // `outdated` is the layout that this board had before, if it's a change to an earlier one.

@@ -10,7 +10,7 @@ import ../rules/strings { from_lowest, strings_of }
 import ./ringing
 
 // A step of Undo. Each shape, link or saved board is a new `origin`, which changes to it keep.
-data Version { board: Board, origin: Int }
+data Version { board: Board, home: Board, origin: Int }
 
 live saved = storage.slot<List<SavedBoard>>("boards", [])
 
@@ -27,7 +27,7 @@ pub live resting = @current.board
 pub var board = @resting
 
 // The board as the player last left it, before the tuner moved any pegs.
-pub var home = @resting
+pub live home = @current.home
 
 // While the player is holding a peg or the band, nothing else may change the board.
 pub var is_held = false
@@ -79,8 +79,7 @@ pub fn keep(
 
   // A pluck ends where it began, and leaves nothing to undo.
   if not last.looks_like(@resting) {
-    advance(Version { ..@current, board: last })
-    if not is_by_tuner { @home = last }
+    advance(Version { ..@current, board: last, home: if is_by_tuner { @home } else { last } })
   }
 
   @is_held = false
@@ -90,9 +89,8 @@ pub fn keep(
 // Starts on another board. The one that was on the bench stays saved.
 pub fn open(other: Board) {
   if not other.looks_like(@resting) {
-    advance(Version { board: other, origin: @next_origin })
+    advance(Version { board: other, home: other, origin: @next_origin })
     @next_origin += 1
-    @home = other
   }
 
   animate([], 0.0, 0.0)
@@ -130,7 +128,6 @@ pub fn redo() {
 }
 
 fn jump(left: Version) {
-  @home = @resting
   save(left)
   animate([], 0.0, 0.0)
 }
@@ -148,17 +145,23 @@ fn save(left: Version) {
 }
 
 fn Version.as_saved(self) -> SavedBoard {
-  SavedBoard { layout: layout.write(@board) else panic("nobody is holding a resting band") }
+  (some(now), some(made)) = (layout.write(@board), layout.write(@home)) else {
+    panic("nobody is holding a resting band")
+  }
+
+  SavedBoard { layout: now, home: made }
 }
 
 fn saved_versions() -> List<Version> {
   var versions = List<Version>()
   for origin, entry in @saved.value {
-    versions.push(Version { board: layout.read(entry.layout) else continue, origin })
+    found = layout.read(entry.layout) else continue
+    versions.push(Version { board: found, home: layout.read(entry.home) else found, origin })
   }
 
   if not versions.is_empty() { return versions }
-  [Version { board: layout.read(@only_saved.value) else Shape.shoebox.board(), origin: 0 }]
+  first = layout.read(@only_saved.value) else Shape.shoebox.board()
+  [Version { board: first, home: first, origin: 0 }]
 }
 
 // Undo goes back from the last of these through the others.
