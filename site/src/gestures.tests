@@ -114,3 +114,19 @@ test "a dragged peg's span sounds as it reaches a new note" {
   hold_along(tab, [(164.0, 487.0), (40.0, 500.0)])
   expect heard() == [112]
 }
+
+test "a span that lies on top of another sounds when it's pulled and let go" {
+  tab = open_tab("/#300x300_500x300-1c180_2c180_1c180_2c180")
+  drag_along(tab, [(400.0, 286.0), (400.0, 240.0)])
+  expect heard() == [250]
+}
+
+test "a band that snaps onto a peg sounds, though both its strands were touching that peg" {
+  tab = open_tab("/#350x500_450x500_400x100-1c180_2c180")
+  hold_along(tab, [(400.0, 486.0), (400.0, 20.0)])
+  expect route(tab) == "1 3 you 3 2"
+  earlier = heard().size
+  tab.pointer_up()
+  wait(500ms)
+  expect heard()[earlier..] == [125, 125]
+}
