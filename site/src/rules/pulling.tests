@@ -2,7 +2,7 @@ import random
 import ./crossings { expect_no_jumps, keeps_its_sides }
 import ./layout
 import ./recoil { let_go }
-import ./samples { Spot, board_of, pair_text, thicket, triangle, visits, windings }
+import ./samples { Spot, board_of, is_heard, pair_text, thicket, triangle, visits, windings }
 import ./sliding { slide_peg }
 
 // Pulls the band, and checks that it jumps no peg at any step.
@@ -32,7 +32,11 @@ fn at_rest(held: Board) -> Board? {
   boards = try let_go(held)
   expect boards[0] == held
   expect_no_jumps(boards)
-  boards.last()
+
+  // It sounds as it comes to rest, whichever of these boards the last frame happened to show.
+  rested = boards[boards.size - 1]
+  for shown in boards[..boards.size - 1] { expect is_heard(shown, rested) }
+  rested
 }
 
 fn visits_after(start: Board, span_index: Int, path: [(F64, F64)]) -> List<Int>? {

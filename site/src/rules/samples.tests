@@ -2,6 +2,7 @@
 import ./board { Board }
 import ./geometry { Point }
 import ./layout
+import ./strings { strings_of, struck }
 
 // The band goes around pegs 1, 2 and 3, with spans of 400, 300 and 500. Peg 4 stands loose inside
 // it, and peg 5 above its top span.
@@ -19,6 +20,10 @@ pub fn visits(board: Board) -> List<Int> {
     :peg(id) = contact.post else return none
     if contact.turn == :clockwise { id } else { -id }
   })
+}
+
+pub fn is_heard(before: Board, after: Board) -> Bool {
+  not struck(strings_of(before.band), strings_of(after.band)).is_empty()
 }
 
 // Nine pegs close together, so that a few random moves make a tangle. Many are exactly in line.

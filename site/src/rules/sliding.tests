@@ -1,7 +1,7 @@
 import random
 import ./crossings { expect_no_jumps }
 import ./layout
-import ./samples { Spot, board_of, pair_text, thicket, triangle, visits, windings }
+import ./samples { Spot, board_of, is_heard, pair_text, thicket, triangle, visits, windings }
 
 // Slides a peg, and checks each stride along the way.
 fn checked_slide(start: Board, id: Int, target: Point) -> Board {
@@ -11,6 +11,11 @@ fn checked_slide(start: Board, id: Int, target: Point) -> Board {
   }
 
   expect_no_jumps(boards)
+
+  // A stride sounds just when spans split or join.
+  for i in 1..boards.size {
+    expect is_heard(boards[i - 1], boards[i]) == (visits(boards[i - 1]) != visits(boards[i]))
+  }
 
   slid = slide_peg(start, id, target)
   expect boards.last() == slid

@@ -96,6 +96,11 @@ pub fn from_lowest(strings: [BandString]) -> List<BandString> {
   distinct(strings).sorted_by(string => string.hertz)
 }
 
+// The strings that sound as the band changes, which are those that have formed between two pegs.
+pub fn struck(before: [BandString], after: [BandString]) -> List<BandString> {
+  after.filter(string => string.is_between_pegs() and not before.any(it => it.id == string.id))
+}
+
 fn end_id(contact: Contact) -> Int {
   :peg(id) = contact.post else return 0
   if contact.turn == :clockwise { 2 * id } else { 2 * id + 1 }

@@ -2,7 +2,7 @@
 import ../audio/speaker { Speaker }
 import ../audio/synth { Pluck }
 import ../rules/peg { board_width }
-import ../rules/strings { BandString }
+import ../rules/strings { BandString, struck }
 
 // `strength` dies away from 1 at most, and `fraction` is how far along the string it was plucked.
 pub data Wave { strength: F64, fraction: F64, seconds: F64 = 0.0 }
@@ -18,16 +18,14 @@ pub fn pluck(string: BandString, strength: F64 = 0.7, fraction: F64 = 0.35) {
   Speaker.send(:pluck(Pluck { id: string.id, hertz: string.hertz, strength, fraction, pan }))
 }
 
-// Retunes whatever is ringing, and sounds each string that has just formed between two pegs.
+// Retunes whatever is ringing, and sounds each string that the change has struck.
 pub fn follow(before: [BandString], after: [BandString], twang: F64) {
   frequencies = Map.of(after, string => (string.id, string.hertz))
   @waves.retain((id, _) => frequencies.has(id))
   Speaker.send(:retune(frequencies))
 
-  for string in after {
-    is_new = not before.any(earlier => earlier.id == string.id)
-    if is_new and string.is_between_pegs() and twang > 0.0 { pluck(string, strength: twang) }
-  }
+  if twang == 0.0 { return }
+  for string in struck(before, after) { pluck(string, strength: twang) }
 }
 
 // A dragged peg's strings sound softly at each new note, so that the player can tune by ear.
