@@ -98,7 +98,20 @@ pub fn from_lowest(strings: [BandString]) -> List<BandString> {
 
 // The strings that sound as the band changes, which are those that have formed between two pegs.
 pub fn struck(before: [BandString], after: [BandString]) -> List<BandString> {
-  after.filter(string => string.is_between_pegs() and not before.any(it => it.id == string.id))
+  formed = more_common_in(after, before).filter(string => string.is_between_pegs())
+  is_held = not after.all(string => string.is_between_pegs())
+  if is_held or not formed.is_empty() { return distinct(formed) }
+
+  // None forms if the band snaps onto a peg that it's touching, so that peg's strings sound.
+  gone = more_common_in(before, after)
+  distinct(after.filter(string => gone.any(it => it.span.from is :peg(id) and string.ends_at(id))))
+}
+
+// Turns of the band that lie on top of each other share an id, so they have to be counted.
+fn more_common_in(these: [BandString], those: [BandString]) -> List<BandString> {
+  these.filter(
+    string => these.count(it => it.id == string.id) > those.count(it => it.id == string.id)
+  )
 }
 
 fn end_id(contact: Contact) -> Int {
