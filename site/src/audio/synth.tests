@@ -59,3 +59,17 @@ test "a note that's too high to play is silent, and not a lower one" {
   synth.obey(plucked(15_000.0))
   expect peak(listen(edit synth)) == 0.0
 }
+
+fn samples_in_ten_cycles(pluck: Pluck) -> Int {
+  var synth = Synth(F64(rate)), count = 1
+  synth.obey(:pluck(pluck))
+  heard = listen(edit synth)
+  while cycles(heard[..count]) < 10 { count += 1 }
+  count
+}
+
+test "a longer span that's plucked hard doesn't sound higher than a shorter one" {
+  longer = Pluck { id: 1, hertz: 220.0, strength: 1.0, fraction: 0.5, pan: 0.5 }
+  shorter = Pluck { ..longer, hertz: 221.0, strength: 0.35 }
+  expect samples_in_ten_cycles(shorter) < samples_in_ten_cycles(longer)
+}
