@@ -73,3 +73,23 @@ test "a longer span that's plucked hard doesn't sound higher than a shorter one"
   shorter = Pluck { ..longer, hertz: 221.0, strength: 0.35 }
   expect samples_in_ten_cycles(shorter) < samples_in_ten_cycles(longer)
 }
+
+type Period = Int where 10 <= it <= 200
+type Percent = Int where 0 <= it <= 100
+
+test "however a span is plucked, it keeps to its own frequency from the first cycle" (
+  period: Period,
+  force: Percent,
+  place: Percent,
+) {
+  var synth = Synth(F64(rate))
+  (strength, fraction) = (0.2 + 0.008 * F64(force), F64(place) / 100.0)
+  synth.obey(:pluck(Pluck { id: 1, hertz: F64(rate) / F64(period), strength, fraction, pan: 0.5 }))
+  heard = listen(edit synth)
+
+  // Each cycle is above zero a quarter of the way through, below it at three, and ends on it.
+  for end in period - 1..rate / 4 by period {
+    expect heard[end - 3 * period / 4] > 0.0 and heard[end - period / 4] < 0.0
+    expect heard[end].abs() < 1e-5
+  }
+}
