@@ -13,9 +13,6 @@ const silence = 0.0001
 const stopped_fade_rate = 60.0
 const glide_rate = 45.0
 
-// A hard pluck stretches the rubber, so its note starts this much sharp and falls into tune.
-const twang = 0.04
-
 // `strength` and `fraction`, which is how far along the span it's plucked, are from 0 to 1. `pan`
 // is from 0 on the left to 1 on the right.
 pub data Pluck { id: Int, hertz: F64, strength: F64, fraction: F64, pan: F64 }
@@ -59,7 +56,7 @@ fn Synth.start(edit self, pluck: Pluck) {
   if @voices.size == most_voices { _ = @voices.remove(0) }
   @voices.push(Voice {
     id: pluck.id,
-    hertz: pluck.hertz * (1.0 + twang * pluck.strength),
+    hertz: pluck.hertz,
     wanted_hertz: pluck.hertz,
     pan: pluck.pan,
     harmonics: List.filled_by(harmonic_count, i => harmonic_of(pluck, F64(i + 1))),
