@@ -66,3 +66,12 @@ test "wherever one peg is dragged, the band can be tuned up" {
     if Set.of(posts).size == posts.size { expect notes_of(board).all(note => note.is_in_tune()) }
   }
 }
+
+// This is the triangle, after one of its loose pegs has been dragged into it.
+test "a chord isn't refused when the pegs can get there from where they are" {
+  home = board_of(
+    "170.5x470.5_375x122.5_774.5x437_150x210_234x159_500x540_810x260-1c105_5c64_2c191_5a152_3c152"
+  )
+  board = retuned(retuned(home, home, :chord(5, :major7)), home, :chord(1, :minor7))
+  expect Set.of(notes_of(board).map(note => note.number % 12)) == Set.of([1, 4, 8, 11])
+}
