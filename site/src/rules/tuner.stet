@@ -45,6 +45,9 @@ pub fn retune(board: Board, home: Board, goal: Goal) -> List<Board>? {
   // The band is carried there, and is never swapped for the one that was planned.
   claim if result is some(path) { lead_on_from(board, path) }
 
+  // It doesn't refuse a chord that the tuner can reach from here.
+  claim if result is none { tune(board, goal) is none }
+
   planned = try (try tune(home, goal)).last()
   boards = glide(board, planned.pegs)
 
