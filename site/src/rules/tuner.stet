@@ -48,6 +48,12 @@ pub fn retune(board: Board, home: Board, goal: Goal) -> List<Board>? {
   // It doesn't refuse a chord that the tuner can reach from here.
   claim if result is none { tune(board, goal) is none }
 
+  if follow_plan(board, home, goal) is some(path) { path } else { tune(board, goal) }
+}
+
+fn follow_plan(board: Board, home: Board, goal: Goal) -> List<Board>? {
+  claim if result is some(path) { lead_on_from(board, path) }
+
   planned = try (try tune(home, goal)).last()
   boards = glide(board, planned.pegs)
 
