@@ -61,3 +61,9 @@ test "Undo does nothing while the band is being held" {
   tab.press("ctrl+z")
   expect tab.count(css(".peg")) == 12 and route(tab) == "1 2 3 4 5 6 you"
 }
+
+test "Alt and Left, which is the browser's Back, doesn't move the peg that has the focus" {
+  tab = open_tab("/")
+  tab.press_in("Peg 11, loose", "alt+left")
+  expect tab.attribute(css("#peg-11"), "transform") == "translate(340 555)"
+}
