@@ -67,3 +67,12 @@ test "Alt and Left, which is the browser's Back, doesn't move the peg that has t
   tab.press_in("Peg 11, loose", "alt+left")
   expect tab.attribute(css("#peg-11"), "transform") == "translate(340 555)"
 }
+
+test "the page's plain keys do nothing with Alt, Ctrl or Meta" {
+  tab = open_tab("/")
+  (target, modifier) = (each("Peg 11, loose", "Pluck C3"), each("alt", "ctrl", "meta"))
+  for key in "left right up down delete backspace 1 q s p u a".words() {
+    tab.press_in(target, "{modifier}+{key}")
+    expect tab.is_disabled("Undo") and labels(tab) == first_labels and heard().is_empty()
+  }
+}
