@@ -125,6 +125,8 @@ view Label(string: BandString, place: Point) {
 }
 
 fn press_on_peg(id: Int, event: KeyEvent) {
+  if event.alt or event.ctrl or event.meta { return }
+
   distance = if event.shift { 1.0 } else { 10.0 }
   (right, down) = (screen.flipped(Point(distance, 0.0)), screen.flipped(Point(0.0, distance)))
   match event.key {
