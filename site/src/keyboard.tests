@@ -76,3 +76,15 @@ test "the page's plain keys do nothing with Alt, Ctrl or Meta" {
     expect tab.is_disabled("Undo") and labels(tab) == first_labels and heard().is_empty()
   }
 }
+
+test "the arrows pull a span from its key, and Enter drops it on a peg" {
+  tab = open_tab("/")
+  tab.focus("Pluck G3")
+  for _ in 0..6 { tab.press("up") }
+  for _ in 0..6 { tab.press("right") }
+  expect route(tab) == "1 2 3 4 5 you 6"
+  expect text_of(tab, ".hint") == "Press Enter to hook the band on peg 10."
+  tab.press("enter")
+  wait(500ms)
+  expect route(tab) == "1 2 3 4 5 10 6" and heard().size == 2
+}
