@@ -88,3 +88,33 @@ test "the arrows pull a span from its key, and Enter drops it on a peg" {
   wait(500ms)
   expect route(tab) == "1 2 3 4 5 10 6" and heard().size == 2
 }
+
+test "the arrows lace the band just as a pointer does along the same path" {
+  set_time_limit(120s)
+  (by_keys, by_pointer) = (open_tab("/"), open_tab("/", browser: "other"))
+  (note, middle) = each(("C3", (465.5, 512.7)), ("G3", (784.7, 308.9)))
+  legs = each([("up", 13), ("left", 26), ("down", 17)], [("up", 6), ("right", 10), ("down", 10)])
+
+  by_keys.focus("Pluck {note}")
+  var path: List<(F64, F64)> = [middle], (x, y) = middle
+  for (arrow, presses) in legs {
+    for _ in 0..presses {
+      by_keys.press(arrow)
+      match arrow {
+        "left" => x -= 10.0
+        "right" => x += 10.0
+        "up" => y -= 10.0
+        else => y += 10.0
+      }
+
+      path.push((x, y))
+    }
+  }
+
+  hold_along(by_pointer, path)
+  expect route(by_keys) == route(by_pointer)
+  by_keys.press("enter")
+  by_pointer.pointer_up()
+  wait(500ms)
+  expect route(by_keys) == route(by_pointer)
+}
