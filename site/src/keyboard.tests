@@ -118,3 +118,35 @@ test "the arrows lace the band just as a pointer does along the same path" {
   wait(500ms)
   expect route(by_keys) == route(by_pointer)
 }
+
+test "a pull by the arrows ends when the player goes on to something else" {
+  tab = open_tab("/")
+  tab.press_in("Pluck C3", "up")
+  expect route(tab) == "1 2 3 4 5 6 you"
+  match each("escape", "tab", "touch") {
+    "touch" => tab.finger_down(css("#board"), 50.0, 50.0)
+    key => tab.press(key)
+  }
+
+  wait(500ms)
+  expect labels(tab) == first_labels and tab.count(css("#board.held")) == 0
+}
+
+// The highest span runs from peg 1 to peg 2, and pulling it up frees pegs 2 and 3.
+test "the arrows go on pulling after their span's key has gone" {
+  tab = open_tab("/#200x300_300x290_500x288_800x300_500x550-1c134_2c5_3c3_4c138_5c80")
+  tab.focus(css(".key:last-child"))
+  for _ in 0..10 { tab.press("up") }
+  expect route(tab) == "1 you 4 5"
+  tab.press("enter")
+  wait(500ms)
+  expect route(tab) == "1 2 3 4 5"
+}
+
+test "the arrows can't take the band while a pointer holds a peg" {
+  tab = open_tab("/")
+  hold_along(tab, [(560.0, 220.0), (560.0, 40.0)])
+  tab.press_in(css(".key:first-child"), "up")
+  tab.pointer_up()
+  expect route(tab) == "1 2 3 5 6" and not tab.is_disabled("Undo")
+}

@@ -19,6 +19,9 @@ const finger_allowance = 9.0
 // A press on the band that moves less than this is a tap.
 const tap_distance = 5.0
 
+// The arrow keys act as one more pointer. No real one has this id.
+const arrows = -2
+
 pub data Touch { pointer: Int, place: Point, milliseconds: F64, is_finger: Bool }
 
 // A peg's `offset` is from the pointer to its center. A span becomes the band once it's pulled.
@@ -30,6 +33,10 @@ var hold: Hold? = none
 // Where each pointer that's strumming was last seen.
 var strokes = Map<Int, Touch>()
 
+// Where the arrow keys have taken their pointer.
+var arrows_place = Point(0.0, 0.0)
+
+pub live is_held_by_arrows = @hold?.start.pointer == arrows
 pub live held_peg = if @hold?.grasp is some(:peg(id, _)) { some(id) } else { none }
 
 // Whether this peg is being held, or has the band held above it.
@@ -54,6 +61,7 @@ fn grasp_at(touch: Touch) -> Grasp? {
 pub fn press(touch: Touch) {
   // The browser may never have said that this pointer's last press ended.
   cancel(touch.pointer)
+  lift_arrows()
 
   // A strum lets the pegs go on moving, but they have to be at rest before anything is picked up.
   if @hold is none and grasp_at(touch) is not none { bench.skip_animation() }
@@ -98,6 +106,26 @@ pub fn put_back() {
   if @hold is some(hold) { cancel(hold.start.pointer) }
 }
 
+pub fn press_arrows(string: BandString) {
+  if @hold is not none { return }
+  bench.skip_animation()
+  index = bench.in_band_order.find_where(it => it.id == string.id) else return
+  @arrows_place = bench.in_band_order[index].span.line.point_at(0.5)
+  @hold = Hold { start: arrows_touch(), grasp: :span(index) }
+  bench.take_hold()
+}
+
+pub fn move_arrows(offset: Point) {
+  @arrows_place = within_box(@arrows_place + offset)
+  move(arrows_touch())
+}
+
+pub fn lift_arrows() { lift(arrows) }
+
+fn arrows_touch() -> Touch {
+  Touch { pointer: arrows, place: @arrows_place, milliseconds: 0.0, is_finger: false }
+}
+
 // Two taps on a span are just two plucks.
 pub fn double_click(touch: Touch) {
   match grasp_at(touch) {
@@ -126,10 +154,10 @@ fn start_pulling(start: Touch, span_index: Int, place: Point) {
   pull_band(place)
 }
 
-fn pull_band(place: Point) {
-  bench.show(
-    pull(bench.board, Point(place.x.clamp(0.0, board_width), place.y.clamp(0.0, board_height)))
-  )
+fn pull_band(place: Point) { bench.show(pull(bench.board, within_box(place))) }
+
+fn within_box(place: Point) -> Point {
+  Point(place.x.clamp(0.0, board_width), place.y.clamp(0.0, board_height))
 }
 
 fn let_band_go() {

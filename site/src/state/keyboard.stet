@@ -1,11 +1,13 @@
 // The keyboard's shortcuts. One list feeds both the keys and the help.
 import widgets/shortcuts { Command, Keys }
+import ../rules/geometry { Point }
 import ../rules/scale { Degree }
 import ./bench
 import ./editing
 import ./hands
 import ./picking
 import ./ringing
+import ./screen
 import ./tuning
 
 pub type Order =
@@ -48,7 +50,37 @@ pub var is_help_open = false
 
 pub fn set_help_open(is_open: Bool) { @is_help_open = is_open }
 
+// With one of these held down, a key may be the browser's, as Alt and Left is.
+pub fn is_modified(event: KeyEvent) -> Bool { event.alt or event.ctrl or event.meta }
+
+// How far an arrow moves something across the board. This is none for any other key.
+pub fn offset_for(event: KeyEvent) -> Point? {
+  if is_modified(event) { return none }
+  direction = match event.key {
+    "ArrowLeft" => Point(-1.0, 0.0)
+    "ArrowRight" => Point(1.0, 0.0)
+    "ArrowUp" => Point(0.0, -1.0)
+    "ArrowDown" => Point(0.0, 1.0)
+    else => return none
+  }
+
+  screen.flipped(direction) * if event.shift { 1.0 } else { 10.0 }
+}
+
+// A pull starts at a span's key, but goes on here, since that key may go as spans join.
+fn steer_band(event: KeyEvent) {
+  if event.key == "Enter" {
+    hands.lift_arrows()
+  } else {
+    hands.move_arrows(offset_for(event) else return)
+  }
+
+  event.prevent_default()
+}
+
 pub fn press(event: KeyEvent) {
+  if hands.is_held_by_arrows { steer_band(event) }
+
   order = @listener.press(event, @commands) else return
   if event.repeat and order is not (:undo | :redo) { return }
 

@@ -27,7 +27,7 @@ pub view Help(on.close) {
       </div>
       <div class="stack">
         <p>
-          "The number keys pluck, and Q to Y choose the chords. Tab to a peg, and the arrows move it, finely with Shift. Delete takes it out."
+          "The number keys pluck, and Q to Y choose the chords. Tab to a peg, and the arrows move it, finely with Shift. Delete takes it out. Tab to a span's key, and the arrows pull that span. Enter lets go."
         </p>
         <shortcuts.Sheet commands={keyboard.listed_commands}/>
       </div>

@@ -11,9 +11,10 @@ fn advice() -> Text {
   band = bench.board.band
   if band.length() > longest_band - 20.0 { return "The band won't stretch any further." }
 
+  let_go = if hands.is_held_by_arrows { "Press Enter" } else { "Let go" }
   for contact in band.contacts {
-    if contact.post is :above(id) { return "Let go to hook the band on peg {id}." }
-    if contact.post == :pinch { return "Let go to pluck it, or carry it over a peg." }
+    if contact.post is :above(id) { return "{let_go} to hook the band on peg {id}." }
+    if contact.post == :pinch { return "{let_go} to pluck it, or carry it over a peg." }
   }
 
   if hands.held_peg is some(id) {

@@ -4,6 +4,7 @@ import ../rules/peg { Peg, board_height, board_width }
 import ../state/bench
 import ../state/editing
 import ../state/hands { Touch }
+import ../state/keyboard
 import ../state/ringing
 import ../state/screen
 import ./drawing { band_path, blur_path, hue_of }
@@ -125,17 +126,10 @@ view Label(string: BandString, place: Point) {
 }
 
 fn press_on_peg(id: Int, event: KeyEvent) {
-  if event.alt or event.ctrl or event.meta { return }
-
-  distance = if event.shift { 1.0 } else { 10.0 }
-  (right, down) = (screen.flipped(Point(distance, 0.0)), screen.flipped(Point(0.0, distance)))
-  match event.key {
-    "ArrowLeft" => editing.nudge_peg(id, -right)
-    "ArrowRight" => editing.nudge_peg(id, right)
-    "ArrowUp" => editing.nudge_peg(id, -down)
-    "ArrowDown" => editing.nudge_peg(id, down)
-    "Delete" | "Backspace" => editing.remove_peg(id)
-    else => return
+  if event.key is ("Delete" | "Backspace") and not keyboard.is_modified(event) {
+    editing.remove_peg(id)
+  } else {
+    editing.nudge_peg(id, keyboard.offset_for(event) else return)
   }
 
   event.prevent_default()

@@ -2,6 +2,7 @@
 import ../rules/note { Note }
 import ../rules/strings { BandString }
 import ../state/bench
+import ../state/hands
 import ../state/keyboard
 import ../state/ringing
 import ./drawing { hue_of }
@@ -22,6 +23,8 @@ view SpanKey(string: BandString, longest: F64, place: Int) {
     style.background-color="oklch(0.92 {0.05 + 0.16 * ringing.loudness_of(string)} {hue_of(string.note)})"
     on.pointerdown={if event.button == 0 { ringing.pluck(string) }}
     on.click={if event.click_count == 0 { ringing.pluck(string) }}
+    on.keydown={if keyboard.offset_for(event) is not none { hands.press_arrows(string) }}
+    on.blur={hands.lift_arrows()}
   >
     if keyboard.pluck_keys.get(place) is some(keys) { <span class="key-cap">{keys}</span> }
     <strong>{string.note.name()}</strong>
