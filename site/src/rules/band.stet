@@ -193,6 +193,7 @@ pub fn Band.hand_over(edit self, index: Int, contact: Contact) {
 // Takes the fingers out of the ring. Returns false if there would be no ring left.
 pub fn Band.unhand(edit self, index: Int) -> Bool {
   require 0 <= index < @contacts.size, not @contacts[index].is_peg()
+  claim result == (old @contacts.size > 2)
   claim if result { @route() == (old @route()).without(index) }
   claim if not result { identical(self, old self) }
 
@@ -207,6 +208,7 @@ pub fn Band.close_loop(edit self, index: Int, extra_bend: F64) -> Bool {
   require 0 <= index < @contacts.size, not @contacts[index].is_peg()
   require @contacts[@before(index)].post == @contacts[@after(index)].post
   spec second = (old self).after(index)
+  claim result == (old @contacts.size > 3)
   claim if result {
     @route() == (old @route()).without(max(index, second)).without(min(index, second))
   }

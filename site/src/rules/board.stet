@@ -109,6 +109,11 @@ pub fn Board.roomiest_place(self) -> Point {
 // The new peg is the last in the list. This is none if there's no room for it.
 pub fn Board.with_peg(self, center: Point) -> Board? {
   claim if result is some(board) { identical(board.band, @band) }
+  claim if result is some(board) {
+    board.pegs.size == @pegs.size + 1
+      and identical(board.pegs[..@pegs.size], @pegs)
+      and identical(board.pegs[@pegs.size].center, center)
+  }
 
   var id = 1
   while @peg(id) is not none { id += 1 }
@@ -119,6 +124,11 @@ pub fn Board.with_peg(self, center: Point) -> Board? {
 pub fn Board.without_peg(self, id: Int) -> Board? {
   claim if result is some(board) { identical(board.band, @band) }
   claim if @band.touches(id) { result is none }
+
+  // No other peg goes with it.
+  claim if result is some(board) {
+    every peg in @pegs { board.pegs.any(it => identical(it, peg)) == (peg.id != id) }
+  }
 
   Board.of(@pegs.filter(peg => peg.id != id), @band)
 }

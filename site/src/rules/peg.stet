@@ -16,6 +16,9 @@ pub const wrap_radius = 14.0
 // The middle of the band never comes nearer than this to a peg's center.
 pub const solid_radius = 13.9
 
+// The claim that the band is clear of every peg means only as much as that radius does.
+claim solid_radius > 0.99 * wrap_radius
+
 pub data Peg { key id: Int, center: Point }
 
 pub fn is_on_board(point: Point) -> Bool {

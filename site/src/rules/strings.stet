@@ -78,6 +78,13 @@ pub fn distinct(strings: [BandString]) -> List<BandString> {
     any kept in result { stands_for(kept, string) }
   }
 
+  // None that it keeps lies on an earlier one.
+  claim every later in 0..result.size {
+    every earlier in 0..later {
+      not result[earlier].span.line.coincides_with(result[later].span.line)
+    }
+  }
+
   var kept = List<BandString>()
   for string in strings {
     if not kept.any(other => other.span.line.coincides_with(string.span.line)) { kept.push(string) }
