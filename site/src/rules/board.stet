@@ -9,8 +9,9 @@ pub const most_pegs = 20
 // The band won't stretch further than this, which is about three times around the board.
 pub const longest_band = 8000.0
 
-// The claims about pitch need these too. None of them stops a player: a loop around the two closest
-// pegs is 176 long, a pinch stays 9 along the band from a peg, and the board's diagonal is 1,082.
+// The claims about pitch need these too. A loop around the two closest pegs is 176 long, a pinch
+// stays 9 along the band from a peg, and the board's diagonal is 1,082. So they stop only fingers
+// that hold the band off a single peg, and bring it so near that it would go slack.
 pub const shortest_band = 170.0
 pub const shortest_span = 1.0
 pub const longest_span = 1100.0

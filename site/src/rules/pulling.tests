@@ -66,6 +66,14 @@ test "the band comes back over a peg even when both its strands are pressing on 
   expect visits_after(board, 0, path) == [1, 2]
 }
 
+test "a band that's wound around a peg keeps its extra turn when a loop closes there" {
+  wound = board_of("350x500_450x500_400x100-1c97_3c526_2c97")
+  (span_index, x) = each((0, 340.0), (1, 460.0))
+  held = pulled(wound, span_index, [(x, 200.0), (x, 40.0), (400.0, 40.0)])
+  expect visits(held) == [1, 3, 3, 2]
+  expect at_rest(held) == wound
+}
+
 test "a band that's led around a peg catches on it, and unwinds when it's let go" {
   path = [(300.0, 200.0), (300.0, 50.0), (500.0, 50.0), (500.0, 150.0)]
   expect visits(pulled(triangle(), 0, path[..2])) == [1, -5, 2, 3]
@@ -90,6 +98,13 @@ test "fingers that pass close by a peg lead both strands around it, and don't li
 test "a band that's left around one peg can't come to rest" {
   path = [(450.0, 280.0), (560.0, 240.0), (560.0, 300.0), (400.0, 300.0)]
   expect visits_after(board_of(pair_text), 0, path) is none
+}
+
+test "the fingers can't take the band where it would go slack" {
+  closest = board_of("300x300_344x300-1c180_2c180")
+  held = pulled(closest, 0, [(344.0, 286.0), (380.0, 326.0), (306.0, 268.0)])
+  expect grip_on(held.band)?.fingers.post is some(:above(2))
+  expect visits(checked_pull(held, Point(344.0, 200.0))) == [1]
 }
 
 test "the band can't be pinched twice" {
