@@ -9,7 +9,8 @@ import ../rules/shelf { SavedBoard }
 import ../rules/strings { from_lowest, strings_of }
 import ./ringing
 
-// A step of Undo. Each shape, link or saved board is a new `origin`, which changes to it keep.
+// A step of Undo. Versions share an `origin` if they come from the same opening of a shape, a link
+// or a saved board.
 data Version { board: Board, home: Board, origin: Int }
 
 live saved = storage.slot<List<SavedBoard>>("boards", [])
