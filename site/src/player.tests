@@ -34,6 +34,7 @@ pub fn drag_along(tab: BrowserTab, path: [(F64, F64)]) {
 pub fn text_of(tab: BrowserTab, selector: Str) -> Text { tab.texts(css(selector)).join(" ") }
 pub fn route(tab: BrowserTab) -> Text { text_of(tab, ".route").replace(" › ", " ") }
 pub fn labels(tab: BrowserTab) -> Text { text_of(tab, ".label") }
+pub fn keys(tab: BrowserTab) -> Text { text_of(tab, ".key strong") }
 
 pub const first_route = "1 2 3 4 5 6"
 pub const first_labels = "C4 B3 G4 E4 G3 C3"

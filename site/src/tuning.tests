@@ -1,7 +1,7 @@
 import test_tabs { css, open_tab, wait }
 import ./audio/speaker { Speaker }
 import ./player {
-  SilentSpeaker, drag_along, first_route, heard, hold_along, labels, route, text_of,
+  SilentSpeaker, drag_along, first_route, heard, hold_along, keys, labels, route, text_of,
 }
 
 with test_tabs, Speaker = SilentSpeaker {}
@@ -87,4 +87,21 @@ test "a pad gives the same notes after any detour that leaves the player's shape
   tab.press("w")
   wait(1s)
   expect labels(tab) == "D4 A3 F4 F4 F3 D3"
+}
+
+// This is Star, after peg 4 has been dragged once.
+const bent_star = "450.5x97_620x508_165x239.5_400x100_326.5x473_130x450_790x440_230x90_690x80"
+  + "-1c214_4a152_2c152_3c119_4c132_5c180_4c75"
+
+test "F, C, F, C on a bent star gives the same two chords twice" {
+  tab = open_tab("/#{bent_star}")
+  var played = List<Text>()
+  for name in ["F", "C", "F", "C"] {
+    tab.click("Tune to {name}")
+    wait(1s)
+    expect text_of(tab, ".sounding strong") == name and not tab.screen().contains("can't get there")
+    played.push(keys(tab))
+  }
+
+  expect played[2..] == played[..2] and played[0].words().list().size == 7
 }
