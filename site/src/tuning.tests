@@ -1,8 +1,12 @@
-import test_tabs { css, open_tab, wait }
+import json
+import random
+import test_tabs { css, open_blank_tab, open_tab, wait }
 import ./audio/speaker { Speaker }
 import ./player {
   SilentSpeaker, drag_along, first_route, heard, hold_along, keys, labels, route, text_of,
 }
+import ./rules/layout
+import ./rules/samples { dragged_shape }
 
 with test_tabs, Speaker = SilentSpeaker {}
 
@@ -104,4 +108,38 @@ test "F, C, F, C on a bent star gives the same two chords twice" {
   }
 
   expect played[2..] == played[..2] and played[0].words().list().size == 7
+}
+
+test "in a tangle, a pad gives the notes that it first gave, whatever tuning comes between" {
+  set_time_limit(120s)
+  seed = u16(each(0..12))
+  tab = open_blank_tab()
+  tab.store(:local, "board", json.encode(layout.write(dragged_shape(seed, 2))))
+  tab.visit("/")
+  tab.set_frame_rate(10)
+
+  // Some songs start on a board that the tuner left in an earlier visit.
+  if seed % 3 == 0 {
+    tab.press("r")
+    tab.reload()
+  }
+
+  var rng = random.new(seed), given = Map<Text, Text>()
+  for _ in 0..40 {
+    deed = rng.below(10)
+    match deed {
+      6 => tab.click("Sevenths")
+      7 => tab.press("u")
+      8 => tab.press("ctrl+z")
+      9 => tab.press("ctrl+shift+z")
+      else => {
+        name = tab.texts(css(".pad strong"))[deed]
+        tab.click("Tune to {name}")
+        wait(500ms)
+        if text_of(tab, ".sounding strong") == name or given.has(name) {
+          expect given.get_or_insert(name, keys(tab)) == keys(tab)
+        }
+      }
+    }
+  }
 }

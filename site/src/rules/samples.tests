@@ -1,7 +1,10 @@
 // Boards that several tests use.
+import random
 import ./board { Board }
 import ./geometry { Point }
 import ./layout
+import ./shapes { Shape }
+import ./sliding { slide_peg }
 import ./strings { strings_of, struck }
 
 // The band goes around pegs 1, 2 and 3, with spans of 400, 300 and 500. Peg 4 stands loose inside
@@ -31,6 +34,18 @@ pub fn thicket() -> Board {
   board_of(
     "350x200_550x200_550x400_350x400_450x300_450x200_300x300_600x300_450x450-1c90_2c90_3c90_4c90"
   )
+}
+
+// One of the shapes, after some of its pegs have been dragged at random.
+pub fn dragged_shape(seed: u16, drags: Int) -> Board {
+  var rng = random.new(seed)
+  var board = Shape.all[rng.below(Shape.all.size)].board()
+  for _ in 0..drags {
+    target = Point(30.0 + rng.float() * 840.0, 30.0 + rng.float() * 540.0)
+    board = slide_peg(board, rng.below(board.pegs.size) + 1, target)
+  }
+
+  board
 }
 
 // A place in or around the thicket, for a test to generate.
