@@ -143,3 +143,40 @@ test "in a tangle, a pad gives the notes that it first gave, whatever tuning com
     }
   }
 }
+
+test "a chord that can only be reached from another is still known once both are undone" {
+  tab = open_tab(
+    "/#170.5x470.5_375x122.5_774.5x437_150x210_234x159_500x540_810x260-1c105_5c64_2c191_5a152_3c152"
+  )
+  for label in ["Sevenths", "Tune to Fmaj7"] { tab.click(label) }
+  tab.type("Key", "Key of E")
+  tab.click("Tune to C♯m7")
+  wait(1s)
+  first = keys(tab)
+  for label in ["Undo", "Undo", "Tune to C♯m7"] { tab.click(label) }
+  wait(1s)
+  expect keys(tab) == first and text_of(tab, ".sounding strong") == "C♯m7"
+}
+
+test "a seventh comes back after another chord has left the band with three spans" {
+  tab = open_tab(
+    "/#847x284_375x122.5_774.5x437_150x210_660x140_500x540_810x260-2c163_7a27_1c122_3c103"
+  )
+  var played = List<Text>()
+  for name in ["Cmaj7", "G", "Cmaj7"] {
+    for label in ["Sevenths", "Tune to {name}"] { tab.click(label) }
+    wait(1s)
+    played.push(keys(tab))
+  }
+
+  expect played.map(it => it.words().list().size) == [4, 3, 4] and played[2] == played[0]
+}
+
+test "a pad doesn't put back a peg that the player has moved since it was last pressed" {
+  tab = open_tab("/")
+  tab.click("Tune to G")
+  tab.press_in("Peg 8, loose", "up")
+  for name in ["Am", "G"] { tab.click("Tune to {name}") }
+  wait(1s)
+  expect tab.attribute(css("#peg-8"), "transform") == "translate(270 320)"
+}

@@ -41,17 +41,7 @@ pub fn tune(board: Board, goal: Goal) -> List<Board>? {
 
 // Tuning each chord from the last would slowly wear the band's shape away. So this works out the
 // chord for `home`, the shape that the player made, and takes the pegs there from where they are.
-pub fn retune(board: Board, home: Board, goal: Goal) -> List<Board>? {
-  // The band is carried there, and is never swapped for the one that was planned.
-  claim if result is some(path) { lead_on_from(board, path) }
-
-  // It doesn't refuse a chord that the tuner can reach from here.
-  claim if result is none { tune(board, goal) is none }
-
-  if follow_plan(board, home, goal) is some(path) { path } else { tune(board, goal) }
-}
-
-fn follow_plan(board: Board, home: Board, goal: Goal) -> List<Board>? {
+pub fn follow_plan(board: Board, home: Board, goal: Goal) -> List<Board>? {
   claim if result is some(path) { lead_on_from(board, path) }
 
   planned = try (try tune(home, goal)).last()
@@ -64,7 +54,7 @@ fn follow_plan(board: Board, home: Board, goal: Goal) -> List<Board>? {
 }
 
 // Moves all the pegs in straight lines, so that they arrive together.
-fn glide(start: Board, places: [Peg]) -> List<Board> {
+pub fn glide(start: Board, places: [Peg]) -> List<Board> {
   claim lead_on_from(start, result)
 
   paths = places.filter_map(

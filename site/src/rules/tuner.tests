@@ -4,6 +4,7 @@ import ./note { Note }
 import ./samples { board_of, pair_text, triangle, windings }
 import ./shapes { Shape }
 import ./sliding { slide_peg }
+import ./tour { Tour }
 
 // Returns the last of the tuner's boards, after checking each step on the way there.
 fn checked_end(start: Board, found: List<Board>?) -> Board {
@@ -16,7 +17,8 @@ fn checked_end(start: Board, found: List<Board>?) -> Board {
 fn tuned(board: Board, goal: Goal) -> Board { checked_end(board, tune(board, goal)) }
 
 fn retuned(board: Board, home: Board, goal: Goal) -> Board {
-  checked_end(board, retune(board, home, goal))
+  var tour = Tour(board, home)
+  checked_end(board, tour.retune(goal))
 }
 
 fn notes_of(board: Board) -> List<Note> { pitch.frequencies(board.band).map(Note.nearest) }

@@ -7,11 +7,12 @@ import ../rules/layout
 import ../rules/shapes { Shape }
 import ../rules/shelf { SavedBoard }
 import ../rules/strings { from_lowest, strings_of }
+import ../rules/tour { Tour }
 import ./ringing
 
 // A step of Undo. Versions share an `origin` if they come from the same opening of a shape, a link
 // or a saved board.
-data Version { board: Board, home: Board, origin: Int }
+data Version { tour: Tour, origin: Int }
 
 live saved = storage.slot<List<SavedBoard>>("boards", [])
 
@@ -24,11 +25,11 @@ var next_origin = @current.origin + 1
 
 // A change takes effect here at once, and `board`, which is what's seen and heard, catches up. So
 // there's never a change half made, whatever interrupts its animation.
-pub live resting = @current.board
+pub live resting = @current.tour.board()
 pub var board = @resting
 
-// The board as the player last left it, before the tuner moved any pegs.
-pub live home = @current.home
+// The board as the player last left it, and where the tuner has taken its pegs since.
+pub live tour_so_far = @current.tour
 
 // While the player is holding a peg or the band, nothing else may change the board.
 pub var is_held = false
@@ -69,18 +70,21 @@ pub fn revert() {
   show(@resting, twang: 0.0)
 }
 
-// Makes the last of these boards the resting one, and plays through them all.
+// Makes the last of these boards the resting one, and plays through them all. `toured` is the tour
+// that has come to it, if the tuner moved the pegs. A change by hand starts a new one.
 pub fn keep(
   take boards: List<Board>,
   milliseconds: F64 = 0.0,
   twang: F64 = 0.35,
-  is_by_tuner: Bool = false,
+  take toured: Tour? = none,
 ) {
   last = boards.last() else return
 
   // A pluck ends where it began, and leaves nothing to undo.
   if not last.looks_like(@resting) {
-    advance(Version { ..@current, board: last, home: if is_by_tuner { @home } else { last } })
+    advance(Version { ..@current, tour: toured else Tour(last, last) })
+  } else if toured is some(same_place) {
+    @current.tour.learn_from(same_place)
   }
 
   @is_held = false
@@ -90,7 +94,7 @@ pub fn keep(
 // Starts on another board. The one that was on the bench stays saved.
 pub fn open(other: Board) {
   if not other.looks_like(@resting) {
-    advance(Version { board: other, home: other, origin: @next_origin })
+    advance(Version { tour: Tour(other, other), origin: @next_origin })
     @next_origin += 1
   }
 
@@ -129,6 +133,7 @@ pub fn redo() {
 }
 
 fn jump(left: Version) {
+  @current.tour.learn_from(left.tour)
   save(left)
   animate([], 0.0, 0.0)
 }
@@ -146,7 +151,7 @@ fn save(left: Version) {
 }
 
 fn Version.as_saved(self) -> SavedBoard {
-  (some(now), some(made)) = (layout.write(@board), layout.write(@home)) else {
+  (some(now), some(made)) = (layout.write(@tour.board()), layout.write(@tour.home)) else {
     panic("nobody is holding a resting band")
   }
 
@@ -157,12 +162,12 @@ fn saved_versions() -> List<Version> {
   var versions = List<Version>()
   for origin, entry in @saved.value {
     found = layout.read(entry.layout) else continue
-    versions.push(Version { board: found, home: layout.read(entry.home) else found, origin })
+    versions.push(Version { tour: Tour(found, layout.read(entry.home) else found), origin })
   }
 
   if not versions.is_empty() { return versions }
   first = layout.read(@only_saved.value) else Shape.shoebox.board()
-  [Version { board: first, home: first, origin: 0 }]
+  [Version { tour: Tour(first, first), origin: 0 }]
 }
 
 // Undo goes back from the last of these through the others.

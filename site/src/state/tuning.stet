@@ -3,7 +3,8 @@ import widgets/toasts
 import ../rules/board { Board }
 import ../rules/chord { Chord }
 import ../rules/scale { Degree }
-import ../rules/tuner
+import ../rules/tour { Tour }
+import ../rules/tuner { Goal }
 import ./bench
 import ./picking
 
@@ -17,8 +18,9 @@ pub fn chord_on(degree: Degree) -> Chord { degree.chord_in(@tonic, @has_sevenths
 
 pub fn tune_up() {
   if bench.is_held { return }
-  found = tuner.tune(bench.resting, :nearest_notes)
-  slide_through(found)
+  var toured = bench.tour_so_far
+  found = toured.tune_up()
+  slide_through(found, toured)
   if found is not none and not bench.is_in_tune {
     toasts.show("That's as close as this shape can get.")
   }
@@ -27,22 +29,27 @@ pub fn tune_up() {
 pub fn tune_to(degree: Degree) {
   if bench.is_held { return }
   chord = chord_on(degree)
-  if bench.resting.band.contacts.size < chord.kind.steps.size {
+  goal = Goal.chord(chord.root, chord.kind)
+  var toured = bench.tour_so_far
+
+  // Spans that have joined since a chord was reached will split again on the way back to it.
+  if bench.resting.band.contacts.size < chord.kind.steps.size and not toured.has_reached(goal) {
     toasts.show(
       "{chord.symbol()} needs {chord.kind.steps.size} spans. Hook the band on another peg."
     )
     return
   }
 
-  slide_through(tuner.retune(bench.resting, bench.home, :chord(chord.root, chord.kind)))
+  found = toured.retune(goal)
+  slide_through(found, toured)
 }
 
-fn slide_through(take found: List<Board>?) {
+fn slide_through(take found: List<Board>?, take toured: Tour) {
   boards = found else {
     toasts.show("The pegs can't get there. Untangle the band a little, or give it more room.")
     return
   }
 
-  bench.keep(boards, milliseconds: 260.0, is_by_tuner: true)
+  bench.keep(boards, milliseconds: 260.0, toured: toured)
   if not picking.is_playing { picking.strum() }
 }

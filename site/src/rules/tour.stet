@@ -1,0 +1,130 @@
+// Where the tuner has taken the pegs since the player last changed the board. In a tangle there may
+// be no straight way from one chord to the next, but the pegs can go back the way that they came.
+import ./board { Board, lead_on_from }
+import ./geometry { Point }
+import ./peg { Peg }
+import ./sliding { step_pegs }
+import ./tuner { Goal, follow_plan, glide, tune }
+
+// Each is too small to see, and ten times the depth at which a span catches on a peg.
+const nudges = [Point(0.01, 0.0), Point(-0.01, 0.0), Point(0.0, 0.01), Point(0.0, -0.01)]
+
+// `trail` has the pegs at each step of a way to this board from the start of the tour.
+data Stop { board: Board, trail: Frozen<List<List<Peg>>> }
+
+fn Stop.new(start: Board) -> Stop { Stop { board: start, trail: Frozen.of([start.pegs]) } }
+
+// Where a path that begins at this stop ends.
+fn Stop.after(self, path: [Board]) -> Stop {
+  trail = copy @trail.value + path[1..].map(board => copy board.pegs)
+  Stop { board: path[path.size - 1], trail: Frozen.of(trail) }
+}
+
+// `home` is the shape that the player made. The tour starts there, unless it follows a reload.
+pub type Tour { pub readonly home: Board, start: Board, here: Stop, reached: Map<Goal, Stop> }
+
+pub fn Tour.new(start: Board, home: Board) -> Tour {
+  Tour { home, start, here: Stop(start), reached: Map() }
+}
+
+pub fn Tour.board(self) -> read Board { @here.board }
+
+pub fn Tour.has_reached(self, goal: Goal) -> Bool { @reached.has(goal) }
+
+// Each step of Undo has its own copy of a tour, which has to be told of the chords reached since.
+pub fn Tour.learn_from(edit self, other: Tour) {
+  if @start == other.start and @home == other.home { @reached = other.reached }
+}
+
+// Returns each board on the way to the nearest notes, or none if the pegs can't get near.
+pub fn Tour.tune_up(edit self) -> List<Board>? {
+  claim if result is some(path) { leads(old @here.board, path, @here.board) }
+  claim identical(@reached, old @reached)
+
+  path = try tune(@here.board, :nearest_notes)
+  @here = @here.after(path)
+  path
+}
+
+// Returns each board on the way to a chord, or none if the pegs can't get near.
+pub fn Tour.retune(edit self, goal: Goal) -> List<Board>? {
+  // The band is carried there, and is never swapped for one that was planned or remembered.
+  claim if result is some(path) { leads(old @here.board, path, @here.board) }
+
+  // It doesn't refuse a chord that the tuner can reach from here.
+  claim if result is none {
+    tune(old @here.board, goal) is none and identical(self, old self)
+  }
+
+  // A chord is remembered as it was first reached, and none is ever forgotten or replaced.
+  claim if result is not none and not old @reached.has(goal) {
+    @reached.get(goal) is some(stop) and identical(stop.board, @here.board)
+  }
+
+  claim every chord, first in old @reached {
+    @reached.get(chord) is some(stop) and identical(stop, first)
+  }
+
+  // If the pegs can retrace their steps to a chord, it's played on the same board as before.
+  claim if old @reached.get(goal) is some(first) and travel(old @here, first) is not none {
+    result is not none and @here.board.looks_like(first.board)
+  }
+
+  (path, stop) = try @way_to(goal)
+  if not @reached.has(goal) { @reached[goal] = stop }
+  @here = stop
+  path
+}
+
+spec fn leads(from: Board, path: [Board], to: Board) -> Bool {
+  lead_on_from(from, path) and identical(path[path.size - 1], to)
+}
+
+fn Tour.way_to(self, goal: Goal) -> (List<Board>, Stop)? {
+  if @stop_for(goal) is some(stop) and travel(@here, stop) is some(path) {
+    return (path, Stop { ..stop, board: path[path.size - 1] })
+  }
+
+  path = try tune(@here.board, goal)
+  (path, @here.after(path))
+}
+
+// A new chord is worked out from the start, so that it doesn't depend on the ones before it.
+fn Tour.stop_for(self, goal: Goal) -> Stop? {
+  if @reached.get(goal) is some(stop) { return stop }
+  Stop(@start).after(try follow_plan(@start, @home, goal))
+}
+
+// Takes the pegs straight there if nothing's in their way, and otherwise by way of the start.
+fn travel(from: Stop, to: Stop) -> List<Board>? {
+  claim if result is some(path) {
+    lead_on_from(from.board, path) and path[path.size - 1].looks_like(to.board)
+  }
+
+  straight = glide(from.board, to.board.pegs)
+  if straight[straight.size - 1].looks_like(to.board) { return straight }
+
+  var boards: List<Board> = [from.board]
+  for places in from.trail.value.reversed() + to.trail.value { step_on(edit boards, places) }
+  for peg in to.board.pegs { match_contacts(edit boards, peg, to.board) }
+  if boards[boards.size - 1].looks_like(to.board) { boards } else { none }
+}
+
+// A band that only brushes a peg is on it or off it, depending on which way the peg came. So this
+// brings the peg in from each side, until it holds the band as it does on the target.
+fn match_contacts(edit boards: List<Board>, peg: Peg, target: Board) {
+  for nudge in nudges {
+    if contact_count(boards[boards.size - 1], peg) == contact_count(target, peg) { return }
+    step_on(edit boards, [Peg { ..peg, center: peg.center + nudge }])
+    step_on(edit boards, [peg])
+  }
+}
+
+fn contact_count(board: Board, peg: Peg) -> Int {
+  board.band.contacts.count(contact => contact.post == :peg(peg.id))
+}
+
+// A step that the board refuses is left out, and `travel` checks where the pegs end up.
+fn step_on(edit boards: List<Board>, places: [Peg]) {
+  if step_pegs(boards[boards.size - 1], places) is some(next) { boards.push(next) }
+}

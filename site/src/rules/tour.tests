@@ -1,0 +1,56 @@
+import ./crossings { expect_no_jumps }
+import ./samples { board_of, dragged_shape }
+import ./scale { Degree }
+import ./shapes { Shape }
+import ./strings { strings_of }
+
+fn notes_of(board: Board) -> List<Int> {
+  strings_of(board.band).map(string => string.note.number).sorted()
+}
+
+// Returns the notes that a pad gives, after checking each step on the way to them.
+fn played(edit tour: Tour, goal: Goal) -> List<Int>? {
+  expect_no_jumps(try tour.retune(goal))
+  notes_of(tour.board())
+}
+
+type Song = List<(Degree, Bool)> where 3 <= it.size <= 6
+
+test "a song has the same notes backward, and the band never crosses a peg" (
+  seed: u16,
+  song: Song,
+) {
+  set_time_limit(120s)
+  home = dragged_shape(seed, 2)
+  var tour = Tour(home, home), given = List<(Goal, List<Int>)>()
+  for (degree, is_tuned_up) in song {
+    goal = Goal.chord(degree.step, degree.triad)
+    if played(edit tour, goal) is some(notes) { given.push((goal, notes)) }
+    if is_tuned_up { _ = tour.tune_up() }
+  }
+
+  for (goal, notes) in reverse given { expect played(edit tour, goal) == notes }
+}
+
+test "on every shape, each pad gives the notes that the tuner finds from that shape" {
+  set_time_limit(120s)
+  home = each(Shape.all).board()
+  var tour = Tour(home, home)
+  for kind in Set.of(Degree.all.flat_map(degree => [degree.triad, degree.seventh])) {
+    for root in 0..12 {
+      planned = tune(home, :chord(root, kind)).map(path => notes_of(path[path.size - 1]))
+      expect played(edit tour, :chord(root, kind)) == planned
+    }
+  }
+}
+
+test "a chord comes back though the band was only brushing a peg, whether on it or off it" {
+  // This is Triangle, with peg 4 pressing half a thousandth into the middle of its lowest span.
+  brushing = "170.5x470.5_375x122.5_774.5x437_472.5x453.7505-1c124_2c98_3c139"
+  home = board_of(brushing + each("", "_4c0"))
+  var tour = Tour(home, home)
+  for root in 0..12 {
+    expect played(edit tour, :chord(9, :minor)) == notes_of(home)
+    expect played(edit tour, :chord(root, :major)) is not none
+  }
+}
