@@ -1,6 +1,6 @@
 import test_tabs { css, open_tab, wait }
 import ./audio/speaker { Speaker }
-import ./player { SilentSpeaker, heard }
+import ./player { SilentSpeaker, heard, keys }
 
 with test_tabs, Speaker = SilentSpeaker {}
 
@@ -48,4 +48,22 @@ test "the picking rests while the tab is hidden" {
   tab.show()
   wait(1s)
   expect heard().size > 1
+}
+
+test "on a band that goes twice around, only Around the band follows every turn" {
+  (f3, a3, d4) = (172, 215, 287)
+  (pattern, notes) = each(
+    ("Up and down", [f3, a3, d4, a3, f3, a3, d4, a3]),
+    ("Fingerpicking", [f3, d4, a3, d4, f3, d4, a3, d4]),
+    ("Around the band", [a3, d4, f3, a3, d4, f3, a3, d4]),
+  )
+
+  tab = open_tab("/#200x200_600x200_600x500-1c143_2c90_3c127_1c143_2c90_3c127")
+  expect keys(tab) == "F3 A3 D4"
+  expect tab.texts(css(".key .hertz")) == ["{f3} Hz", "{a3} Hz", "{d4} Hz"]
+  tab.type("Pattern", pattern)
+  tab.type("Tempo", "60")
+  tab.click("Play")
+  wait(3700ms)
+  expect heard() == notes
 }
