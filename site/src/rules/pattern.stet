@@ -1,5 +1,5 @@
 // The orders in which the page can pick the strings by itself.
-import ./strings { BandString }
+import ./strings { BandString, from_lowest }
 
 pub table Pattern | title: Str {
   rippling        | "Up and down"
@@ -21,4 +21,12 @@ pub fn Pattern.string_at(self, beat: Size, strings: [BandString]) -> BandString 
     :folk if beat % 2 == 0 => rising[beat / 2 % 2]
     :folk => rising[top - beat / 2 % 4 % max(top - 1, 1)]
   }
+}
+
+// Apart from going around the band, what's played depends only on the strings that the keys show.
+pub proof fn plays_the_keys(pattern: Pattern, beat: Size, one: [BandString], other: [BandString]) {
+  require pattern != :circling, from_lowest(one).size >= 2
+  require identical(from_lowest(one), from_lowest(other))
+  claim identical(pattern.string_at(beat, one), pattern.string_at(beat, other))
+  claim any key in from_lowest(one) { identical(key, pattern.string_at(beat, one)) }
 }

@@ -1,4 +1,5 @@
-import ./samples { board_of, pair_text }
+import ./pulling { pinch, pull }
+import ./samples { Spot, board_of, dragged_shape, pair_text }
 import ./shapes { Shape }
 import ./strings { strings_of }
 
@@ -14,4 +15,18 @@ expect first_bars(:circling) == "C4 B3 G4 E4 G3 C3 C4 B3 G4 E4 G3 C3"
 test "every pattern can be played on two strings" (pattern: Pattern, beat: Size) {
   strings = strings_of(board_of(pair_text).band)
   expect strings.has(pattern.string_at(beat, strings))
+}
+
+test "in a tangle, even while it's pulled, Up and down runs along the keys and back" (
+  seed: u16,
+  spot: Spot,
+) {
+  var board = dragged_shape(seed, 3)
+  if pinch(board, 0, spot.point()) is some(held) { board = pull(held, spot.point()) }
+
+  strings = strings_of(board.band)
+  keys = from_lowest(strings)
+  for beat, key in keys + keys.reversed()[1..] {
+    expect Pattern.rippling.string_at(beat, strings) == key
+  }
 }
