@@ -9,10 +9,10 @@ pub table Pattern | title: Str {
 
 // The strings are given in the band's order.
 pub fn Pattern.string_at(self, beat: Size, strings: [BandString]) -> BandString {
-  require strings.size >= 2
+  require from_lowest(strings).size >= 2
 
-  rising = strings.sorted_by(string => string.hertz)
-  top = strings.size - 1
+  rising = from_lowest(strings)
+  top = rising.size - 1
   match self {
     :circling => strings[beat % strings.size]
     :rippling => rising[top - (beat % (2 * top) - top).abs()]
