@@ -1,6 +1,6 @@
 // Names the chord that some notes make. Any notes at all get a name, since the ones that don't fit
 // the best match are listed as added.
-import ./note { letter_of }
+import ./spelling { Spelling }
 
 // `steps` are semitones above the root. If two kinds fit equally well, the earlier one is chosen.
 pub table Kind    | suffix: Str | words: Str                        | steps: [Int] {
@@ -110,13 +110,13 @@ pub fn Chord.is_made_by(self, notes: [Int]) -> Bool {
 }
 
 // The chord as a songbook writes it, such as "Am7/C". This leaves out its added notes.
-pub fn Chord.symbol(self) -> Text {
+pub fn Chord.symbol(self, names: Spelling) -> Text {
   if @kind == :single {
-    return ([0] + @added).map(step => letter_of(@root + step)).join("·")
+    return ([0] + @added).map(step => names.name_of(@root + step)).join("·")
   }
 
-  over = if @bass == @root { "" } else { "/{letter_of(@bass)}" }
-  "{letter_of(@root)}{@kind.suffix}{over}"
+  over = if @bass == @root { "" } else { "/{names.name_of(@bass)}" }
+  "{names.name_of(@root)}{@kind.suffix}{over}"
 }
 
 // The rest of the symbol, such as "add 9 11".
@@ -125,13 +125,13 @@ pub fn Chord.additions(self) -> Text {
   "add {@added.map(step => step_names[step]).join(" ")}"
 }
 
-pub fn Chord.in_words(self) -> Text {
+pub fn Chord.in_words(self, names: Spelling) -> Text {
   if @kind == :single and @added.size == 1 { return interval_name(@added[0]) }
   if @kind == :single and @added.size > 1 { return "A cluster of notes" }
 
-  var words = "{letter_of(@root)} {@kind.words}"
-  if @bass != @root { words += " over {letter_of(@bass)}" }
-  match @added.map(step => letter_of(@root + step)) {
+  var words = "{names.name_of(@root)} {@kind.words}"
+  if @bass != @root { words += " over {names.name_of(@bass)}" }
+  match @added.map(step => names.name_of(@root + step)) {
     [] => words
     [only] => "{words}, with {only} added"
     [first, second] => "{words}, with {first} and {second} added"

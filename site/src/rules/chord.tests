@@ -1,6 +1,8 @@
+import ./spelling { Spelling }
+
 fn described(notes: [Int]) -> Text {
   chord = Chord.of(notes) else return "nothing"
-  "{chord.symbol()}|{chord.additions()}|{chord.in_words()}"
+  "{chord.symbol(Spelling.plain())}|{chord.additions()}|{chord.in_words(Spelling.plain())}"
 }
 
 expect described([]) == "nothing"
@@ -96,7 +98,7 @@ test "every label reads back as the notes that it was made from, over every bass
     steps = List.filled_by(11, i => i + 1).filter(step => ((others >> (step - 1)) & 1) == 1)
     notes = steps.map(step => 60 + (bass + step) % 12) + [48 + bass]
     chord = Chord.of(notes) else panic("any notes have a chord")
-    expect played_from(chord.symbol(), chord.additions())
+    expect played_from(chord.symbol(Spelling.plain()), chord.additions())
       == (bass, notes.map(note => note % 12).sorted())
   }
 }

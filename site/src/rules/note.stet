@@ -1,16 +1,13 @@
 // The notes of the piano, numbered in semitones as MIDI does, so that middle C is 60.
+import ./spelling { Spelling }
 
 const concert_a = 69.0
 const concert_hertz = 440.0
-
-const letters: List<Text> = ["C", "C♯", "D", "E♭", "E", "F", "F♯", "G", "A♭", "A", "B♭", "B"]
 
 // A frequency as a note number, with a fraction if it falls between two notes.
 pub fn height_of(hertz: F64) -> F64 { concert_a + 12.0 * (hertz / concert_hertz).log2() }
 
 pub fn hertz_of(number: Int) -> F64 { concert_hertz * ((F64(number) - concert_a) / 12.0).exp2() }
-
-pub fn letter_of(number: Int) -> Text { letters[number.floor_mod(12)] }
 
 // `cents` is how sharp the sound is, in hundredths of a semitone.
 pub data Note { number: Int, cents: Int }
@@ -21,7 +18,7 @@ pub fn Note.nearest(hertz: F64) -> Note {
   Note { number: height.round().to_int_clamped(), cents: cents.round().to_int_clamped() }
 }
 
-pub fn Note.name(self) -> Text { "{letter_of(@number)}{@number.floor_div(12) - 1}" }
+pub fn Note.name(self, names: Spelling) -> Text { names.with_octave(@number) }
 
 // Few people can hear an error of five cents.
 pub fn Note.is_in_tune(self) -> Bool { @cents.abs() <= 5 }

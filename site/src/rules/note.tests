@@ -1,8 +1,10 @@
+import ./spelling { Spelling }
+
 expect Note.nearest(440.0) == Note { number: 69, cents: 0 }
 expect Note.nearest(446.0) == Note { number: 69, cents: 23 }
 expect Note.nearest(256.0) == Note { number: 60, cents: -38 }
 
-expect [246.9, 261.6, 277.2, 116.5].map(hertz => Note.nearest(hertz).name())
+expect [246.9, 261.6, 277.2, 116.5].map(hertz => Note.nearest(hertz).name(Spelling.plain()))
   == ["B3", "C4", "C♯4", "B♭2"]
 
 expect hertz_of(57) == 220.0

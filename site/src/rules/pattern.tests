@@ -1,11 +1,12 @@
 import ./pulling { pinch, pull }
 import ./samples { Spot, board_of, dragged_shape, pair_text }
 import ./shapes { Shape }
+import ./spelling { Spelling }
 import ./strings { strings_of }
 
 fn first_bars(pattern: Pattern) -> Text {
   strings = strings_of(Shape.shoebox.board().band)
-  List.filled_by(12, beat => pattern.string_at(beat, strings).note.name()).join(" ")
+  List.filled_by(12, beat => pattern.string_at(beat, strings).note.name(Spelling.plain())).join(" ")
 }
 
 expect first_bars(:rippling) == "C3 G3 B3 C4 E4 G4 E4 C4 B3 G3 C3 G3"

@@ -1,8 +1,11 @@
 import ./pulling { pinch, pull }
 import ./samples { Spot, board_of, thicket, triangle }
 import ./sliding { slide_peg }
+import ./spelling { Spelling }
 
-fn names(strings: [BandString]) -> Text { strings.map(string => string.note.name()).join(" ") }
+fn names(strings: [BandString]) -> Text {
+  strings.map(string => string.note.name(Spelling.plain())).join(" ")
+}
 
 // The spans are 400, 300 and 500 long.
 expect names(strings_of(triangle().band)) == "D3 G3 B♭2"

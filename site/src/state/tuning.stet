@@ -3,6 +3,7 @@ import widgets/toasts
 import ../rules/board { Board }
 import ../rules/chord { Chord }
 import ../rules/scale { Degree }
+import ../rules/spelling { Spelling }
 import ../rules/tour { Tour }
 import ../rules/tuner { Goal }
 import ./bench
@@ -10,6 +11,10 @@ import ./picking
 
 pub var tonic = 0
 pub var has_sevenths = false
+
+// The first spells the pads. The second spells the band's notes, wherever they're shown.
+pub live key_names = Spelling.of_key(@tonic)
+pub live band_names = Spelling.plain()
 
 pub fn set_tonic(chosen: Int) { @tonic = chosen }
 pub fn set_sevenths(is_on: Bool) { @has_sevenths = is_on }
@@ -35,7 +40,7 @@ pub fn tune_to(degree: Degree) {
   // Spans that have joined since a chord was reached will split again on the way back to it.
   if bench.resting.band.contacts.size < chord.kind.steps.size and not toured.has_reached(goal) {
     toasts.show(
-      "{chord.symbol()} needs {chord.kind.steps.size} spans. Hook the band on another peg."
+      "{chord.symbol(@key_names)} needs {chord.kind.steps.size} spans. Hook the band on another peg."
     )
     return
   }

@@ -3,17 +3,19 @@ import ../rules/band { Band }
 import ../rules/board { longest_band }
 import ../rules/pitch { rest_length }
 import ../state/bench
+import ../state/tuning
 
 pub view ChordCard() {
   live length = bench.board.band.length()
 
   <section class="tag" aria-label="Chord">
     if bench.harmony is some(chord) {
-      is_long = chord.symbol().char_count() + chord.additions().char_count() / 2 > 8
+      symbol = chord.symbol(tuning.band_names)
+      is_long = symbol.char_count() + chord.additions().char_count() / 2 > 8
       <p class="symbol" class.long={is_long}>
-        {chord.symbol()} " " <small>{chord.additions()}</small>
+        {symbol} " " <small>{chord.additions()}</small>
       </p>
-      <p class="words">{chord.in_words()}</p>
+      <p class="words">{chord.in_words(tuning.band_names)}</p>
     }
     <dl>
       <dt>"Tension"</dt>

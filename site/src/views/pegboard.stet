@@ -7,6 +7,7 @@ import ../state/hands { Touch }
 import ../state/keyboard
 import ../state/ringing
 import ../state/screen
+import ../state/tuning
 import ./drawing { band_path, blur_path, hue_of }
 import ./lid { Lid }
 import ./tags { tags_on }
@@ -62,7 +63,7 @@ fn touch_of(event: PointerEvent) -> Touch {
 
 // This repeats the chord card, which a phone has no room to show beside the board.
 view ChordInHole() {
-  live symbol = bench.harmony?.symbol() else ""
+  live symbol = bench.harmony?.symbol(tuning.band_names) else ""
 
   <text
     class="in-hole"
@@ -121,7 +122,7 @@ view Label(string: BandString, place: Point) {
       rx="13"
       fill="oklch(0.9 0.09 {hue_of(string.note)})"
     />
-    <text y="5.5">{string.note.name()}</text>
+    <text y="5.5">{string.note.name(tuning.band_names)}</text>
   </g>
 }
 

@@ -5,6 +5,7 @@ import ../state/bench
 import ../state/hands
 import ../state/keyboard
 import ../state/ringing
+import ../state/tuning
 import ./drawing { hue_of }
 
 pub view SpanKeys() {
@@ -16,10 +17,12 @@ pub view SpanKeys() {
 }
 
 view SpanKey(string: BandString, longest: F64, place: Int) {
+  live name = string.note.name(tuning.band_names)
+
   // A key sounds as it goes down. A click with no count comes from the keyboard.
   <button
     class="plain key"
-    aria-label="Pluck {string.note.name()}"
+    aria-label="Pluck {@name}"
     style.background-color="oklch(0.92 {0.05 + 0.16 * ringing.loudness_of(string)} {hue_of(string.note)})"
     on.pointerdown={if event.button == 0 { ringing.pluck(string) }}
     on.click={if event.click_count == 0 { ringing.pluck(string) }}
@@ -27,7 +30,7 @@ view SpanKey(string: BandString, longest: F64, place: Int) {
     on.blur={hands.lift_arrows()}
   >
     if keyboard.pluck_keys.get(place) is some(keys) { <span class="key-cap">{keys}</span> }
-    <strong>{string.note.name()}</strong>
+    <strong>{@name}</strong>
     <small class="cents" class.sour={not string.note.is_in_tune()}>{tuning_of(string.note)}</small>
     <span class="bar" style.width="{(100.0 * string.length() / longest).round()}%"></span>
     <small class="hertz">"{string.hertz.to_fixed(0)} Hz"</small>

@@ -1,6 +1,6 @@
 import icons { Icon }
-import ../rules/note { letter_of }
 import ../rules/scale { Degree }
+import ../rules/spelling { Spelling }
 import ../state/bench
 import ../state/keyboard
 import ../state/tuning
@@ -27,7 +27,7 @@ pub view TuningPanel() {
     <div class="pair">
       <select aria-label="Key" value={tuning.tonic} on.change={tuning.set_tonic(value)}>
         for tonic in 0..12 {
-          <option value={tonic}>"Key of {letter_of(tonic)}"</option>
+          <option value={tonic}>"Key of {Spelling.of_key(tonic).name_of(tonic)}"</option>
         }
       </select>
       <label>
@@ -45,14 +45,15 @@ pub view TuningPanel() {
 
 view Pad(degree: Degree) {
   live chord = tuning.chord_on(degree)
+  live symbol = @chord.symbol(tuning.key_names)
 
   <button
     class="pad"
-    aria-label="Tune to {@chord.symbol()}"
+    aria-label="Tune to {@symbol}"
     class.sounding={@chord.is_made_by(bench.notes)}
     on.click={tuning.tune_to(degree)}
   >
-    <strong>{@chord.symbol()}</strong>
+    <strong>{@symbol}</strong>
     <small>{degree.numeral}</small>
     <span class="key-cap">{keyboard.chord_keys[Int(degree)]}</span>
   </button>
