@@ -1,6 +1,6 @@
-import test_tabs { BrowserTab, css, open_tab }
+import test_tabs { BrowserTab, css, open_tab, wait }
 import ./audio/speaker { Speaker }
-import ./player { SilentSpeaker, text_of }
+import ./player { SilentSpeaker, keys, text_of }
 
 with test_tabs, Speaker = SilentSpeaker {}
 
@@ -27,4 +27,44 @@ test "a message spells a chord as its pad does" {
   tab = triangle_in("E")
   for label in ["Sevenths", "Tune to G♯m7"] { tab.click(label) }
   expect tab.is_visible("G♯m7 needs 4 spans. Hook the band on another peg.")
+}
+
+// Checks everywhere that the band's notes and its chord are named.
+fn expect_named(tab: BrowserTab, symbol: Str, words: Str, notes: Str) {
+  expect text_of(tab, ".symbol") == symbol and text_of(tab, ".in-hole").trim() == symbol
+  expect text_of(tab, ".words") == words and keys(tab) == notes
+  expect tab.texts(css(".label")).sorted() == tab.texts(css(".key strong")).sorted()
+  for note in notes.words() { expect tab.is_visible("Pluck {note}") }
+}
+
+fn press_pad(tab: BrowserTab, name: Str) {
+  tab.click("Tune to {name}")
+  wait(1s)
+}
+
+test "E major has a G♯, in its own key or another" {
+  tab = triangle_in("E")
+  press_pad(tab, "E")
+  expect_named(tab, "E/G♯", "E major over G♯", "G♯2 B2 E3")
+  tab.type("Key", "Key of C")
+  expect_named(tab, "E/G♯", "E major over G♯", "G♯2 B2 E3")
+}
+
+test "choosing a key respells the band at once, and moves no peg" {
+  tab = triangle_in("F♯")
+  press_pad(tab, "C♯")
+  expect_named(tab, "C♯/G♯", "C♯ major over G♯", "G♯2 C♯3 E♯3")
+  wait(3s)
+  was = (text_of(tab, ".hertz"), tab.attribute(css(".rubber"), "d"))
+  tab.type("Key", "Key of C")
+  expect_named(tab, "D♭/A♭", "D♭ major over A♭", "A♭2 D♭3 F3")
+  wait(1s)
+  expect (text_of(tab, ".hertz"), tab.attribute(css(".rubber"), "d")) == was
+}
+
+test "G♯m keeps its name outside its key, since A♭m would need three flats" {
+  tab = triangle_in("E")
+  press_pad(tab, "G♯m")
+  tab.type("Key", "Key of C")
+  expect_named(tab, "G♯m", "G♯ minor", "G♯2 B2 D♯3")
 }

@@ -1,5 +1,6 @@
 // Chooses between the names that one sound can have, such as G♯ and A♭. A tone is a note in no
 // particular octave, counted in semitones above C.
+import ./chord { Chord, Kind }
 
 table Letter | text: Str | tone: Int {
   c          | "C"       | 0
@@ -26,7 +27,7 @@ fn Name.text(self) -> Text {
 
 // The name that's so many letters higher, and sounds so many semitones higher.
 fn Name.up(self, letters: Int, semitones: Int) -> Name {
-  letter = Letter.all[(Int(@letter) + letters) % 7]
+  letter = Letter.all[(Int(@letter) + letters).floor_mod(7)]
   Name { letter, sharps: (@tone() + semitones - letter.tone + 6).floor_mod(12) - 6 }
 }
 
@@ -54,6 +55,30 @@ fn major_scale(tonic: Int) -> List<Name> {
   Letter.all.map(letter => first.up(Int(letter), letter.tone))
 }
 
+// How many letters above a chord's root its note is, from how many semitones.
+table letters_up(kind: Kind, step: Int) -> Int {
+  _            | 0     => 0
+  _            | 1..=2 => 1
+  _            | 3..=4 => 2
+  _            | 5     => 3
+  _            | 6..=8 => 4
+  :diminished7 | 9     => 6
+  _            | 9     => 5
+  _            | _     => 6
+}
+
+// This leaves out the chord's added notes, and has none for notes that make no chord.
+fn names_in(chord: Chord) -> List<Name> {
+  if chord.kind == :single { return [] }
+
+  // A black key can also be named from the letter on its other side. The first wins a tie.
+  plain = plain_names[chord.root]
+  roots = [plain, plain.up(plain.sharps, 0)]
+  choices =
+    roots.map(root => chord.kind.steps.map(step => root.up(letters_up(chord.kind, step), step)))
+  choices.min_by(names => names.sum(name => name.sharps.abs())) else panic("a root has a name")
+}
+
 pub type Spelling { names: List<Name> }
   // Each tone has one name, which means that tone and has no double sharp or flat.
   claim @names.size == 12
@@ -73,6 +98,16 @@ fn Spelling.using(chosen: [Name]) -> Spelling {
 
 // `tonic` is the tone that the key starts on.
 pub fn Spelling.of_key(tonic: Int) -> Spelling { Spelling.using(major_scale(tonic)) }
+
+// The band's notes are spelled by the key if they're all in its scale, or else by their chord.
+pub fn Spelling.of_band(chord: Chord, tonic: Int) -> Spelling {
+  scale = major_scale(tonic)
+  is_in_key = (chord.kind.steps + chord.added).all(
+    step => scale.any(name => name.tone() == (chord.root + step) % 12)
+  )
+
+  Spelling.using(if is_in_key { scale } else { names_in(chord) })
+}
 
 // A note's name without its octave, such as "G♯".
 pub fn Spelling.name_of(self, number: Int) -> Text { @names[number.floor_mod(12)].text() }

@@ -14,7 +14,7 @@ pub var has_sevenths = false
 
 // The first spells the pads. The second spells the band's notes, wherever they're shown.
 pub live key_names = Spelling.of_key(@tonic)
-pub live band_names = Spelling.plain()
+pub live band_names = Spelling.of_band(bench.harmony else panic("a band has notes"), @tonic)
 
 pub fn set_tonic(chosen: Int) { @tonic = chosen }
 pub fn set_sevenths(is_on: Bool) { @has_sevenths = is_on }
