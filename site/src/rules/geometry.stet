@@ -77,6 +77,12 @@ pub fn Line.crosses(self, other: Line) -> Bool {
     and other.has_on_right(@start) != other.has_on_right(@end)
 }
 
+// How far along the line it meets one that it crosses, from 0 to 1.
+pub fn Line.fraction_crossing(self, other: Line) -> F64 {
+  across = other.end - other.start
+  (other.start - @start).cross(across) / (@end - @start).cross(across)
+}
+
 // The line that leaves one circle and arrives at another. A circle with a positive radius is on the
 // line's right, and one with a negative radius is on its left.
 pub fn tangent(from: Point, from_radius: F64, to: Point, to_radius: F64) -> Line {

@@ -28,10 +28,17 @@ pub data Touch { pointer: Int, place: Point, milliseconds: F64, is_finger: Bool 
 type Grasp = peg(id: Int, offset: Point) | span(index: Int) | band
 data Hold { start: Touch, grasp: Grasp }
 
+// `last` is where a pointer that's strumming was last seen. If it started on a label, `sounded` is
+// the id of that label's string, until the pointer first crosses one.
+data Stroke { last: Touch, sounded: Int? }
+
 var hold: Hold? = none
 
-// Where each pointer that's strumming was last seen.
-var strokes = Map<Int, Touch>()
+// These are kept by the ids of their pointers.
+var strokes = Map<Int, Stroke>()
+
+// The board captures the pointer, so a double click doesn't say that it was on a label.
+var was_label_pressed = false
 
 // Where the arrow keys have taken their pointer.
 var arrows_place = Point(0.0, 0.0)
@@ -58,25 +65,28 @@ fn grasp_at(touch: Touch) -> Grasp? {
   if nearest <= band_reach + touch.allowance() { :span(try distances.find(nearest)) } else { none }
 }
 
-pub fn press(touch: Touch) {
+// `label` is the id of the string whose label was pressed, which has sounded already.
+pub fn press(touch: Touch, label: Int?) {
   // The browser may never have said that this pointer's last press ended.
   cancel(touch.pointer)
   lift_arrows()
 
+  @was_label_pressed = label is not none
+  can_grab = @hold is none and label is none
+
   // A strum lets the pegs go on moving, but they have to be at rest before anything is picked up.
-  if @hold is none and grasp_at(touch) is not none { bench.skip_animation() }
-  if @hold is none and grasp_at(touch) is some(grasp) {
+  if can_grab and grasp_at(touch) is not none { bench.skip_animation() }
+  if can_grab and grasp_at(touch) is some(grasp) {
     @hold = Hold { start: touch, grasp }
     bench.take_hold()
   } else {
-    @strokes[touch.pointer] = touch
+    @strokes[touch.pointer] = Stroke { last: touch, sounded: label }
   }
 }
 
 pub fn move(touch: Touch) {
-  if @strokes.get(touch.pointer) is some(last) {
-    strum(last, touch)
-    @strokes[touch.pointer] = touch
+  if @strokes.get(touch.pointer) is some(stroke) {
+    strum(stroke, touch)
   } else if @hold is some(hold) and hold.start.pointer == touch.pointer {
     match hold.grasp {
       :peg(id, offset) => drag_peg(id, touch.place + offset)
@@ -126,8 +136,9 @@ fn arrows_touch() -> Touch {
   Touch { pointer: arrows, place: @arrows_place, milliseconds: 0.0, is_finger: false }
 }
 
-// Two taps on a span are just two plucks.
+// Two taps on a span or a label are just two plucks.
 pub fn double_click(touch: Touch) {
+  if @was_label_pressed { return }
   match grasp_at(touch) {
     none => editing.add_peg(nearest_on_board(touch.place))
     some(:peg(id, _)) => editing.remove_peg(id)
@@ -177,14 +188,18 @@ fn let_band_go() {
 }
 
 // Plucks each string that the pointer has crossed, and harder if it was moving quickly.
-fn strum(last: Touch, now: Touch) {
-  stroke = Line { start: last.place, end: now.place }
-  speed = stroke.length() / max(now.milliseconds - last.milliseconds, 4.0)
-  for string in bench.low_to_high {
-    if string.span.line.crosses(stroke) {
-      pluck_at(string, now.place, min(0.45 + 0.2 * speed, 1.0))
-    }
+fn strum(stroke: Stroke, now: Touch) {
+  path = Line { start: stroke.last.place, end: now.place }
+  speed = path.length() / max(now.milliseconds - stroke.last.milliseconds, 4.0)
+  crossed = bench.low_to_high.filter(string => string.span.line.crosses(path))
+  first = crossed.min_by(string => path.fraction_crossing(string.span.line))?.id
+  for string in crossed {
+    if string.id == first and string.id == stroke.sounded { continue }
+    pluck_at(string, now.place, min(0.45 + 0.2 * speed, 1.0))
   }
+
+  sounded = if crossed.is_empty() { stroke.sounded } else { none }
+  @strokes[now.pointer] = Stroke { last: now, sounded }
 }
 
 fn pluck_at(string: BandString, place: Point, strength: F64) {

@@ -16,6 +16,14 @@ import ../rules/strings { BandString }
 pub view Pegboard() {
   live tags = tags_on(bench.board)
 
+  // A label leaves its string's id here, as its press bubbles up to the board.
+  var pressed_label: Int? = none
+
+  fn press(event: PointerEvent) {
+    label = @pressed_label.take()
+    if event.button == 0 { hands.press(touch_of(event), label) }
+  }
+
   <div class="box">
     <div class="surface">
       <Lid width={screen.size.x} height={screen.size.y}/>
@@ -25,7 +33,7 @@ pub view Pegboard() {
         role="group"
         aria-label="Pegboard"
         class.held={bench.is_held}
-        on.pointerdown={if event.button == 0 { hands.press(touch_of(event)) }}
+        on.pointerdown={press(event)}
         on.pointermove={hands.move(touch_of(event))}
         on.pointerup={hands.lift(event.id)}
         on.pointercancel={hands.cancel(event.id)}
@@ -45,7 +53,7 @@ pub view Pegboard() {
           }
           <RubberBand/>
           for i, tag in @tags key i {
-            <Label string={tag.string} place={tag.place}/>
+            <Label string={tag.string} place={tag.place} on.press={@pressed_label = tag.string.id}/>
           }
           for peg in bench.board.pegs {
             <PegHead peg={peg}/>
@@ -103,16 +111,15 @@ view RubberBand() {
   </g>
 }
 
-// A label plucks its span too, and keeps its presses from the board below it.
-view Label(string: BandString, place: Point) {
+// A label plucks its span too.
+view Label(string: BandString, place: Point, on.press) {
   <g
     class="label"
     transform="translate({place.x} {place.y}) {screen.flip} scale({1.0 + 0.4 * ringing.loudness_of(string)})"
     on.pointerdown={
-      event.stop_propagation()
       ringing.pluck(string)
+      on.press()
     }
-    on.dblclick={event.stop_propagation()}
   >
     <rect
       x="-25"
