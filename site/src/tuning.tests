@@ -180,3 +180,51 @@ test "a pad doesn't put back a peg that the player has moved since it was last p
   wait(1s)
   expect tab.attribute(css("#peg-8"), "transform") == "translate(270 320)"
 }
+
+const falls_short = "That's as close as this shape can get."
+
+// On this board, C leaves the top span flat.
+const cramped =
+  "170.5x470.5_375x122.5_774.5x437_150x210_660x140_300x100_810x260" + "-1c184_6c87_2c22_3c180_6a113"
+
+test "a pad says when it leaves a span out of tune, and says nothing otherwise" {
+  tab = open_tab("/")
+  tab.click("Tune to G")
+  expect tab.count(css(".toast")) == 0
+  tab.visit("/#{cramped}")
+  tab.click("Tune to C")
+  wait(1s)
+  expect tab.texts(css(".key .cents")).last() == "22¢ flat" and tab.is_visible(falls_short)
+
+  tab.click("Dismiss")
+  expect not tab.is_visible(falls_short)
+  tab.click("Tune to C")
+  expect tab.is_visible(falls_short)
+}
+
+test "pressing a pad in time keeps one copy of its message in view, until a while after the last" {
+  (board, message) = each(
+    (cramped, falls_short),
+    (
+      "300x300_500x300-1c180_2c180_1c180_2c180",
+      "The pegs can't get there. Untangle the band a little, or give it more room.",
+    ),
+    ("300x300_500x300-1c180_2c180", "C needs 3 spans. Hook the band on another peg."),
+  )
+
+  tab = open_tab("/#{board}")
+  tab.set_frame_rate(10)
+  always(
+    () => tab.count(css(".toast")) <= 1,
+    () => {
+      for pause in [0s, 0s, 100ms, 100ms, 2s, 4s] {
+        tab.press("q")
+        wait(pause)
+        expect tab.is_visible(message)
+      }
+    },
+  )
+
+  wait(2s)
+  expect tab.count(css(".toast")) == 0
+}

@@ -26,9 +26,6 @@ pub fn tune_up() {
   var toured = bench.tour_so_far
   found = toured.tune_up()
   slide_through(found, toured)
-  if found is not none and not bench.is_in_tune {
-    toasts.show("That's as close as this shape can get.")
-  }
 }
 
 pub fn tune_to(degree: Degree) {
@@ -39,7 +36,7 @@ pub fn tune_to(degree: Degree) {
 
   // Spans that have joined since a chord was reached will split again on the way back to it.
   if bench.resting.band.contacts.size < chord.kind.steps.size and not toured.has_reached(goal) {
-    toasts.show(
+    say(
       "{chord.symbol(@key_names)} needs {chord.kind.steps.size} spans. Hook the band on another peg."
     )
     return
@@ -51,10 +48,19 @@ pub fn tune_to(degree: Degree) {
 
 fn slide_through(take found: List<Board>?, take toured: Tour) {
   boards = found else {
-    toasts.show("The pegs can't get there. Untangle the band a little, or give it more room.")
+    say("The pegs can't get there. Untangle the band a little, or give it more room.")
     return
   }
 
   bench.keep(boards, milliseconds: 260.0, toured: toured)
   if not picking.is_playing { picking.strum() }
+  if not bench.is_in_tune { say("That's as close as this shape can get.") }
+}
+
+// Pads are pressed in time, so each message replaces the last. Only a toast that has a button goes
+// when its caller is stopped.
+action say(message: Text) {
+  restart if running
+
+  _ = await toasts.show_with_button(message, "OK", duration: 5s)
 }
