@@ -6,6 +6,7 @@ import ./state/keyboard
 import ./views/chord_card { ChordCard }
 import ./views/help { Help }
 import ./views/hint { Hint }
+import ./views/nameplate { Nameplate }
 import ./views/pegboard { Pegboard }
 import ./views/picking_panel { PickingPanel }
 import ./views/span_keys { SpanKeys }
@@ -24,6 +25,7 @@ view Page() {
       <Toolbar/>
     </header>
     <div class="stack">
+      <Nameplate/>
       <Pegboard/>
       <Hint/>
       <SpanKeys/>

@@ -22,6 +22,25 @@ test "the gauge and the keys' bars are drawn from the band's real lengths" {
     == [100.0, 67.0, 53.0, 50.0, 40.0, 33.0]
 }
 
+test "on a phone, the chord is named clear of the board, and both are in view" {
+  tab = open_tab("/")
+  tab.resize(390, 800)
+  for label in ["Shapes", "Harp"] { tab.click(label) }
+  expect tab.texts(css(".nameplate")) == ["C6add9/E"]
+  (name, box) = (tab.bounding_box(css(".nameplate")), tab.bounding_box(css(".box")))
+  expect 0.0 <= name.y and name.y + name.height < box.y and box.y + box.height <= 800.0
+}
+
+test "on any screen, the whole board fits together with a name that it can't cover" {
+  tab = open_tab("/")
+  (width, height) = each((320, 480), (600, 800), (667, 375), (860, 390), (861, 430), (768, 1024))
+  tab.resize(width, height)
+  name = tab.bounding_box(css(if width <= 860 { ".nameplate" } else { ".symbol" }))
+  box = tab.bounding_box(css(".box"))
+  expect not name.overlaps(box) and box.y + box.height - min(name.y, box.y) <= F64(height)
+  expect not tab.overflows_horizontally(css("html"))
+}
+
 test "nothing that's pressed at random breaks the page" {
   set_time_limit(120s)
   tab = open_tab("/")

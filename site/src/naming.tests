@@ -6,6 +6,7 @@ with test_tabs, Speaker = SilentSpeaker {}
 
 fn triangle_in(key: Str) -> BrowserTab {
   tab = open_tab("/")
+  tab.resize(390, 800)
   for label in ["Shapes", "Triangle"] { tab.click(label) }
   tab.type("Key", "Key of {key}")
   tab
@@ -32,6 +33,7 @@ test "a message spells a chord as its pad does" {
 // Checks everywhere that the band's notes and its chord are named.
 fn expect_named(tab: BrowserTab, symbol: Str, words: Str, notes: Str) {
   expect text_of(tab, ".symbol") == symbol and text_of(tab, ".in-hole").trim() == symbol
+  expect text_of(tab, ".nameplate") == symbol
   expect text_of(tab, ".words") == words and keys(tab) == notes
   expect tab.texts(css(".label")).sorted() == tab.texts(css(".key strong")).sorted()
   for note in notes.words() { expect tab.is_visible("Pluck {note}") }

@@ -35,7 +35,7 @@ dd { margin: 0; font-variant-numeric: tabular-nums }
 .gauge { flex: 1; height: 7px; border-radius: 4px; background: #e6d7ba }
 .gauge span { display: block; height: 100%; border-radius: inherit; background: var(--rubber) }
 
-/* Below the board, the controls matter more, and the sound hole already names the chord. */
+/* Below the board, the controls matter more, and the nameplate already names the chord. */
 @media (max-width: 860px) {
   .tag { order: 1 }
 }

@@ -6,6 +6,16 @@
   box-shadow: inset 0 1px 0 #f0d3a4, 0 9px 0 #7b5530, 0 22px 30px #0009;
 }
 
+/* On a short screen the box shrinks, so that all of it fits with the nameplate. */
+@media (max-width: 860px) {
+  .box { width: min(100%, (100svh - 2.75rem) * var(--aspect, 1.5)); margin-inline: auto }
+}
+
+/* This is where screen.stet stands the box on end. */
+@media (max-width: 600px) and (orientation: portrait) {
+  .box { --aspect: 0.667 }
+}
+
 .surface {
   position: relative;
   border-radius: 6px;

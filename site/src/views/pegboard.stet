@@ -69,7 +69,7 @@ fn touch_of(event: PointerEvent) -> Touch {
   Touch { pointer: event.id, place, milliseconds: event.time_stamp, is_finger: event.touch }
 }
 
-// This repeats the chord card, which a phone has no room to show beside the board.
+// This repeats the chord's name where the player is looking, though the band may cross it.
 view ChordInHole() {
   live symbol = bench.harmony?.symbol(tuning.band_names) else ""
 
