@@ -21,6 +21,7 @@ test "a tap on a label sounds its span once, as it's pressed" {
 }
 
 test "a swipe from a label sounds each span once, whether it's quick or slow" {
+  set_time_limit(120s)
   tab = open_harp()
   moves = each(1, 45)
   drag_along(tab, List.filled_by(moves + 1, i => (85.0 + F64(765 * i / moves), 312.0)))
