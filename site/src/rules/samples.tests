@@ -5,6 +5,7 @@ import ./geometry { Point }
 import ./layout
 import ./shapes { Shape }
 import ./sliding { slide_peg }
+import ./song { Song }
 import ./strings { strings_of, struck }
 
 // The band goes around pegs 1, 2 and 3, with spans of 400, 300 and 500. Peg 4 stands loose inside
@@ -46,6 +47,15 @@ pub fn dragged_shape(seed: u16, drags: Int) -> Board {
   }
 
   board
+}
+
+pub fn three_shapes() -> Song {
+  var song = Song()
+  for (shape, beats) in [(Shape.shoebox, 2), (Shape.triangle, 3), (Shape.star, 1)] {
+    expect song.add(shape.board(), beats: beats)
+  }
+
+  song
 }
 
 // A place in or around the thicket, for a test to generate.
