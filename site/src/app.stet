@@ -9,6 +9,7 @@ import ./views/hint { Hint }
 import ./views/nameplate { Nameplate }
 import ./views/pegboard { Pegboard }
 import ./views/picking_panel { PickingPanel }
+import ./views/song_strip { SongStrip }
 import ./views/span_keys { SpanKeys }
 import ./views/toolbar { Toolbar }
 import ./views/tuning_panel { TuningPanel }
@@ -35,6 +36,7 @@ view Page() {
       <TuningPanel/>
       <PickingPanel/>
     </aside>
+    <SongStrip/>
     if keyboard.is_help_open { <Help on.close={keyboard.set_help_open(false)}/> }
     <toasts.ToastList/>
   </main>

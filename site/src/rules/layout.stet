@@ -35,6 +35,14 @@ pub fn read(text: Str) -> Board? {
   Board.of(pegs, try Band.through(contacts))
 }
 
+// The board with its pegs numbered afresh, so that a save or a link gives back just the same. They
+// keep their numbers unless one has been taken out. Nobody may be holding the band.
+pub fn renumbered(board: Board) -> Board {
+  in_order = Board.of(board.pegs.sorted_by(peg => peg.id), board.band) else panic("no peg moved")
+  text = write(in_order) else panic("nobody is holding the band")
+  read(text) else panic("a layout reads back")
+}
+
 fn read_point(text: Str) -> Point? {
   (x, some(y)) = text.cut('x') else return none
   Point(try x.to_float(), try y.to_float())

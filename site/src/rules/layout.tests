@@ -1,4 +1,5 @@
-import ./samples { triangle, triangle_text, visits }
+import ./samples { dragged_shape, triangle, triangle_text, visits }
+import ./pitch { frequencies }
 
 expect write(triangle()) == triangle_text
 expect visits(triangle()) == [1, 2, 3]
@@ -38,4 +39,21 @@ test "text that isn't a layout is refused" {
 test "a damaged layout never panics" (place: u8, damage: Text) {
   cut = Int(place) % triangle_text.size
   _ = read("{triangle_text[..cut]}{damage}{triangle_text[cut + 1..]}")
+}
+
+test "renumbering a tangle changes no frequency, and gives a board that reads back exactly" (
+  seed: u16,
+) {
+  tangle = dragged_shape(seed, 3)
+  board = tangle.pegs.filter_map(peg => tangle.without_peg(peg.id)).first() else tangle
+  kept = renumbered(board)
+  expect frequencies(kept.band) == frequencies(board.band)
+  expect kept.pegs.map(peg => peg.center) == board.pegs.map(peg => peg.center)
+  expect read(write(kept) else "") == kept
+}
+
+test "a peg that's taken out and put back keeps its number" {
+  without = triangle().without_peg(4) else panic("peg 4 is loose")
+  put_back = without.with_peg(triangle().pegs[3].center) else panic("there's room")
+  expect renumbered(put_back) == triangle()
 }

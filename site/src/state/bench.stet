@@ -1,4 +1,4 @@
-// The board that's on the bench, and what follows from it.
+// The board and the song that are on the bench, and what follows from them.
 import storage
 import extra/undo { History }
 import ../rules/board { Board }
@@ -6,13 +6,14 @@ import ../rules/chord { Chord }
 import ../rules/layout
 import ../rules/shapes { Shape }
 import ../rules/shelf { SavedBoard }
+import ../rules/song { Song }
 import ../rules/strings { from_lowest, strings_of }
 import ../rules/tour { Tour }
 import ./ringing
 
 // A step of Undo. Versions share an `origin` if they come from the same opening of a shape, a link
 // or a saved board.
-data Version { tour: Tour, origin: Int }
+data Version { tour: Tour, origin: Int, song: Song = Song() }
 
 live saved = storage.slot<List<SavedBoard>>("boards", [])
 
@@ -30,6 +31,8 @@ pub var board = @resting
 
 // The board as the player last left it, and where the tuner has taken its pegs since.
 pub live tour_so_far = @current.tour
+
+pub live song = @current.song
 
 // While the player is holding a peg or the band, nothing else may change the board.
 pub var is_held = false
@@ -94,11 +97,15 @@ pub fn keep(
 // Starts on another board. The one that was on the bench stays saved.
 pub fn open(other: Board) {
   if not other.looks_like(@resting) {
-    advance(Version { tour: Tour(other, other), origin: @next_origin })
+    advance(Version { ..@current, tour: Tour(other, other), origin: @next_origin })
     @next_origin += 1
   }
 
   animate([], 0.0, 0.0)
+}
+
+pub fn keep_song(take changed: Song) {
+  if changed != @song { advance(Version { ..@current, song: changed }) }
 }
 
 fn advance(take next: Version) {

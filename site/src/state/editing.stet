@@ -1,16 +1,15 @@
 // Changes to the board that aren't made by dragging.
 import widgets/toasts
-import ../rules/board { most_pegs }
+import ../rules/board { Board, most_pegs }
 import ../rules/geometry { Point }
-import ../rules/shapes { Shape }
 import ../rules/sliding { slide_peg }
 import ./bench
 import ./picking
 import ./ringing
 
-pub fn start_from(shape: Shape) {
+pub fn start_from(board: Board) {
   if bench.is_held { return }
-  bench.open(shape.board())
+  bench.open(board)
   if not picking.is_playing { picking.strum() }
 }
 

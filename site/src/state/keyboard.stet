@@ -3,6 +3,7 @@ import widgets/shortcuts { Command, Keys }
 import ../rules/geometry { Point }
 import ../rules/scale { Degree }
 import ./bench
+import ./composing
 import ./editing
 import ./hands
 import ./picking
@@ -17,6 +18,7 @@ pub type Order =
   | play
   | tune_up
   | add_peg
+  | add_step
   | undo
   | redo
   | put_back
@@ -30,6 +32,7 @@ pub const listed_commands: List<Command<Order>> = [
   Command { id: :play, label: "Play or stop", keys: "p" },
   Command { id: :tune_up, label: "Tune up", keys: "u" },
   Command { id: :add_peg, label: "Add a peg", keys: "a" },
+  Command { id: :add_step, label: "Add to song", keys: "k" },
   Command { id: :undo, label: "Undo", keys: "mod+z" },
   Command { id: :redo, label: "Redo", keys: "mod+shift+z" },
   Command { id: :put_back, label: "Call off a drag", keys: "escape" },
@@ -91,6 +94,7 @@ pub fn press(event: KeyEvent) {
     :play => picking.toggle()
     :tune_up => tuning.tune_up()
     :add_peg => editing.add_peg(bench.resting.roomiest_place())
+    :add_step => composing.add_step()
     :undo => bench.undo()
     :redo => bench.redo()
     :put_back => hands.put_back()

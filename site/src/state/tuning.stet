@@ -1,5 +1,4 @@
 // Has the tuner slide the pegs, to the nearest notes or to a chord of the player's key.
-import widgets/toasts
 import ../rules/board { Board }
 import ../rules/chord { Chord }
 import ../rules/scale { Degree }
@@ -7,6 +6,7 @@ import ../rules/spelling { Spelling }
 import ../rules/tour { Tour }
 import ../rules/tuner { Goal }
 import ./bench
+import ./notices
 import ./picking
 
 pub var tonic = 0
@@ -36,7 +36,7 @@ pub fn tune_to(degree: Degree) {
 
   // Spans that have joined since a chord was reached will split again on the way back to it.
   if bench.resting.band.contacts.size < chord.kind.steps.size and not toured.has_reached(goal) {
-    say(
+    notices.say(
       "{chord.symbol(@key_names)} needs {chord.kind.steps.size} spans. Hook the band on another peg."
     )
     return
@@ -48,19 +48,11 @@ pub fn tune_to(degree: Degree) {
 
 fn slide_through(take found: List<Board>?, take toured: Tour) {
   boards = found else {
-    say("The pegs can't get there. Untangle the band a little, or give it more room.")
+    notices.say("The pegs can't get there. Untangle the band a little, or give it more room.")
     return
   }
 
   bench.keep(boards, milliseconds: 260.0, toured: toured)
   if not picking.is_playing { picking.strum() }
-  if not bench.is_in_tune { say("That's as close as this shape can get.") }
-}
-
-// Pads are pressed in time, so each message replaces the last. Only a toast that has a button goes
-// when its caller is stopped.
-action say(message: Text) {
-  restart if running
-
-  _ = await toasts.show_with_button(message, "OK", duration: 5s)
+  if not bench.is_in_tune { notices.say("That's as close as this shape can get.") }
 }

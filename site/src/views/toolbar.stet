@@ -14,7 +14,7 @@ pub view Toolbar() {
     <menus.Menu>
       view label() { <Icon name={icons.shapes}/>"Shapes" }
       for shape in Shape.all {
-        <menus.MenuItem on.click={editing.start_from(shape)}>
+        <menus.MenuItem on.click={editing.start_from(shape.board())}>
           <Thumbnail shape={shape}/>{shape.title}
         </menus.MenuItem>
       }

@@ -1,0 +1,109 @@
+// The song's buttons, and a row of its steps.
+import icons { Icon }
+import widgets/menus
+import extra/sortable { Sortable }
+import ../rules/board { Board }
+import ../rules/chord { Chord }
+import ../rules/peg { board_height, board_width }
+import ../rules/song { Step, most_beats }
+import ../rules/spelling { Spelling }
+import ../rules/strings { strings_of }
+import ../state/bench
+import ../state/composing { change_step }
+import ../state/editing
+import ../state/tuning
+import ./drawing { band_path }
+
+pub view SongStrip() {
+  <section id="song" class="panel song" aria-label="Song" tabindex="-1">
+    <div class="song-buttons">
+      <button on.click={composing.add_step()}><Icon name={icons.list_plus}/>"Add to song"</button>
+    </div>
+    if bench.song.steps.is_empty() {
+      <p class="invitation">
+        "Find a shape that you like, and press Add to song. Add a few more, and then press Play song."
+      </p>
+    } else {
+      <div id="strip">
+        <Sortable
+          class="steps"
+          items={bench.song.steps}
+          id={step => step.id}
+          name={step => symbol_of(chord_on(step.board.value))}
+          label="Steps"
+          flow={:across}
+          on.move={change_step(value.id, :move(value.to.index))}
+        >
+          view row(step) {
+            if bench.song.place_of(step.id) is some(place) { <StepCard step={step} place={place}/> }
+          }
+        </Sortable>
+      </div>
+    }
+  </section>
+}
+
+fn chord_on(board: Board) -> Chord {
+  Chord.of(strings_of(board.band).map(string => string.note.number)) else panic("a band has notes")
+}
+
+fn symbol_of(chord: Chord) -> Text { chord.symbol(Spelling.of_band(chord, tuning.tonic)) }
+
+view StepCard(step: Step, place: Int) {
+  live chord = chord_on(step.board.value)
+  live symbol = symbol_of(@chord)
+
+  <div id="step-{step.id}" class="step">
+    <button
+      class="plain opener"
+      aria-label={"Open step {place + 1}, {@symbol} {@chord.additions()}".trim()}
+      on.click={editing.start_from(step.board.value)}
+    >
+      <Picture board={step.board.value}/>
+      <strong>{@symbol} " " <small>{@chord.additions()}</small></strong>
+    </button>
+    <select
+      aria-label="Beats of step {place + 1}"
+      value={step.beats}
+      on.change={change_step(step.id, :beats(value))}
+    >
+      for beats in 1..=most_beats {
+        <option value={beats}>{beats.with_noun("beat", "beats")}</option>
+      }
+    </select>
+    <StepMenu id={step.id} place={place}/>
+  </div>
+}
+
+view StepMenu(id: Int, place: Int) {
+  <menus.Menu class="ghost icon more" aria-label="Change step {place + 1}">
+    view label() { <Icon name={icons.ellipsis}/> }
+    <menus.MenuItem disabled={place == 0} on.click={change_step(id, :move(place - 1))}>
+      <Icon name={icons.arrow_left}/>"Move earlier"
+    </menus.MenuItem>
+    <menus.MenuItem
+      disabled={place + 1 == bench.song.steps.size}
+      on.click={change_step(id, :move(place + 1))}
+    >
+      <Icon name={icons.arrow_right}/>"Move later"
+    </menus.MenuItem>
+    <menus.MenuItem on.click={change_step(id, :duplicate)}>
+      <Icon name={icons.copy_plus}/>"Copy"
+    </menus.MenuItem>
+    <menus.MenuItem on.click={composing.replace_board(id)}>
+      <Icon name={icons.refresh_cw}/>"Replace with the present board"
+    </menus.MenuItem>
+    <menus.MenuItem on.click={change_step(id, :remove)}>
+      <Icon name={icons.trash_2}/>"Remove"
+    </menus.MenuItem>
+  </menus.Menu>
+}
+
+view Picture(board: Board) {
+  <svg class="picture" viewBox="0 0 {board_width} {board_height}" aria-hidden="true">
+    <path d={band_path(board, Map())}/>
+    for peg in board.pegs {
+      <circle cx={peg.center.x} cy={peg.center.y} r="20"/>
+    }
+  </svg>
+}
