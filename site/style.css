@@ -27,7 +27,7 @@ body {
 }
 
 .workbench {
-  --box-width: max(30rem, (100dvh - 15.5rem) * 1.5);
+  --box-width: max(30rem, (100dvh - 22.5rem) * 1.5);
   display: grid;
   grid-template-columns: minmax(0, var(--box-width)) 18.5rem;
   justify-content: center;
@@ -49,6 +49,7 @@ body {
 
 .workbench h1 { margin: 0; font-size: 1.6rem; color: var(--paper) }
 .workbench > .stack { --gap: 0.7rem; align-content: start; min-width: 0 }
+.workbench > aside { grid-row: span 2 }
 
 .panel {
   display: grid;
@@ -80,4 +81,10 @@ body {
 @media (max-width: 860px) {
   .workbench { grid-template-columns: minmax(0, 36rem); align-content: start; padding: 0.75rem }
   .workbench h1 { font-size: 1.25rem }
+
+  /* The song comes right below the board, so that they're in view together. */
+  .workbench { row-gap: 0.7rem }
+  .workbench > aside { grid-row: auto }
+  .workbench > .instrument { display: contents }
+  .instrument > :is(.hint, .keys), .workbench > aside { order: 1 }
 }

@@ -25,7 +25,7 @@ view Page() {
       <h1>"Rubber Band Pegboard"</h1>
       <Toolbar/>
     </header>
-    <div class="stack">
+    <div class="stack instrument">
       <Nameplate/>
       <Pegboard/>
       <Hint/>

@@ -128,3 +128,14 @@ test "dragging a step to another place is one Undo" {
   tab.click("Undo")
   expect strip(tab) == "C G/B Am/C F/C"
 }
+
+test "on a phone, a finger makes a song, and the strip scrolls to each new step" {
+  tab = open_tab("/")
+  tab.resize(390, 800)
+  for _ in 0..6 { tab.tap("Add to song") }
+  for label in ["Change step 6", "Copy"] { tab.tap(label) }
+  wait(500ms)
+  (row, steps) = (tab.bounding_box(css("#strip")), tab.bounding_boxes(css(".step")))
+  expect row.x <= steps[6].x and steps[6].x + steps[6].width <= row.x + row.width
+  expect not tab.overflows_horizontally(css("html"))
+}

@@ -4,10 +4,15 @@ import ../rules/song { Change, Song, most_steps }
 import ./bench
 import ./notices
 
+// The id of the step that was last added or changed, for the strip to show.
+pub var last_changed: Int? = none
+
 pub fn add_step() {
   if bench.is_held { return }
   var changed = bench.song
-  if changed.add(layout.renumbered(bench.resting)) { bench.keep_song(changed) } else { refuse() }
+  if not changed.add(layout.renumbered(bench.resting)) { return refuse() }
+  @last_changed = changed.steps.last()?.id
+  bench.keep_song(changed)
 }
 
 pub fn replace_board(id: Int) {
@@ -17,7 +22,9 @@ pub fn replace_board(id: Int) {
 pub fn change_step(id: Int, change: Change) {
   var changed = bench.song
   place = changed.place_of(id) else return
-  if changed.change(place, change) { bench.keep_song(changed) } else { refuse() }
+  if not changed.change(place, change) { return refuse() }
+  @last_changed = if change is :duplicate { changed.steps[place + 1].id } else { id }
+  bench.keep_song(changed)
 }
 
 fn refuse() { notices.say("A song has {most_steps} steps at most. Remove one to make room.") }

@@ -1,5 +1,6 @@
 // The song's buttons, and a row of its steps.
 import icons { Icon }
+import page
 import widgets/menus
 import extra/sortable { Sortable }
 import ../rules/board { Board }
@@ -15,6 +16,13 @@ import ../state/tuning
 import ./drawing { band_path }
 
 pub view SongStrip() {
+  task follow {
+    restart on composing.last_changed, bench.song.steps.map(step => step.id)
+
+    await next_draw()
+    if composing.last_changed is some(id) { scroll_to_step(id) }
+  }
+
   <section id="song" class="panel song" aria-label="Song" tabindex="-1">
     <div class="song-buttons">
       <button on.click={composing.add_step()}><Icon name={icons.list_plus}/>"Add to song"</button>
@@ -41,6 +49,14 @@ pub view SongStrip() {
       </div>
     }
   </section>
+}
+
+// Only the strip scrolls, since the player may have scrolled the page to reach another control.
+fn scroll_to_step(id: Int) {
+  (some(strip), some(row), some(step)) =
+    (page.rect("#strip"), page.rect("#strip .steps"), page.rect("#step-{id}")) else return
+  if strip.x <= step.x and step.x + step.width <= strip.x + strip.width { return }
+  Window.scroll("strip", (step.x - row.x).to_int_clamped(), 0)
 }
 
 fn chord_on(board: Board) -> Chord {

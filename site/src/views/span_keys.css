@@ -11,13 +11,13 @@
 
 .key {
   position: relative;
-  flex: 1 0 3.9rem;
+  flex: 1 0 3.4rem;
   display: flex;
   flex-direction: column;
   align-items: start;
   gap: 1px;
   height: auto;
-  padding: 0.4rem 0.45rem;
+  padding: 0.4rem 0.3rem;
   border-radius: 8px;
   color: var(--ink);
   line-height: 1.2;
