@@ -8,6 +8,10 @@ pub fn beats(tab: BrowserTab) -> Text {
   List.filled_by(tab.count(css(".step")), i => tab.value("Beats of step {i + 1}")).join(" ")
 }
 
+pub fn settings(tab: BrowserTab) -> Text {
+  ["Key", "Pattern", "Tempo"].map(label => tab.value(label)).join(" ")
+}
+
 pub fn set_beats(tab: BrowserTab, number: Int, count: Int) {
   tab.type("Beats of step {number}", count.with_noun("beat", "beats"))
 }

@@ -4,25 +4,32 @@ import extra/undo { History }
 import ../rules/board { Board }
 import ../rules/chord { Chord }
 import ../rules/layout
+import ../rules/score
 import ../rules/shapes { Shape }
-import ../rules/shelf { SavedBoard }
-import ../rules/song { Song }
+import ../rules/shelf { SavedBoard, SavedSong }
+import ../rules/song { Settings, Song }
 import ../rules/strings { from_lowest, strings_of }
 import ../rules/tour { Tour }
 import ./ringing
 
 // A step of Undo. Versions share an `origin` if they come from the same opening of a shape, a link
-// or a saved board.
-data Version { tour: Tour, origin: Int, song: Song = Song() }
+// or a saved board. They share a `song_origin` if they come from the same opening of a song.
+data Version { tour: Tour, origin: Int, song: Song, song_origin: Int }
 
 live saved = storage.slot<List<SavedBoard>>("boards", [])
+live saved_songs = storage.slot<List<SavedSong>>("songs", [])
 
 // Earlier releases saved just one board, here.
 live only_saved = storage.slot<Text>("board", "")
 
-var current = saved_versions().last() else panic("there's always a board to start from")
-var history = history_before(saved_versions())
-var next_origin = @current.origin + 1
+var at_opening = saved_versions()
+var current = @at_opening.last() else panic("there's always a board to start from")
+var history = history_before(@at_opening)
+var next_origin = max(@saved.value.size, @saved_songs.value.size)
+
+// Each song as this tab last read it or saved it, by its origin.
+var song_saves =
+  Map.of(List.filled_by(@saved_songs.value.size, i => i), i => (i, copy @saved_songs.value[i]))
 
 // A change takes effect here at once, and `board`, which is what's seen and heard, catches up. So
 // there's never a change half made, whatever interrupts its animation.
@@ -33,6 +40,7 @@ pub var board = @resting
 pub live tour_so_far = @current.tour
 
 pub live song = @current.song
+pub live settings = @song.settings
 
 // While the player is holding a peg or the band, nothing else may change the board.
 pub var is_held = false
@@ -108,6 +116,13 @@ pub fn keep_song(take changed: Song) {
   if changed != @song { advance(Version { ..@current, song: changed }) }
 }
 
+// These are saved with the song, but changing them isn't a step of Undo.
+pub fn set_settings(chosen: Settings) {
+  left = copy @current
+  @current.song.settings = chosen
+  save(left)
+}
+
 fn advance(take next: Version) {
   left = replace(edit @current, next)
   save(left)
@@ -141,20 +156,38 @@ pub fn redo() {
 
 fn jump(left: Version) {
   @current.tour.learn_from(left.tour)
+  if left.song_origin == @current.song_origin { @current.song.settings = left.song.settings }
   save(left)
   animate([], 0.0, 0.0)
 }
 
-// Saves the current version. It replaces the one that was `left` only if they have one origin.
+// Saves only what has changed, so that a tab that was left open doesn't put its old song or board
+// in front of a newer one.
 fn save(left: Version) {
+  order = max(@saved.value.last()?.order else 0, @saved_songs.value.last()?.order else 0) + 1
+  save_board(left, order)
+  save_song(left, order)
+}
+
+// The board replaces the one that was `left` only if they have one origin.
+fn save_board(left: Version, order: Int) {
   (was, now) = (left.as_saved(), @current.as_saved())
+  if was == now { return }
   outdated = if left.origin == @current.origin { some(copy was.layout) } else { none }
 
   // Before the first save, the board that the page opened with isn't on the shelf.
   @saved.change(it => {
     if it.is_empty() { it.push(was) }
-    it = shelf.put(it, now, outdated)
+    it = shelf.put(it, SavedBoard { ..now, order }, outdated)
   })
+}
+
+fn save_song(left: Version, order: Int) {
+  if left.song == @song or (left.song.steps.is_empty() and @song.steps.is_empty()) { return }
+  now = SavedSong { score: score.write(@song), order }
+  outdated = copy @song_saves.get(@current.song_origin)
+  @saved_songs.change(it => it = shelf.put_song(it, now, outdated))
+  @song_saves[@current.song_origin] = now
 }
 
 fn Version.as_saved(self) -> SavedBoard {
@@ -165,16 +198,40 @@ fn Version.as_saved(self) -> SavedBoard {
   SavedBoard { layout: now, home: made }
 }
 
-fn saved_versions() -> List<Version> {
-  var versions = List<Version>()
+// What has been read from a shelf. Its origin is its place there, or -1 if it stands in for
+// nothing.
+data Found<T> { value: T, origin: Int = -1, order: Int = 0 }
+
+fn found_tours() -> List<Found<Tour>> {
+  var tours = List<Found<Tour>>()
   for origin, entry in @saved.value {
-    found = layout.read(entry.layout) else continue
-    versions.push(Version { tour: Tour(found, layout.read(entry.home) else found), origin })
+    start = layout.read(entry.layout) else continue
+    home = layout.read(entry.home) else start
+    tours.push(Found { value: Tour(start, home), origin, order: entry.order })
   }
 
-  if not versions.is_empty() { return versions }
+  if not tours.is_empty() { return tours }
   first = layout.read(@only_saved.value) else Shape.shoebox.board()
-  [Version { tour: Tour(first, first), origin: 0 }]
+  [Found { value: Tour(first, first) }]
+}
+
+fn found_songs() -> List<Found<Song>> {
+  var songs = List<Found<Song>>()
+  for origin, entry in @saved_songs.value {
+    songs.push(Found { value: score.read(entry.score) else continue, origin, order: entry.order })
+  }
+
+  if songs.is_empty() { [Found { value: Song() }] } else { songs }
+}
+
+fn saved_versions() -> List<Version> {
+  (tours, songs) = (found_tours(), found_songs())
+  shelf.pair_up(tours.map(it => it.order), songs.map(it => it.order)).map(((i, j)) => Version {
+    tour: tours[i].value,
+    origin: tours[i].origin,
+    song: songs[j].value,
+    song_origin: songs[j].origin,
+  })
 }
 
 // Undo goes back from the last of these through the others.

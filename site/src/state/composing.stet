@@ -27,4 +27,6 @@ pub fn change_step(id: Int, change: Change) {
   bench.keep_song(changed)
 }
 
-fn refuse() { notices.say("A song has {most_steps} steps at most. Remove one to make room.") }
+fn refuse() {
+  notices.say("A song has {most_steps} steps at most. Remove one to make room.")
+}

@@ -1,17 +1,22 @@
 // Plays the band for the player, so that their hands are free to reshape it.
 import ../rules/pattern { Pattern }
+import ../rules/song { Settings, Tempo }
 import ./bench
 import ./ringing
 
-pub type Tempo = Int where 50 <= it <= 200
-
 pub var is_playing = false
-pub var style = Pattern.rippling
-pub var beats_a_minute: Tempo = 132
+pub live style = bench.settings.pattern
+pub live beats_a_minute = bench.settings.tempo
 
 pub fn toggle() { @is_playing = not @is_playing }
-pub fn set_style(chosen: Pattern) { @style = chosen }
-pub fn set_tempo(chosen: Tempo) { @beats_a_minute = chosen }
+
+pub fn set_style(chosen: Pattern) {
+  bench.set_settings(Settings { ..bench.settings, pattern: chosen })
+}
+
+pub fn set_tempo(chosen: Tempo) {
+  bench.set_settings(Settings { ..bench.settings, tempo: chosen })
+}
 
 // Each string is looked up as its turn comes, since the band may change in the middle of a strum.
 pub action strum() {

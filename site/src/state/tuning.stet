@@ -2,6 +2,7 @@
 import ../rules/board { Board }
 import ../rules/chord { Chord }
 import ../rules/scale { Degree }
+import ../rules/song { Settings, Tonic }
 import ../rules/spelling { Spelling }
 import ../rules/tour { Tour }
 import ../rules/tuner { Goal }
@@ -9,14 +10,17 @@ import ./bench
 import ./notices
 import ./picking
 
-pub var tonic = 0
+pub live tonic = bench.settings.tonic
 pub var has_sevenths = false
 
 // The first spells the pads. The second spells the band's notes, wherever they're shown.
 pub live key_names = Spelling.of_key(@tonic)
 pub live band_names = Spelling.of_band(bench.harmony else panic("a band has notes"), @tonic)
 
-pub fn set_tonic(chosen: Int) { @tonic = chosen }
+pub fn set_tonic(chosen: Tonic) {
+  bench.set_settings(Settings { ..bench.settings, tonic: chosen })
+}
+
 pub fn set_sevenths(is_on: Bool) { @has_sevenths = is_on }
 
 pub fn chord_on(degree: Degree) -> Chord { degree.chord_in(@tonic, @has_sevenths) }

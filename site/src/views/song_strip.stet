@@ -1,8 +1,8 @@
 // The song's buttons, and a row of its steps.
 import icons { Icon }
 import page
-import widgets/menus
 import extra/sortable { Sortable }
+import widgets/menus
 import ../rules/board { Board }
 import ../rules/chord { Chord }
 import ../rules/peg { board_height, board_width }
