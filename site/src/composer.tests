@@ -26,6 +26,12 @@ pub fn choose_shape(tab: BrowserTab, title: Str) {
   tab.click(title)
 }
 
+pub fn copy_link(tab: BrowserTab) -> Text {
+  tab.click("Copy a link")
+  (_, some(fragment)) = (tab.copied() else "").cut('#') else panic("no link was copied")
+  "/#{fragment}"
+}
+
 // Where each of the first six pegs stands.
 pub fn pegs(tab: BrowserTab) -> List<Text?> {
   List.filled_by(6, i => tab.attribute(css("#peg-{i + 1}"), "transform"))

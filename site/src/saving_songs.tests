@@ -1,8 +1,14 @@
 import random
 import test_tabs { BrowserTab, open_blank_tab, open_tab, wait }
 import ./audio/speaker { Speaker }
-import ./composer { beats, change_step, choose_shape, set_beats, settings, strip, three_shapes }
+import ./composer {
+  beats, change_step, choose_shape, copy_link, four_chords, set_beats, settings, strip,
+  three_shapes,
+}
 import ./player { SilentSpeaker, heard, text_of }
+import ./rules/link
+import ./rules/shapes { Shape }
+import ./rules/song { Settings, Song, Tempo }
 
 with test_tabs, Speaker = SilentSpeaker {}
 
@@ -65,4 +71,94 @@ test "a saved song that can't be read is passed over" {
   tab.store(:local, "songs", "[{good},{`{"score":"0_folk_60/3~300x","order":2}`}]")
   tab.visit("/")
   expect beats(tab) == "3" and tab.is_disabled("Undo")
+}
+
+test "a friend's song opens in silence, and one Undo brings back my own, even after a reload" {
+  set_time_limit(120s)
+  address = copy_link(four_chords(browser: "friend"))
+  tab = three_shapes()
+  tab.type("Pattern", "Fingerpicking")
+  wait(1s)
+  earlier = heard().size
+  tab.visit(address)
+  wait(1s)
+  expect strip(tab) == "C G/B Am/C F/C" and settings(tab) == "0 rippling 120"
+  expect text_of(tab, ".symbol") == "F/C" and heard().size == earlier
+
+  if each(false, true) { tab.reload() }
+  tab.click("Undo")
+  expect beats(tab) == "2 3 1" and settings(tab) == "0 folk 132"
+  expect text_of(tab, ".symbol") == "C6add9/E"
+}
+
+test "a song's link without its last ten characters is called damaged, and changes nothing" {
+  set_time_limit(120s)
+  address = copy_link(four_chords(browser: "friend"))
+  tab = three_shapes()
+  saved = ["boards", "songs"].map(key => tab.stored(:local, key))
+  tab.visit(address[..address.size - 10])
+  expect tab.is_visible("That link's song is damaged, so it wasn't opened.")
+  expect beats(tab) == "2 3 1" and settings(tab) == "0 rippling 132"
+  expect text_of(tab, ".symbol") == "C6add9/E"
+  expect ["boards", "songs"].map(key => tab.stored(:local, key)) == saved
+}
+
+test "a link with only a board leaves the song alone" {
+  tab = open_tab("/")
+  tab.press("k")
+  tab.type("Tempo", "77")
+  tab.visit("/#{Shape.triangle.layout_text}")
+  expect text_of(tab, ".symbol") == "Am"
+  expect strip(tab) == "Cmaj7" and settings(tab) == "0 rippling 77"
+}
+
+fn link_at(tempo: Tempo) -> Text {
+  var song = Song(settings: Settings { tempo })
+  expect song.add(Shape.shoebox.board())
+  "/#{link.write(Shape.shoebox.board(), song) else ""}"
+}
+
+test "links that are opened again and again don't fill the shelf" {
+  tab = open_tab("/")
+  for tempo in [60, 70, 60, 70, 60] { tab.visit(link_at(tempo)) }
+  tab.reload()
+  tab.click("Undo")
+  expect tab.value("Tempo") == "70" and tab.is_disabled("Undo")
+}
+
+type Deed = add_step | open_link | undo | redo | reload
+
+// Each link has its own tempo. So that tells which song was opened, and its size how it has
+// changed.
+fn song_in(tab: BrowserTab) -> (Text, Text) { (tab.value("Tempo"), strip(tab)) }
+
+test "whatever two tabs do, a later one can get back each song as it was left" {
+  set_time_limit(120s)
+  tabs = [open_tab(link_at(50)), open_tab("/")]
+  var rng = random.new(each(0..4)), left = Set.of([song_in(tabs[0])])
+  for turn in 1..=20 {
+    (tab, deed) = (tabs[rng.below(2)], Deed.all[rng.below(Deed.all.size)])
+    was = song_in(tab)
+    match deed {
+      :add_step => tab.press("k")
+      :open_link => tab.visit(link_at(50 + turn))
+      :undo => tab.press("ctrl+z")
+      :redo => tab.press("ctrl+shift+z")
+      :reload => tab.reload()
+    }
+
+    now = song_in(tab)
+    if now == was { continue }
+    if now.0 == was.0 and deed != :reload { _ = left.swap_remove(was) }
+    left.add(now)
+  }
+
+  later = open_tab("/")
+  var found: List<(Text, Text)> = [song_in(later)]
+  while not later.is_disabled("Undo") {
+    later.click("Undo")
+    found.push(song_in(later))
+  }
+
+  for song in left { expect found.has(song) }
 }

@@ -102,10 +102,25 @@ pub fn keep(
   animate(boards, milliseconds, twang)
 }
 
-// Starts on another board. The one that was on the bench stays saved.
-pub fn open(other: Board) {
+// Starts on another board, and perhaps another song. Those that were on the bench stay saved.
+pub fn open(other: Board, other_song: Song? = none) {
+  var next = copy @current
   if not other.looks_like(@resting) {
-    advance(Version { ..@current, tour: Tour(other, other), origin: @next_origin })
+    (next.tour, next.origin) = (Tour(other, other), @next_origin)
+  }
+
+  if other_song is some(given) and score.write(given) != score.write(@song) {
+    (next.song, next.song_origin) = (given, @next_origin)
+
+    // A song that's on the shelf already is taken down from there, and isn't saved twice.
+    text = score.write(given)
+    if @saved_songs.value.last_where(it => it.score == text) is some(earlier) {
+      @song_saves[@next_origin] = earlier
+    }
+  }
+
+  if next.origin == @next_origin or next.song_origin == @next_origin {
+    advance(next)
     @next_origin += 1
   }
 
@@ -206,8 +221,8 @@ fn found_tours() -> List<Found<Tour>> {
   var tours = List<Found<Tour>>()
   for origin, entry in @saved.value {
     start = layout.read(entry.layout) else continue
-    home = layout.read(entry.home) else start
-    tours.push(Found { value: Tour(start, home), origin, order: entry.order })
+    value = Tour(start, layout.read(entry.home) else start)
+    tours.push(Found { value, origin, order: entry.order })
   }
 
   if not tours.is_empty() { return tours }

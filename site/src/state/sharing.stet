@@ -1,14 +1,16 @@
-// A link carries a whole board after its "#".
+// A link carries a whole board, and any song, after its "#".
 import browser
 import router
 import widgets/toasts
-import ../rules/layout
+import ../rules/link
 import ./bench
 
+pub live subject = if bench.song.steps.is_empty() { "board" } else { "song" }
+
 pub fn copy_link() {
-  text = layout.write(bench.resting) else panic("nobody is holding a resting band")
+  text = link.write(bench.resting, bench.song) else panic("nobody is holding a resting band")
   if await Clipboard.write("{window.location.origin}{window.location.pathname}#{text}") {
-    toasts.show("Copied a link to this board.", kind: :success)
+    toasts.show("Copied a link to this {@subject}.", kind: :success)
   } else {
     toasts.show("This browser wouldn't copy the link.", kind: :error)
   }
@@ -21,10 +23,11 @@ task open_link {
   if text.is_empty() { return }
   await until not bench.is_held
 
-  if layout.read(text) is some(board) {
-    bench.open(board)
+  if link.read(text) is some(shared) {
+    bench.open(shared.board, other_song: shared.song)
   } else {
-    toasts.show("That link's board is damaged, so it wasn't opened.", kind: :warning)
+    part = if text.starts_with(link.song_prefix) { "song" } else { "board" }
+    toasts.show("That link's {part} is damaged, so it wasn't opened.", kind: :warning)
   }
 
   // Otherwise a reload would open the link again, over whatever the player has made since.

@@ -46,7 +46,7 @@ pub view Toolbar() {
     <button
       class="ghost icon"
       aria-label="Copy a link"
-      data-tip="Copy a link to this board"
+      data-tip="Copy a link to this {sharing.subject}"
       on.click={await sharing.copy_link()}
     >
       <Icon name={icons.link}/>
