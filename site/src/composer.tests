@@ -1,8 +1,31 @@
 // What page tests use to make songs, and to read the strip.
 import test_tabs { BrowserTab, css, open_tab, wait }
-import ./player { text_of }
+import ./audio/speaker { Speaker }
+import ./player { heard, text_of }
+import ./rules/note { Note }
+import ./rules/spelling { Spelling }
 
 pub fn strip(tab: BrowserTab) -> Text { text_of(tab, ".step strong") }
+
+pub fn lit(tab: BrowserTab) -> Text { text_of(tab, ".step[aria-current] strong") }
+
+// Returns how many notes had been heard before.
+pub fn play_song(tab: BrowserTab) -> Int {
+  earlier = heard().size
+  tab.click("Play song")
+  earlier
+}
+
+// One that's out of tune has a "?" after its name.
+pub fn notes_since(start: Int) -> Text {
+  notes = Speaker.send.calls.filter_map(call => {
+    :pluck(pluck) = call.args.command else return none
+    note = Note.nearest(pluck.hertz)
+    some("{note.name(Spelling.plain())}{if note.is_in_tune() { "" } else { "?" }}")
+  })
+
+  notes[start..].join(" ")
+}
 
 pub fn beats(tab: BrowserTab) -> Text {
   List.filled_by(tab.count(css(".step")), i => tab.value("Beats of step {i + 1}")).join(" ")
@@ -37,12 +60,16 @@ pub fn pegs(tab: BrowserTab) -> List<Text?> {
   List.filled_by(6, i => tab.attribute(css("#peg-{i + 1}"), "transform"))
 }
 
-// G is added while the pegs are still sliding.
+pub const whole_round = "C3 G3 C4 C4 E4 G4 E4 C4 B2 G3 B3 B3 D4 G4 D4 B3"
+  + " C3 A3 C4 C4 E4 A4 E4 C4 C3 F3 A3 C4 F4 F4 F4 C4"
+
+// This is the song that plays `whole_round`. G is added while the pegs are still sliding.
 pub fn four_chords(browser: Str = "tab") -> BrowserTab {
   tab = open_tab("/", browser: browser)
+  tab.set_frame_rate(20)
   for name in ["C", "G", "Am", "F"] {
     tab.click("Tune to {name}")
-    wait(if name == "G" { 100ms } else { 400ms })
+    wait(if name == "G" { 150ms } else { 400ms })
     tab.click("Add to song")
   }
 

@@ -7,7 +7,7 @@ import ../rules/layout
 import ../rules/score
 import ../rules/shapes { Shape }
 import ../rules/shelf { SavedBoard, SavedSong }
-import ../rules/song { Settings, Song }
+import ../rules/song { Settings, Song, Step }
 import ../rules/strings { from_lowest, strings_of }
 import ../rules/tour { Tour }
 import ./ringing
@@ -42,12 +42,18 @@ pub live tour_so_far = @current.tour
 pub live song = @current.song
 pub live settings = @song.settings
 
+// While the song plays, its lit step is shown in place of the resting board, which doesn't change.
+pub var lit: Step? = none
+pub live is_song_playing = @lit is not none
+pub live present = if @lit is some(step) { step.board.value } else { @resting }
+
 // While the player is holding a peg or the band, nothing else may change the board.
 pub var is_held = false
 
 // Fingers are never left in the band, and what's seen and heard always catches up with it.
 tested claim @resting.band.find_fingers() is none
-tested claim @is_held or @is_animating or @board == @resting
+tested claim @is_held or @is_animating or @board == @present
+tested claim not (@is_held and @is_song_playing)
 
 pub live can_undo = @history.can_undo()
 pub live can_redo = @history.can_redo()
@@ -58,7 +64,7 @@ pub live notes = @in_band_order.map(string => string.note.number)
 pub live harmony = Chord.of(@notes)
 
 // This looks ahead to where moving pegs will stop, so that it doesn't flicker between two chords.
-pub live is_in_tune = strings_of(if @is_held { @board.band } else { @resting.band })
+pub live is_in_tune = strings_of(if @is_held { @board.band } else { @present.band })
   .all(string => string.note.is_in_tune())
 
 // `twang` is how hard a span sounds if it has just been made, by a split or a join.
@@ -68,7 +74,9 @@ pub fn show(take next: Board, twang: F64 = 0.35) {
   ringing.follow(before, @in_band_order, twang)
 }
 
+// Brings the board to rest, for the player to take hold of.
 pub fn skip_animation() {
+  take_over()
   animate.stop()
   if @board != @resting { show(@resting) }
 }
@@ -104,6 +112,7 @@ pub fn keep(
 
 // Starts on another board, and perhaps another song. Those that were on the bench stay saved.
 pub fn open(other: Board, other_song: Song? = none) {
+  stop_song()
   var next = copy @current
   if not other.looks_like(@resting) {
     (next.tour, next.origin) = (Tour(other, other), @next_origin)
@@ -128,6 +137,7 @@ pub fn open(other: Board, other_song: Song? = none) {
 }
 
 pub fn keep_song(take changed: Song) {
+  if changed.steps.is_empty() { stop_song() }
   if changed != @song { advance(Version { ..@current, song: changed }) }
 }
 
@@ -159,12 +169,35 @@ action animate(boards: List<Board>, milliseconds: F64, twang: F64) {
   show(@resting, twang: twang)
 }
 
+pub fn light(step: Step) {
+  animate.stop()
+  @lit = step
+  replace_shown()
+}
+
+pub fn stop_song() {
+  if @lit.take() is not none { replace_shown() }
+}
+
+// Stops the song, and opens the lit step's board for the player to work on.
+pub fn take_over() {
+  if @lit.take() is some(step) { open(step.board.value) }
+}
+
+// What was ringing is damped, or it would swoop to an unrelated span between the same two numbers.
+fn replace_shown() {
+  if not @board.looks_like(@present) { ringing.damp() }
+  if @board != @present { show(@present, twang: 0.0) }
+}
+
 pub fn undo() {
+  stop_song()
   left = copy @current
   if not @is_held and @history.undo(edit @current) { jump(left) }
 }
 
 pub fn redo() {
+  stop_song()
   left = copy @current
   if not @is_held and @history.redo(edit @current) { jump(left) }
 }

@@ -10,13 +10,13 @@ pub var last_changed: Int? = none
 pub fn add_step() {
   if bench.is_held { return }
   var changed = bench.song
-  if not changed.add(layout.renumbered(bench.resting)) { return refuse() }
+  if not changed.add(layout.renumbered(bench.present)) { return refuse() }
   @last_changed = changed.steps.last()?.id
   bench.keep_song(changed)
 }
 
 pub fn replace_board(id: Int) {
-  if not bench.is_held { change_step(id, :board(layout.renumbered(bench.resting))) }
+  if not bench.is_held { change_step(id, :board(layout.renumbered(bench.present))) }
 }
 
 pub fn change_step(id: Int, change: Change) {

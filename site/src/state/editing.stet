@@ -15,9 +15,10 @@ pub fn start_from(board: Board) {
 
 pub fn add_peg(place: Point) {
   if bench.is_held { return }
-  if bench.resting.with_peg(place) is some(changed) {
+  if bench.present.with_peg(place) is some(changed) {
+    bench.take_over()
     bench.keep([changed])
-  } else if bench.resting.pegs.size == most_pegs {
+  } else if bench.present.pegs.size == most_pegs {
     toasts.show("All {most_pegs} pegs are on the board.")
   } else {
     toasts.show("There's no room for a peg there.")
@@ -26,7 +27,8 @@ pub fn add_peg(place: Point) {
 
 pub fn nudge_peg(id: Int, offset: Point) {
   if bench.is_held { return }
-  peg = bench.resting.peg(id) else return
+  peg = bench.present.peg(id) else return
+  bench.take_over()
   before = copy bench.in_band_order
   bench.keep([slide_peg(bench.resting, id, peg.center + offset)])
   ringing.creak(before, bench.in_band_order, id)
@@ -34,7 +36,8 @@ pub fn nudge_peg(id: Int, offset: Point) {
 
 pub fn remove_peg(id: Int) {
   if bench.is_held { return }
-  if bench.resting.without_peg(id) is some(changed) {
+  if bench.present.without_peg(id) is some(changed) {
+    bench.take_over()
     bench.keep([changed])
   } else {
     toasts.show(

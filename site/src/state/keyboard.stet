@@ -6,6 +6,7 @@ import ./bench
 import ./composing
 import ./editing
 import ./hands
+import ./performing
 import ./picking
 import ./ringing
 import ./screen
@@ -19,6 +20,7 @@ pub type Order =
   | tune_up
   | add_peg
   | add_step
+  | play_song
   | undo
   | redo
   | put_back
@@ -33,6 +35,7 @@ pub const listed_commands: List<Command<Order>> = [
   Command { id: :tune_up, label: "Tune up", keys: "u" },
   Command { id: :add_peg, label: "Add a peg", keys: "a" },
   Command { id: :add_step, label: "Add to song", keys: "k" },
+  Command { id: :play_song, label: "Play or stop the song", keys: "l" },
   Command { id: :undo, label: "Undo", keys: "mod+z" },
   Command { id: :redo, label: "Redo", keys: "mod+shift+z" },
   Command { id: :put_back, label: "Call off a drag", keys: "escape" },
@@ -93,8 +96,9 @@ pub fn press(event: KeyEvent) {
     :strum => picking.strum()
     :play => picking.toggle()
     :tune_up => tuning.tune_up()
-    :add_peg => editing.add_peg(bench.resting.roomiest_place())
+    :add_peg => editing.add_peg(bench.present.roomiest_place())
     :add_step => composing.add_step()
+    :play_song => performing.toggle()
     :undo => bench.undo()
     :redo => bench.redo()
     :put_back => hands.put_back()

@@ -1,14 +1,24 @@
 // Plays the band for the player, so that their hands are free to reshape it.
 import ../rules/pattern { Pattern }
 import ../rules/song { Settings, Tempo }
+import ../rules/strings { BandString }
 import ./bench
 import ./ringing
 
 pub var is_playing = false
 pub live style = bench.settings.pattern
 pub live beats_a_minute = bench.settings.tempo
+pub live note_time = 30s / @beats_a_minute
 
-pub fn toggle() { @is_playing = not @is_playing }
+pub fn toggle() {
+  bench.stop_song()
+  @is_playing = not @is_playing
+}
+
+pub fn stop() {
+  @is_playing = false
+  strum.stop()
+}
 
 pub fn set_style(chosen: Pattern) {
   bench.set_settings(Settings { ..bench.settings, pattern: chosen })
@@ -36,15 +46,13 @@ task pick {
 
   var beat: Size = 0
   loop {
-    // A hidden tab's timers are too slow to keep time, so it rests.
-    if Window.is_visible() {
-      ringing.pluck(
-        @style.string_at(beat, bench.in_band_order),
-        strength: if beat % 4 == 0 { 0.7 } else { 0.5 },
-      )
-    }
-
+    pick_note(@style.string_at(beat, bench.in_band_order), beat)
     beat += 1
-    await sleep(30s / @beats_a_minute)
+    await sleep(@note_time)
   }
+}
+
+// A hidden tab's timers are too slow to keep time, so it rests.
+pub fn pick_note(string: BandString, beat: Size) {
+  if Window.is_visible() { ringing.pluck(string, strength: if beat % 4 == 0 { 0.7 } else { 0.5 }) }
 }

@@ -28,6 +28,8 @@ pub fn follow(before: [BandString], after: [BandString], twang: F64) {
   for string in struck(before, after) { pluck(string, strength: twang) }
 }
 
+pub fn damp() { follow([], [], 0.0) }
+
 // A dragged peg's strings sound softly at each new note, so that the player can tune by ear.
 pub fn creak(before: [BandString], after: [BandString], peg_id: Int) {
   for string in after {

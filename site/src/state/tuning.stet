@@ -27,6 +27,7 @@ pub fn chord_on(degree: Degree) -> Chord { degree.chord_in(@tonic, @has_sevenths
 
 pub fn tune_up() {
   if bench.is_held { return }
+  bench.take_over()
   var toured = bench.tour_so_far
   found = toured.tune_up()
   slide_through(found, toured)
@@ -34,6 +35,7 @@ pub fn tune_up() {
 
 pub fn tune_to(degree: Degree) {
   if bench.is_held { return }
+  bench.take_over()
   chord = chord_on(degree)
   goal = Goal.chord(chord.root, chord.kind)
   var toured = bench.tour_so_far

@@ -35,6 +35,8 @@
   background: var(--secondary);
 }
 
+.step[aria-current] { color: #ffd391; outline: 3px solid #f0a63c; outline-offset: -2px }
+
 .opener {
   grid-column: 1 / -1;
   display: grid;

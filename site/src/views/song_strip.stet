@@ -12,20 +12,36 @@ import ../rules/strings { strings_of }
 import ../state/bench
 import ../state/composing { change_step }
 import ../state/editing
+import ../state/performing
 import ../state/tuning
 import ./drawing { band_path }
 
 pub view SongStrip() {
+  live followed = if bench.lit is some(step) { some(step.id) } else { composing.last_changed }
+
   task follow {
-    restart on composing.last_changed, bench.song.steps.map(step => step.id)
+    restart on @followed, bench.song.steps.map(step => step.id)
 
     await next_draw()
-    if composing.last_changed is some(id) { scroll_to_step(id) }
+    if @followed is some(id) { scroll_to_step(id) }
+  }
+
+  task bring_into_view {
+    run while bench.is_song_playing
+
+    for id in ["song", "board"] { Window.scroll_into_view(id) }
   }
 
   <section id="song" class="panel song" aria-label="Song" tabindex="-1">
     <div class="song-buttons">
       <button on.click={composing.add_step()}><Icon name={icons.list_plus}/>"Add to song"</button>
+      <button class="primary" disabled={bench.song.steps.is_empty()} on.click={performing.toggle()}>
+        if bench.is_song_playing {
+          <Icon name={icons.square}/>"Stop song"
+        } else {
+          <Icon name={icons.play}/>"Play song"
+        }
+      </button>
     </div>
     if bench.song.steps.is_empty() {
       <p class="invitation">
@@ -69,7 +85,7 @@ view StepCard(step: Step, place: Int) {
   live chord = chord_on(step.board.value)
   live symbol = symbol_of(@chord)
 
-  <div id="step-{step.id}" class="step">
+  <div id="step-{step.id}" class="step" aria-current={if bench.lit?.id == step.id { "step" } else { none }}>
     <button
       class="plain opener"
       aria-label={"Open step {place + 1}, {@symbol} {@chord.additions()}".trim()}

@@ -21,7 +21,7 @@ pub view Toolbar() {
     </menus.Menu>
     <button
       data-tip="Or double-click the board"
-      on.click={editing.add_peg(bench.resting.roomiest_place())}
+      on.click={editing.add_peg(bench.present.roomiest_place())}
     >
       <Icon name={icons.plus}/>"Add peg"
     </button>
