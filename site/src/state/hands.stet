@@ -25,7 +25,8 @@ const arrows = -2
 pub data Touch { pointer: Int, place: Point, milliseconds: F64, is_finger: Bool }
 
 // A peg's `offset` is from the pointer to its center. A span becomes the band once it's pulled.
-type Grasp = peg(id: Int, offset: Point) | span(index: Int) | band
+// While the song plays, a peg or a span is only `touched`, and the board goes on changing under it.
+type Grasp = peg(id: Int, offset: Point) | span(index: Int) | band | touched(peg_id: Int?)
 data Hold { start: Touch, grasp: Grasp }
 
 // `last` is where a pointer that's strumming was last seen. If it started on a label, `sounded` is
@@ -37,8 +38,9 @@ var hold: Hold? = none
 // These are kept by the ids of their pointers.
 var strokes = Map<Int, Stroke>()
 
-// The board captures the pointer, so a double click doesn't say that it was on a label.
-var was_label_pressed = false
+// The board captures the pointer, so a double click doesn't say that it was on a label. And the
+// song may have taken away the span that it was on.
+var has_press_sounded = false
 
 // Where the arrow keys have taken their pointer.
 var arrows_place = Point(0.0, 0.0)
@@ -60,9 +62,13 @@ fn grasp_at(touch: Touch) -> Grasp? {
     return :peg(peg.id, peg.center - touch.place)
   }
 
-  distances = bench.in_band_order.map(string => string.span.line.distance_to(touch.place))
+  span_within(touch.place, band_reach + touch.allowance())
+}
+
+fn span_within(place: Point, reach: F64) -> Grasp? {
+  distances = bench.in_band_order.map(string => string.span.line.distance_to(place))
   nearest = try distances.min()
-  if nearest <= band_reach + touch.allowance() { :span(try distances.find(nearest)) } else { none }
+  if nearest <= reach { :span(try distances.find(nearest)) } else { none }
 }
 
 // `label` is the id of the string whose label was pressed, which has sounded already.
@@ -71,8 +77,12 @@ pub fn press(touch: Touch, label: Int?) {
   cancel(touch.pointer)
   lift_arrows()
 
-  @was_label_pressed = label is not none
+  @has_press_sounded = label is not none
   can_grab = @hold is none and label is none
+
+  if can_grab and bench.is_song_playing and grasp_at(touch) is some(grasp) {
+    return play_along(touch, grasp)
+  }
 
   // A strum lets the pegs go on moving, but they have to be at rest before anything is picked up.
   if can_grab and grasp_at(touch) is not none { bench.skip_animation() }
@@ -84,6 +94,31 @@ pub fn press(touch: Touch, label: Int?) {
   }
 }
 
+// A span sounds as it's pressed, since it may have gone by the time that it's let go.
+fn play_along(touch: Touch, grasp: Grasp) {
+  peg_id = if grasp is :peg(id, _) { some(id) } else { none }
+  @hold = Hold { start: touch, grasp: :touched(peg_id) }
+  if grasp is :span(index) {
+    pluck_at(bench.in_band_order[index], touch.place, 0.7)
+    @has_press_sounded = true
+  }
+}
+
+// Once a touch has become a drag, it stops the song and takes hold of the lit step's board.
+fn start_dragging(start: Touch, peg_id: Int?, now: Touch) {
+  if start.place.distance_to(now.place) < tap_distance + now.allowance() { return }
+  @hold = none
+  bench.skip_animation()
+  grasp = match peg_id {
+    some(id) => bench.board.peg(id).map(peg => Grasp.peg(id, peg.center - start.place))
+    none => span_within(start.place, F64.infinity())
+  }
+
+  @hold = Hold { start, grasp: grasp else return }
+  bench.take_hold()
+  move(now)
+}
+
 pub fn move(touch: Touch) {
   if @strokes.get(touch.pointer) is some(stroke) {
     strum(stroke, touch)
@@ -92,6 +127,7 @@ pub fn move(touch: Touch) {
       :peg(id, offset) => drag_peg(id, touch.place + offset)
       :span(index) => start_pulling(hold.start, index, touch.place)
       :band => pull_band(touch.place)
+      :touched(peg_id) => start_dragging(hold.start, peg_id, touch)
     }
   }
 }
@@ -105,11 +141,12 @@ pub fn lift(pointer: Int) {
       pluck_at(bench.in_band_order[index], released.start.place, 0.7)
     }
     :band => let_band_go()
+    :touched(_) => {}
   }
 }
 
 pub fn cancel(pointer: Int) {
-  if release(pointer) is not none { bench.revert() }
+  if release(pointer) is not none and bench.is_held { bench.revert() }
 }
 
 pub fn put_back() {
@@ -138,7 +175,7 @@ fn arrows_touch() -> Touch {
 
 // Two taps on a span or a label are just two plucks.
 pub fn double_click(touch: Touch) {
-  if @was_label_pressed { return }
+  if @has_press_sounded { return }
   match grasp_at(touch) {
     none => editing.add_peg(nearest_on_board(touch.place))
     some(:peg(id, _)) => editing.remove_peg(id)
