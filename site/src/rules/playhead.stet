@@ -22,6 +22,8 @@ fn Playhead.at(song: Song, place: Int) -> Playhead? {
 
 fn ids_through(song: Song, place: Int) -> List<Int> { song.steps[..place + 1].map(step => step.id) }
 
+pub fn Playhead.is_on_last_note(self) -> Bool { @note + 1 == 2 * @step.beats }
+
 pub fn Playhead.next(self, song: Song) -> Playhead? {
   claim (result is none) == song.steps.is_empty()
 
@@ -43,10 +45,19 @@ pub fn Playhead.next(self, song: Song) -> Playhead? {
   }
 
   if song.steps.is_empty() { return none }
-  passed = if song.place_of(@step.id) is some(place) { ids_through(song, place) } else { copy @passed }
-  if @note + 1 < 2 * @step.beats { return Playhead { step: @step, note: @note + 1, passed } }
+  passed = if song.place_of(@step.id) is some(place) {
+    ids_through(song, place)
+  } else {
+    copy @passed
+  }
 
-  last = song.place_of(@step.id) else passed.filter_map(id => song.place_of(id)).last() else -1
+  if not @is_on_last_note() { return Playhead { step: @step, note: @note + 1, passed } }
+  @next_step(song)
+}
+
+pub fn Playhead.next_step(self, song: Song) -> Playhead? {
+  if song.steps.is_empty() { return none }
+  last = song.place_of(@step.id) else @passed.filter_map(id => song.place_of(id)).last() else -1
   Playhead.at(song, (last + 1) % song.steps.size)
 }
 

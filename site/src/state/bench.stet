@@ -8,7 +8,7 @@ import ../rules/score
 import ../rules/shapes { Shape }
 import ../rules/shelf { SavedBoard, SavedSong }
 import ../rules/song { Settings, Song, Step }
-import ../rules/strings { from_lowest, strings_of }
+import ../rules/strings { BandString, from_lowest, strings_of }
 import ../rules/tour { Tour }
 import ./ringing
 
@@ -47,12 +47,15 @@ pub var lit: Step? = none
 pub live is_song_playing = @lit is not none
 pub live present = if @lit is some(step) { step.board.value } else { @resting }
 
+// Where the song is sliding the pegs to, from then until its next step is lit.
+var slide_end: Board? = none
+
 // While the player is holding a peg or the band, nothing else may change the board.
 pub var is_held = false
 
 // Fingers are never left in the band, and what's seen and heard always catches up with it.
 tested claim @resting.band.find_fingers() is none
-tested claim @is_held or @is_animating or @board == @present
+tested claim @is_held or @is_animating or slide.running or @board == (@slide_end else @present)
 tested claim not (@is_held and @is_song_playing)
 
 pub live can_undo = @history.can_undo()
@@ -181,13 +184,44 @@ pub fn stop_song() {
 
 // Stops the song, and opens the lit step's board for the player to work on.
 pub fn take_over() {
-  if @lit.take() is some(step) { open(step.board.value) }
+  step = copy @lit else return
+  replace_shown()
+  @lit = none
+  open(step.board.value)
 }
 
 // What was ringing is damped, or it would swoop to an unrelated span between the same two numbers.
 fn replace_shown() {
-  if not @board.looks_like(@present) { ringing.damp() }
-  if @board != @present { show(@present, twang: 0.0) }
+  slide.stop()
+  arrived = @slide_end.take()
+  if not (arrived else @board).looks_like(@present) { ringing.damp() }
+  if arrived is not none or @board != @present { show(@present, twang: 0.0) }
+}
+
+// Ringing notes catch up only once the pegs have arrived, so a step's last note is heard in tune.
+pub action slide(boards: List<Board>, time: Duration) {
+  restart if running
+
+  @slide_end = boards.last()
+  start = Clock.monotonic()
+  loop {
+    _ = await Window.next_frame()
+    @board = boards.get((Clock.monotonic() - start) * boards.size / time) else break
+  }
+
+  @board = boards[boards.size - 1]
+}
+
+// The player's pluck. If the song is sliding the pegs, they arrive at once, so that it isn't sour.
+pub fn pluck(take string: BandString, strength: F64 = 0.7, fraction: F64 = 0.35) {
+  end = @slide_end else return ringing.pluck(string, strength: strength, fraction: fraction)
+  slide.stop()
+  show(end, twang: 0.0)
+
+  // If the span has split or joined on the way, the nearest one sounds.
+  place = string.span.line.point_at(fraction)
+  arrived = @in_band_order.min_by(it => (it.id != string.id, it.span.line.distance_to(place)))
+  ringing.pluck(arrived else panic("a band has spans"), strength: strength, fraction: fraction)
 }
 
 pub fn undo() {

@@ -240,5 +240,5 @@ fn strum(stroke: Stroke, now: Touch) {
 }
 
 fn pluck_at(string: BandString, place: Point, strength: F64) {
-  ringing.pluck(string, strength: strength, fraction: string.span.line.fraction_nearest(place))
+  bench.pluck(string, strength: strength, fraction: string.span.line.fraction_nearest(place))
 }

@@ -8,7 +8,6 @@ import ./editing
 import ./hands
 import ./performing
 import ./picking
-import ./ringing
 import ./screen
 import ./tuning
 
@@ -91,7 +90,7 @@ pub fn press(event: KeyEvent) {
   if event.repeat and order is not (:undo | :redo) { return }
 
   match order {
-    :pluck(place) => if bench.low_to_high.get(place) is some(string) { ringing.pluck(string) }
+    :pluck(place) => if bench.low_to_high.get(place) is some(string) { bench.pluck(string) }
     :chord(degree) => tuning.tune_to(degree)
     :strum => picking.strum()
     :play => picking.toggle()

@@ -1,7 +1,23 @@
 // Plays the song.
 import ../rules/playhead { Playhead }
+import ../rules/transition { Ends, Transition }
 import ./bench
 import ./picking
+
+// This fits between two notes at the fastest tempo.
+const slide_time = 120ms
+
+// Working out the slides stops for a moment after this long, so that no note has to wait.
+const longest_stint = 3ms
+
+var playhead: Playhead? = none
+var transitions: List<Transition> = []
+
+live coming = if @playhead is some(head) and head.next_step(bench.song) is some(next) {
+  some(Ends { from: head.step.board, to: next.step.board })
+} else {
+  none
+}
 
 pub fn toggle() {
   if bench.is_song_playing { return bench.stop_song() }
@@ -21,8 +37,14 @@ task perform {
     // whose time has passed altogether is left out, or they'd come in a burst.
     note_end += picking.note_time
     if Clock.monotonic() < note_end {
+      @playhead = head
       bench.light(head.step)
       picking.pick_note(head.string(picking.style), head.note)
+      if head.is_on_last_note() {
+        await sleep_until(note_end - slide_time)
+        start_sliding()
+      }
+
       await sleep_until(note_end)
     }
 
@@ -31,3 +53,33 @@ task perform {
 }
 
 fn sleep_until(time: MonotonicTime) { await sleep(max(time - Clock.monotonic(), 0s)) }
+
+fn start_sliding() {
+  transition = @transitions.first_where(it => it.ends == @coming) else return
+  bench.slide(transition.slide() else return, slide_time)
+}
+
+// The one that's coming goes first. It may be from a step that has just been removed.
+task work_out_transitions {
+  restart on @coming, bench.song.steps
+
+  boards = bench.song.steps.map(step => copy step.board)
+  var needed =
+    List.filled_by(boards.size, i => Ends { from: boards[i], to: boards[(i + 1) % boards.size] })
+  if @coming is some(ends) { needed.insert(0, ends) }
+  @transitions.retain(it => needed.has(it.ends))
+
+  var stint_start = Clock.monotonic()
+  for ends in needed {
+    place = @transitions.find_where(it => it.ends == ends) else @transitions.size
+    if place == @transitions.size { @transitions.push(Transition(ends)) }
+    while not @transitions[place].is_worked_out() {
+      if Clock.monotonic() - stint_start > longest_stint {
+        await sleep(1ms)
+        stint_start = Clock.monotonic()
+      }
+
+      @transitions[place].add_leg()
+    }
+  }
+}

@@ -35,7 +35,7 @@ pub action strum() {
   await until not bench.is_animating
   var place = 0
   while bench.low_to_high.get(place) is some(string) {
-    ringing.pluck(string, strength: 0.6)
+    bench.pluck(string, strength: 0.6)
     place += 1
     await sleep(45ms)
   }
@@ -54,5 +54,7 @@ task pick {
 
 // A hidden tab's timers are too slow to keep time, so it rests.
 pub fn pick_note(string: BandString, beat: Size) {
-  if Window.is_visible() { ringing.pluck(string, strength: if beat % 4 == 0 { 0.7 } else { 0.5 }) }
+  if Window.is_visible() {
+    ringing.pluck(string, strength: if beat % 4 == 0 { 0.7 } else { 0.5 })
+  }
 }

@@ -117,7 +117,7 @@ view Label(string: BandString, place: Point, on.press) {
     class="label"
     transform="translate({place.x} {place.y}) {screen.flip} scale({1.0 + 0.4 * ringing.loudness_of(string)})"
     on.pointerdown={
-      ringing.pluck(string)
+      bench.pluck(string)
       on.press()
     }
   >

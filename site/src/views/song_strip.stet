@@ -85,7 +85,11 @@ view StepCard(step: Step, place: Int) {
   live chord = chord_on(step.board.value)
   live symbol = symbol_of(@chord)
 
-  <div id="step-{step.id}" class="step" aria-current={if bench.lit?.id == step.id { "step" } else { none }}>
+  <div
+    id="step-{step.id}"
+    class="step"
+    aria-current={if bench.lit?.id == step.id { "step" } else { none }}
+  >
     <button
       class="plain opener"
       aria-label={"Open step {place + 1}, {@symbol} {@chord.additions()}".trim()}

@@ -24,8 +24,8 @@ view SpanKey(string: BandString, longest: F64, place: Int) {
     class="plain key"
     aria-label="Pluck {@name}"
     style.background-color="oklch(0.92 {0.05 + 0.16 * ringing.loudness_of(string)} {hue_of(string.note)})"
-    on.pointerdown={if event.button == 0 { ringing.pluck(string) }}
-    on.click={if event.click_count == 0 { ringing.pluck(string) }}
+    on.pointerdown={if event.button == 0 { bench.pluck(string) }}
+    on.click={if event.click_count == 0 { bench.pluck(string) }}
     on.keydown={if keyboard.offset_for(event) is not none { hands.press_arrows(string) }}
     on.blur={hands.lift_arrows()}
   >
