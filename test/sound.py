@@ -113,6 +113,18 @@ def a_strum_has_every_note_without_clipping_and_dies_away(browser):
             assert peak(channel) < AUDIBLE, "the strum is still ringing"
 
 
+def a_song_that_makes_the_first_sound_starts_on_its_first_note(browser):
+    with browser.first_visit() as tab:
+        # At the slowest tempo, a note lasts 0.6 seconds.
+        slowest = tab.place_in("[type=range]", across=0.01)
+        tab.drag(slowest, slowest)
+        tab.press("k")
+        tab.press("l")
+        start = first_sound(tab)
+        expect_loudest(spectrum(tab, start, after=0), PITCHES["C3"])
+        expect_loudest(spectrum(tab, start, after=0.7), PITCHES["G3"], among_cents=50)
+
+
 signal.signal(signal.SIGALRM, lambda *_: sys.exit("Chromium has hung"))
 signal.alarm(240)
 with browser_on(os.environ["SITE"]) as chromium:
@@ -121,6 +133,7 @@ with browser_on(os.environ["SITE"]) as chromium:
         a_first_touch_sounds_once_the_finger_lifts,
         a_ringing_note_rises_when_another_peg_is_pulled,
         a_strum_has_every_note_without_clipping_and_dies_away,
+        a_song_that_makes_the_first_sound_starts_on_its_first_note,
     ]:
         test(chromium)
         print("passed:", test.__name__.replace("_", " "))

@@ -21,7 +21,11 @@ pub WebSpeaker is Speaker {
 // A browser allows sound only after a click or a key press, so this is made for the first pluck.
 var audio: AudioContext? = none
 var is_unavailable = false
+var is_connected = false
 var waiting: List<Command> = []
+
+// The first pluck has to wait for the synthesizer to load.
+pub live is_starting = @audio is not none and not @is_connected and not @is_unavailable
 
 fn enqueue(command: Command) {
   if @audio is none and command is :pluck(_) and window.supports("AudioContext") {
@@ -60,6 +64,7 @@ task deliver {
   }
 
   connect_output(context, node)
+  @is_connected = true
   loop {
     await until not @waiting.is_empty()
     commands = replace(edit @waiting, [])

@@ -41,10 +41,10 @@ pub live tour_so_far = @current.tour
 
 pub live song = @current.song
 pub live settings = @song.settings
+pub var is_song_playing = false
 
 // While the song plays, its lit step is shown in place of the resting board, which doesn't change.
 pub var lit: Step? = none
-pub live is_song_playing = @lit is not none
 pub live present = if @lit is some(step) { step.board.value } else { @resting }
 
 // Where the song is sliding the pegs to, from then until its next step is lit.
@@ -56,7 +56,9 @@ pub var is_held = false
 // Fingers are never left in the band, and what's seen and heard always catches up with it.
 tested claim @resting.band.find_fingers() is none
 tested claim @is_held or @is_animating or slide.running or @board == (@slide_end else @present)
-tested claim not (@is_held and @is_song_playing)
+
+// A song never plays under the player's hand, and leaves no step lit.
+tested claim if @is_song_playing { not @is_held } else { @lit is none }
 
 pub live can_undo = @history.can_undo()
 pub live can_redo = @history.can_redo()
@@ -172,6 +174,8 @@ action animate(boards: List<Board>, milliseconds: F64, twang: F64) {
   show(@resting, twang: twang)
 }
 
+pub fn start_song() { @is_song_playing = true }
+
 pub fn light(step: Step) {
   animate.stop()
   @lit = step
@@ -179,6 +183,7 @@ pub fn light(step: Step) {
 }
 
 pub fn stop_song() {
+  @is_song_playing = false
   if @lit.take() is not none { replace_shown() }
 }
 
@@ -213,7 +218,7 @@ pub action slide(boards: List<Board>, time: Duration) {
 }
 
 // The player's pluck. If the song is sliding the pegs, they arrive at once, so that it isn't sour.
-pub fn pluck(take string: BandString, strength: F64 = 0.7, fraction: F64 = 0.35) {
+pub fn pluck(string: BandString, strength: F64 = 0.7, fraction: F64 = 0.35) {
   end = @slide_end else return ringing.pluck(string, strength: strength, fraction: fraction)
   slide.stop()
   show(end, twang: 0.0)

@@ -1,4 +1,5 @@
 // Plays the song.
+import ../audio/speaker
 import ../rules/playhead { Playhead }
 import ../rules/transition { Ends, Transition }
 import ./bench
@@ -21,10 +22,9 @@ live coming = if @playhead is some(head) and head.next_step(bench.song) is some(
 
 pub fn toggle() {
   if bench.is_song_playing { return bench.stop_song() }
-  if bench.is_held { return }
-  first = bench.song.steps.first() else return
+  if bench.is_held or bench.song.steps.is_empty() { return }
   picking.stop()
-  bench.light(first)
+  bench.start_song()
 }
 
 task perform {
@@ -40,6 +40,13 @@ task perform {
       @playhead = head
       bench.light(head.step)
       picking.pick_note(head.string(picking.style), head.note)
+
+      // If that's the page's first sound, the beat starts when it's heard.
+      if speaker.is_starting {
+        await until not speaker.is_starting
+        note_end = Clock.monotonic() + picking.note_time
+      }
+
       if head.is_on_last_note() {
         await sleep_until(note_end - slide_time)
         start_sliding()
