@@ -1,5 +1,5 @@
 // What page tests use to make songs, and to read the strip.
-import test_tabs { BrowserTab, css, open_tab, wait }
+import test_tabs { BrowserTab, css, open_tab, role, wait }
 import ./audio/speaker { Speaker }
 import ./player { heard, text_of }
 import ./rules/note { Note }
@@ -28,7 +28,7 @@ pub fn notes_since(start: Int) -> Text {
 }
 
 pub fn beats(tab: BrowserTab) -> Text {
-  List.filled_by(tab.count(css(".step")), i => tab.value("Beats of step {i + 1}")).join(" ")
+  text_of(tab, ".beats").replace(" beats", "").replace(" beat", "")
 }
 
 pub fn settings(tab: BrowserTab) -> Text {
@@ -36,7 +36,8 @@ pub fn settings(tab: BrowserTab) -> Text {
 }
 
 pub fn set_beats(tab: BrowserTab, number: Int, count: Int) {
-  tab.type("Beats of step {number}", count.with_noun("beat", "beats"))
+  tab.click(css(".steps > :nth-child({number}) .beats"))
+  tab.click(role(:menuitemradio, count.with_noun("beat", "beats")))
 }
 
 pub fn change_step(tab: BrowserTab, number: Int, item: Str) {

@@ -50,6 +50,7 @@ test "the help opens and closes" {
   tab = open_tab("/")
   tab.click("Help")
   expect tab.has_text(role(:dialog), "Call off a drag")
+  expect tab.has_text(role(:dialog), "Play or stop the song")
   tab.click("Close")
   expect not tab.is_visible(role(:dialog))
 }
@@ -71,7 +72,7 @@ test "Alt and Left, which is the browser's Back, doesn't move the peg that has t
 test "the page's plain keys do nothing with Alt, Ctrl or Meta" {
   tab = open_tab("/")
   (target, modifier) = (each("Peg 11, loose", "Pluck C3"), each("alt", "ctrl", "meta"))
-  for key in "left right up down delete backspace 1 q s p u a".words() {
+  for key in "left right up down delete backspace 1 q s p u a k l".words() {
     tab.press_in(target, "{modifier}+{key}")
     expect tab.is_disabled("Undo") and labels(tab) == first_labels and heard().is_empty()
   }

@@ -214,3 +214,20 @@ test "with 16 steps, the board, Stop song and the lit step are in view throughou
     wait(1200ms)
   }
 }
+
+test "a step's menu stays on the screen as the song moves on, and then the strip catches up" {
+  set_time_limit(120s)
+  tab = open_tab("/")
+  tab.resize(390, 800)
+  tab.set_frame_rate(10)
+  for key in "k k k k k k k k l".words() { tab.press(key) }
+  tab.focus("Change step 1")
+  wait(8s)
+  tab.press("enter")
+  wait(2s)
+  expect tab.bounding_box("Remove").x >= 0.0
+  tab.press("escape")
+  wait(300ms)
+  step = tab.bounding_box(css(".step[aria-current]"))
+  expect step.x + step.width <= 390.0
+}

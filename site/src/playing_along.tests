@@ -1,6 +1,8 @@
 import test_tabs { BrowserTab, css, open_tab, wait }
 import ./audio/speaker { Speaker }
-import ./composer { choose_shape, four_chords, lit, notes_since, pegs, play_song, whole_round }
+import ./composer {
+  beats, choose_shape, four_chords, lit, notes_since, pegs, play_song, set_beats, whole_round,
+}
 import ./player { SilentSpeaker, drag_along, heard, hold_along, route, text_of }
 
 with test_tabs, Speaker = SilentSpeaker {}
@@ -108,4 +110,12 @@ test "a pad still remembers its chord after the song has played" {
   for label in ["Stop song", "Sevenths", "Tune to Cmaj7"] { tab.click(label) }
   wait(500ms)
   expect text_of(tab, ".sounding strong") == "Cmaj7"
+}
+
+test "the shortcuts still work just after a step's beats have been chosen" {
+  tab = open_tab("/")
+  tab.press("k")
+  set_beats(tab, 1, 3)
+  for key in ["l", "2"] { tab.press(key) }
+  expect notes_since(0) == "C3 G3" and beats(tab) == "3"
 }

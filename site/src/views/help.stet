@@ -23,7 +23,13 @@ pub view Help(on.close) {
         <Tip title="Change the pegs.">
           "Double-click the board to add one, or a loose peg to take it out."
         </Tip>
-        <Tip title="Make a song.">"Press Play, and then try the chords I, V, vi and IV."</Tip>
+        <Tip title="Change chords.">"Press Play, and then try I, V, vi and IV."</Tip>
+        <Tip title="Make a song.">
+          "Add to song keeps the board as a step. Press a step to open its board again. Its menus set its beats, and move, copy, replace or remove it."
+        </Tip>
+        <Tip title="Play it and share it.">
+          "Play song loops the steps while you pluck along, and Stop song brings back your board. A drag or a pad stops it on the lit step. The song is saved here, and the link carries it."
+        </Tip>
       </div>
       <div class="stack">
         <p>

@@ -55,16 +55,9 @@
 .picture path { fill: none; stroke: #c43520; stroke-width: 26 }
 .picture circle { fill: #1f5d55 }
 
-select, .more { height: 1.75rem; min-height: 0 }
+.beats, .more { height: 1.75rem; min-height: 0; color: inherit }
+.beats { justify-content: start; gap: 1px; width: 4rem; padding: 0 0 0 6px; font-size: 0.75rem }
 .more { width: 1.75rem; min-width: 0 }
-
-select {
-  padding: 0 1rem 0 6px;
-  border: none;
-  background-color: var(--secondary);
-  background-position: right 7px center, right 2px center;
-  font-size: 0.75rem;
-}
 
 @media (max-width: 600px) {
   .song-buttons button { padding-inline: 0.5rem; font-size: 0.8rem }

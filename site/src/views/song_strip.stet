@@ -1,7 +1,7 @@
 // The song's buttons, and a row of its steps.
 import icons { Icon }
 import page
-import extra/sortable { Sortable }
+import extra/sortable
 import widgets/menus
 import ../rules/board { Board }
 import ../rules/chord { Chord }
@@ -17,15 +17,6 @@ import ../state/tuning
 import ./drawing { band_path }
 
 pub view SongStrip() {
-  live followed = if bench.lit is some(step) { some(step.id) } else { composing.last_changed }
-
-  task follow {
-    restart on @followed, bench.song.steps.map(step => step.id)
-
-    await next_draw()
-    if @followed is some(id) { scroll_to_step(id) }
-  }
-
   task bring_into_view {
     run while bench.is_song_playing
 
@@ -48,24 +39,52 @@ pub view SongStrip() {
         "Find a shape that you like, and press Add to song. Add a few more, and then press Play song."
       </p>
     } else {
-      <div id="strip">
-        <Sortable
-          class="steps"
-          items={bench.song.steps}
-          id={step => step.id}
-          name={step => symbol_of(chord_on(step.board.value))}
-          label="Steps"
-          flow={:across}
-          on.move={change_step(value.id, :move(value.to.index))}
-        >
-          view row(step) {
-            if bench.song.place_of(step.id) is some(place) { <StepCard step={step} place={place}/> }
-          }
-        </Sortable>
-      </div>
+      <Steps/>
     }
   </section>
 }
+
+view Steps() {
+  live lists: List<List<Step>> = [bench.song.steps]
+  live sorting = sortable.board(
+    @lists,
+    step => step.id,
+    step => symbol_of(chord_on(step.board.value)),
+    flow: :across,
+    on.move: change_step(value.id, :move(value.to.index)),
+  )
+
+  task follow_changes {
+    restart on composing.last_changed, bench.song.steps.map(step => step.id)
+
+    await next_draw()
+    if composing.last_changed is some(id) and not bench.is_song_playing { scroll_to_step(id) }
+  }
+
+  task follow_song {
+    restart on bench.lit?.id, bench.song.steps.map(step => step.id)
+
+    id = bench.lit?.id else return
+    await next_draw()
+
+    // Scrolling would carry off a step that's being moved, or its open menu.
+    while @sorting.is_pressed or @sorting.holding is not none or has_open_menu() {
+      await sleep(100ms)
+    }
+
+    scroll_to_step(id)
+  }
+
+  <div id="strip">
+    <sortable.Column class="steps" board={@sorting} index={0} label="Steps">
+      view row(step) {
+        if bench.song.place_of(step.id) is some(place) { <StepCard step={step} place={place}/> }
+      }
+    </sortable.Column>
+  </div>
+}
+
+fn has_open_menu() -> Bool { page.rect("#strip [aria-expanded=true]") is not none }
 
 // Only the strip scrolls, since the player may have scrolled the page to reach another control.
 fn scroll_to_step(id: Int) {
@@ -85,10 +104,14 @@ view StepCard(step: Step, place: Int) {
   live chord = chord_on(step.board.value)
   live symbol = symbol_of(@chord)
 
+  // The song may have scrolled away from the step that has the focus, so its keys bring it back.
   <div
     id="step-{step.id}"
     class="step"
     aria-current={if bench.lit?.id == step.id { "step" } else { none }}
+    on.keydown={
+      if event.key is ("Enter" | " " | "ArrowUp" | "ArrowDown") { scroll_to_step(step.id) }
+    }
   >
     <button
       class="plain opener"
@@ -98,17 +121,23 @@ view StepCard(step: Step, place: Int) {
       <Picture board={step.board.value}/>
       <strong>{@symbol} " " <small>{@chord.additions()}</small></strong>
     </button>
-    <select
-      aria-label="Beats of step {place + 1}"
-      value={step.beats}
-      on.change={change_step(step.id, :beats(value))}
-    >
-      for beats in 1..=most_beats {
-        <option value={beats}>{beats.with_noun("beat", "beats")}</option>
-      }
-    </select>
+    <BeatsMenu step={step} place={place}/>
     <StepMenu id={step.id} place={place}/>
   </div>
+}
+
+// A field would take the number keys, which the player needs for playing along.
+view BeatsMenu(step: Step, place: Int) {
+  live words = step.beats.with_noun("beat", "beats")
+
+  <menus.Menu class="ghost beats" aria-label="{@words} in step {place + 1}">
+    view label() { {@words}<Icon name={icons.chevron_down}/> }
+    for count in 1..=most_beats {
+      <menus.RadioItem checked={count == step.beats} on.click={change_step(step.id, :beats(count))}>
+        {count.with_noun("beat", "beats")}
+      </menus.RadioItem>
+    }
+  </menus.Menu>
 }
 
 view StepMenu(id: Int, place: Int) {
