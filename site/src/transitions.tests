@@ -4,6 +4,11 @@ import ./composer {
   change_step, choose_shape, four_chords, lit, notes_since, pegs, play_song, whole_round,
 }
 import ./player { SilentSpeaker, heard, keys, route }
+import ./rules/link
+import ./rules/pattern { Pattern }
+import ./rules/samples { dragged_shape, triangle }
+import ./rules/song { Settings, Song }
+import ./rules/strings { strings_of }
 
 with test_tabs, Speaker = SilentSpeaker {}
 
@@ -101,4 +106,29 @@ test "the pegs slide on from a step that has been removed" {
   expect pegs(tab) != before and lit(tab) == ""
   wait(40ms)
   expect lit(tab) == "Am/C"
+}
+
+test "in a song of tangles, each note has just the frequency of its span on the step's own board" {
+  set_time_limit(120s)
+  (seed, tempo) = each((1, 200), (2, 137), (3, 90))
+  pattern = Pattern.all[seed % 3]
+  var song = Song(settings: Settings { pattern, tempo }), round = List<F64>()
+  for drags in [1, 2, 5, 3] {
+    board = dragged_shape(u16(seed), drags)
+    expect song.add(board, beats: 2)
+    for note in 0..4 {
+      round.push(pattern.string_at(note, strings_of(board.band)).hertz)
+    }
+  }
+
+  tab = open_tab("/#{link.write(triangle(), song) else ""}")
+  tab.set_frame_rate(20)
+  tab.press("l")
+  wait(16m / tempo - 10ms)
+  played = Speaker.send.calls.filter_map(call => {
+    :pluck(pluck) = call.args.command else return none
+    some(pluck.hertz)
+  })
+
+  expect played == round + round
 }

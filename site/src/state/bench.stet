@@ -183,6 +183,8 @@ pub fn light(step: Step) {
 }
 
 pub fn stop_song() {
+  claim never uses Storage.set
+
   @is_song_playing = false
   if @lit.take() is not none { replace_shown() }
 }

@@ -30,6 +30,9 @@ pub fn toggle() {
 task perform {
   run while bench.is_song_playing
 
+  // Every change to the song, the resting board or Undo is saved, and playing saves nothing.
+  claim never uses Storage.set
+
   var head = Playhead.start(bench.song) else return
   var note_end = Clock.monotonic()
   loop {
