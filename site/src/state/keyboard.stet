@@ -86,7 +86,9 @@ fn steer_band(event: KeyEvent) {
 pub fn press(event: KeyEvent) {
   if hands.is_held_by_arrows { steer_band(event) }
 
-  order = @listener.press(event, @commands) else return
+  // Nothing on this page is typed in, though a select counts as a text field and would keep the
+  // shortcuts for itself. While its list is open, the keys don't come here.
+  order = @listener.press(KeyEvent { ..event, in_text_field: false }, @commands) else return
   if event.repeat and order is not (:undo | :redo) { return }
 
   match order {

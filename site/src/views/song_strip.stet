@@ -126,7 +126,6 @@ view StepCard(step: Step, place: Int) {
   </div>
 }
 
-// A field would take the number keys, which the player needs for playing along.
 view BeatsMenu(step: Step, place: Int) {
   live words = step.beats.with_noun("beat", "beats")
 
