@@ -25,6 +25,12 @@ pub fn hold_along(tab: BrowserTab, path: [(F64, F64)]) {
   }
 }
 
+// Unlike the mouse, a finger that drags leaves the focus where it was.
+pub fn hold_by_finger(tab: BrowserTab, from: (F64, F64), to: (F64, F64)) {
+  tab.finger_down(css("#board"), from.0, from.1)
+  tab.finger_move(css("#board"), to.0, to.1)
+}
+
 pub fn drag_along(tab: BrowserTab, path: [(F64, F64)]) {
   hold_along(tab, path)
   tab.pointer_up()

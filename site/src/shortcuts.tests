@@ -1,8 +1,8 @@
 // The shortcuts, whichever control the player used last.
-import test_tabs { BrowserTab, open_tab, role, wait }
+import test_tabs { BrowserTab, css, open_tab, role, wait }
 import ./audio/speaker { Speaker }
 import ./composer { lit, notes_since, settings, strip }
-import ./player { SilentSpeaker, drag_along, heard, keys }
+import ./player { SilentSpeaker, drag_along, first_labels, heard, hold_by_finger, keys, labels }
 
 with test_tabs, Speaker = SilentSpeaker {}
 
@@ -99,4 +99,38 @@ test "the arrows set the tempo, and a letter leaves it alone" {
   for key in "right q".words() { tab.press(key) }
   wait(1s)
   expect notes_since(0) == "C3 G3 C4 C4 E4 G4" and settings(tab) == "0 rippling 133"
+}
+
+test "Escape calls off a finger's drag, though a step that was lifted earlier has the focus" {
+  set_time_limit(120s)
+  tab = fresh_page()
+  for key in "k k".words() { tab.press(key) }
+  tab.click(css(".steps > :first-child .sortable-handle"))
+  hold_by_finger(tab, (560.0, 220.0), (560.0, 400.0))
+  expect labels(tab) != first_labels
+  tab.press("escape")
+  expect labels(tab) == first_labels
+}
+
+test "Escape calls off a pull by the arrows, though a tooltip is showing" {
+  set_time_limit(120s)
+  tab = fresh_page()
+  tab.press_in("Pluck C3", "up")
+  tab.hover("Help")
+  wait(500ms)
+  expect tab.is_visible(role(:tooltip)) and labels(tab) != first_labels
+  tab.press("escape")
+  expect labels(tab) == first_labels
+}
+
+test "if the help is opened during a drag, one Escape closes it and the next calls off the drag" {
+  set_time_limit(120s)
+  tab = fresh_page()
+  hold_by_finger(tab, (560.0, 220.0), (560.0, 400.0))
+  tab.press("?")
+  expect tab.is_visible(role(:dialog))
+  tab.press("escape")
+  expect not tab.is_visible(role(:dialog)) and labels(tab) != first_labels
+  tab.press("escape")
+  expect labels(tab) == first_labels
 }
