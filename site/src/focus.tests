@@ -1,8 +1,8 @@
 // Tries the shortcuts at every control that Tab reaches.
-import test_tabs { BrowserTab, css, open_tab, role }
+import test_tabs { BrowserTab, css, open_tab, role, wait }
 import ./audio/speaker { Speaker }
 import ./composer { lit, notes_since, settings, strip }
-import ./player { SilentSpeaker }
+import ./player { SilentSpeaker, hold_by_finger, labels }
 import ./state/keyboard
 
 with test_tabs, Speaker = SilentSpeaker {}
@@ -45,7 +45,29 @@ test "every shortcut does its own job once, and changes no setting, whichever co
   expect lit(tab) == "Gm/B♭" and settings(tab) == "7 folk 132"
 }
 
-// Escape is a shortcut only during a drag.
+// This starts at the toast, before that goes. Each control has time to show its tooltip.
+test "Escape calls off a drag, whichever control has the focus" {
+  set_time_limit(8m)
+  tab = busy_page()
+  at_rest = labels(tab)
+  for i in 0..control_count {
+    hold_by_finger(tab, (600.0, 200.0), (700.0, 100.0))
+    match i {
+      0 => tab.focus("Dismiss")
+      1 => tab.focus("Shapes")
+      else => tab.press("tab")
+    }
+
+    wait(400ms)
+    expect labels(tab) != at_rest
+    tab.press("escape")
+    expect labels(tab) == at_rest
+    tab.finger_up()
+  }
+
+  expect tab.is_focused("Change step 1")
+}
+
 test "no shortcut and no control is left out here" {
   set_time_limit(120s)
   tried = "{playing} {composing} {finishing} escape".replace("ctrl", "mod").words().list()
