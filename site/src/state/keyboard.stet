@@ -41,8 +41,8 @@ pub const listed_commands: List<Command<Order>> = [
   Command { id: :help, label: "Show this help", keys: "?" },
 ]
 
-// Escape is left to the menus unless there's a drag to call off.
-live commands = listed_commands.filter(command => command.id != :put_back or bench.is_held)
+// Escape is left to the menus unless there's a drag to call off, and then `hear_escape` takes it.
+live commands = listed_commands.filter(command => command.id != :put_back)
   + List.filled_by(pluck_keys.size, i => Command {
     id: Order.pluck(i),
     label: "Pluck",
@@ -89,8 +89,20 @@ pub fn press(event: KeyEvent) {
   // Nothing on this page is typed in, though a select counts as a text field and would keep the
   // shortcuts for itself. While its list is open, the keys don't come here.
   order = @listener.press(KeyEvent { ..event, in_text_field: false }, @commands) else return
-  if event.repeat and order is not (:undo | :redo) { return }
+  if not event.repeat or order is (:undo | :redo) { obey(order) }
+}
 
+// A tooltip, a toast or a lifted step would keep Escape from reaching `press`.
+task hear_escape {
+  run while bench.is_held and not @is_help_open
+
+  loop {
+    await Window.wait_for_key("Escape")
+    obey(:put_back)
+  }
+}
+
+fn obey(order: Order) {
   match order {
     :pluck(place) => if bench.low_to_high.get(place) is some(string) { bench.pluck(string) }
     :chord(degree) => tuning.tune_to(degree)
