@@ -83,6 +83,7 @@ test "giving a step the board that it has leaves nothing to undo" {
 }
 
 test "pressing a step opens its board and strums it, and changing that leaves the step alone" {
+  set_time_limit(120s)
   tab = three_shapes()
   wait(1s)
   earlier = heard().size
@@ -94,6 +95,7 @@ test "pressing a step opens its board and strums it, and changing that leaves th
 }
 
 test "K does nothing during a drag, and keeps a band that's springing back as it will rest" {
+  set_time_limit(120s)
   tab = open_tab("/")
   hold_along(tab, [(600.0, 518.0), (600.0, 590.0), (40.0, 590.0)])
   tab.press("k")

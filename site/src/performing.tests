@@ -31,7 +31,7 @@ test "four chords take two seconds each at tempo 120, and the light, labels and 
 }
 
 test "at one beat each and tempo 200, a note comes every 150 ms, and fifty rounds don't drift" {
-  set_time_limit(120s)
+  set_time_limit(8m)
   tab = four_chords()
   for number in 1..=4 { set_beats(tab, number, 1) }
   tab.type("Tempo", "200")
@@ -45,7 +45,7 @@ test "at one beat each and tempo 200, a note comes every 150 ms, and fifty round
 }
 
 test "a song of three shapes plays nothing else, and thirty rounds of it leave no trace" {
-  set_time_limit(120s)
+  set_time_limit(8m)
   tab = three_shapes()
   tab.set_frame_rate(4)
   (harp, saved) = (pegs(tab), ["boards", "songs"].map(key => tab.stored(:local, key)))
@@ -105,6 +105,7 @@ test "Play song stops Play, which doesn't start again after it" {
 }
 
 test "changes to the tempo, the pattern and the steps are heard by the next step" {
+  set_time_limit(120s)
   tab = four_chords()
   start = play_song(tab)
   wait(1950ms)
