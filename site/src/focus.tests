@@ -7,7 +7,7 @@ import ./state/keyboard
 
 with test_tabs, Speaker = SilentSpeaker {}
 
-const control_count = 32
+const control_count = 33
 
 // This shows every kind of control, and none is disabled. The first has the focus.
 fn busy_page() -> BrowserTab {
@@ -28,6 +28,7 @@ fn press_all(tab: BrowserTab, keys: Str) {
 // No time passes between these, so Strum, Play and the song each sound only their first note.
 const playing = "1 2 3 4 5 6 7 8 9 0 s p u"
 const composing = "q k w k e k r k t k y k a a ctrl+z ctrl+z ctrl+shift+z"
+const seating = "h"
 const finishing = "l ?"
 
 test "every shortcut does its own job once, and changes no setting, whichever control has the focus" {
@@ -39,6 +40,8 @@ test "every shortcut does its own job once, and changes no setting, whichever co
   expect notes_since(0) == "B♭2? D3 G3 B♭2? B♭2?" and tab.is_visible("In tune")
   press_all(tab, composing)
   expect strip(tab) == "Gm/B♭ G/B Am/C Bm C D/A Em/B" and tab.count(css(".peg")) == 4
+  press_all(tab, seating)
+  expect tab.is_visible("Tune up")
   press_all(tab, finishing)
   expect notes_since(5) == "B♭2?" and tab.is_visible(role(:dialog))
   tab.press("escape")
@@ -70,7 +73,7 @@ test "Escape calls off a drag, whichever control has the focus" {
 
 test "no shortcut and no control is left out here" {
   set_time_limit(120s)
-  tried = "{playing} {composing} {finishing} escape".replace("ctrl", "mod").words().list()
+  tried = "{playing} {composing} {seating} {finishing} escape".replace("ctrl", "mod").words().list()
   listed = keyboard.listed_commands.map(command => command.keys)
   for keys in keyboard.pluck_keys + keyboard.chord_keys + listed { expect tried.has(keys) }
 

@@ -17,6 +17,7 @@ pub type Order =
   | strum
   | play
   | tune_up
+  | seat_pegs
   | add_peg
   | add_step
   | play_song
@@ -32,6 +33,7 @@ pub const listed_commands: List<Command<Order>> = [
   Command { id: :strum, label: "Strum", keys: "s" },
   Command { id: :play, label: "Play or stop", keys: "p" },
   Command { id: :tune_up, label: "Tune up", keys: "u" },
+  Command { id: :seat_pegs, label: "Seat pegs", keys: "h" },
   Command { id: :add_peg, label: "Add a peg", keys: "a" },
   Command { id: :add_step, label: "Add to song", keys: "k" },
   Command { id: :play_song, label: "Play or stop the song", keys: "l" },
@@ -109,6 +111,7 @@ fn obey(order: Order) {
     :strum => picking.strum()
     :play => picking.toggle()
     :tune_up => tuning.tune_up()
+    :seat_pegs => tuning.seat_pegs()
     :add_peg => editing.add_peg(bench.present.roomiest_place())
     :add_step => composing.add_step()
     :play_song => performing.toggle()

@@ -1,7 +1,8 @@
-// Has the tuner slide the pegs, to the nearest notes or to a chord of the player's key.
+// Slides the pegs to the nearest notes, to a chord of the player's key, or into the holes.
 import ../rules/board { Board }
 import ../rules/chord { Chord }
 import ../rules/scale { Degree }
+import ../rules/seating { seat, unseated }
 import ../rules/song { Settings, Tonic }
 import ../rules/spelling { Spelling }
 import ../rules/tour { Tour }
@@ -52,13 +53,34 @@ pub fn tune_to(degree: Degree) {
   slide_through(found, toured)
 }
 
+// The pads take this for a change by hand, so it starts a new tour.
+pub fn seat_pegs() {
+  if bench.is_held { return }
+  bench.take_over()
+  slide_and_strum(seat(bench.resting), none)
+
+  left = unseated(bench.resting).map(id => "{id}")
+  last = left.last() else return
+  notices.say(
+    if left.size == 1 {
+      "Peg {last} can't get to a hole. Give it more room, or slacken the band."
+    } else {
+      "Pegs {left[..left.size - 1].join(", ")} and {last} can't get to holes. Give them more room, or slacken the band."
+    }
+  )
+}
+
 fn slide_through(take found: List<Board>?, take toured: Tour) {
   boards = found else {
     notices.say("The pegs can't get there. Untangle the band a little, or give it more room.")
     return
   }
 
+  slide_and_strum(boards, toured)
+  if not bench.is_in_tune { notices.say("That's as close as this shape can get.") }
+}
+
+fn slide_and_strum(take boards: List<Board>, take toured: Tour?) {
   bench.keep(boards, milliseconds: 260.0, toured: toured)
   if not picking.is_playing { picking.strum() }
-  if not bench.is_in_tune { notices.say("That's as close as this shape can get.") }
 }

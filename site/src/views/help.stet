@@ -23,6 +23,9 @@ pub view Help(on.close) {
         <Tip title="Change the pegs.">
           "Double-click the board to add one, or a loose peg to take it out."
         </Tip>
+        <Tip title="Count holes.">
+          "Seat pegs slides each peg into the nearest hole that has room. A rectangle twice as wide as it's tall is an exact octave."
+        </Tip>
         <Tip title="Change chords.">"Press Play, and then try I, V, vi and IV."</Tip>
         <Tip title="Make a song.">
           "Add to song keeps the board as a step. Press a step to open its board again. Its menus set its beats, and move, copy, replace or remove it."

@@ -7,17 +7,20 @@ import ../state/tuning
 
 pub view TuningPanel() {
   <section class="panel" aria-label="Tuning">
-    <button
-      class.wanted={not bench.is_in_tune}
-      disabled={bench.is_in_tune}
-      on.click={tuning.tune_up()}
-    >
-      if bench.is_in_tune {
-        <Icon name={icons.check}/>"In tune"
-      } else {
-        <Icon name={icons.wand_sparkles}/>"Tune up"
-      }
-    </button>
+    <div class="pair">
+      <button
+        class.wanted={not bench.is_in_tune}
+        disabled={bench.is_in_tune}
+        on.click={tuning.tune_up()}
+      >
+        if bench.is_in_tune {
+          <Icon name={icons.check}/>"In tune"
+        } else {
+          <Icon name={icons.wand_sparkles}/>"Tune up"
+        }
+      </button>
+      <button on.click={tuning.seat_pegs()}><Icon name={icons.grip}/>"Seat pegs"</button>
+    </div>
     <h2>"Slide the pegs to a chord"</h2>
     <div class="pads">
       for degree in Degree.all {
