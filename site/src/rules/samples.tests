@@ -2,7 +2,9 @@
 import random
 import ./board { Board }
 import ./geometry { Point }
+import ./holes { choose_holes }
 import ./layout
+import ./peg { Peg, nearest_on_board, spacing }
 import ./shapes { Shape }
 import ./sliding { slide_peg }
 import ./song { Song }
@@ -98,4 +100,33 @@ pub fn windings(board: Board) -> List<Int> {
 
     (angle.to_degrees() / 360.0).round().to_int_clamped()
   })
+}
+
+// Pegs that lean on each other somewhere on the board, of which at least `seated` are in holes.
+pub fn huddle(seed: u16, count: Int, seated: Int) -> Board {
+  var rng = random.new(seed)
+  middle = Point(30.0 + rng.float() * 840.0, 30.0 + rng.float() * 540.0)
+  var centers = List<Point>(), reach = 0.0
+  while centers.size < count {
+    angle = rng.float() * 6.2832
+    var center = nearest_on_board(middle + Point(angle.cos(), angle.sin()) * reach)
+    if centers.size < seated { center = choose_holes([Peg { id: 1, center }], [])[0].center }
+    if centers.all(other => other.distance_to(center) >= spacing) { centers.push(center) }
+    reach += 0.02
+  }
+
+  rng.shuffle(edit centers)
+  with_short_band(centers)
+}
+
+// The band goes around the first two of these pegs that it can.
+pub fn with_short_band(centers: [Point]) -> Board {
+  text = centers.map(center => "{center.x}x{center.y}").join("_")
+  for i in 1..=centers.size {
+    for j in 1..i {
+      if layout.read("{text}-{i}c180_{j}c180") is some(board) { return board }
+    }
+  }
+
+  panic("no two pegs can hold the band")
 }

@@ -2,6 +2,7 @@
 import ./board { Board, lead_on_from }
 import ./holes { choose_holes, is_hole }
 import ./peg { Peg }
+import ./threading { thread }
 import ./tuner { glide }
 
 // Returns each board along the way. A peg that can't get to its hole is left where it was.
@@ -12,7 +13,7 @@ pub fn seat(start: Board) -> List<Board> {
   loop {
     moving = start.pegs.filter(peg => not staying.has(peg))
     places = choose_holes(moving, staying)
-    boards = carry(start, places)
+    boards = carry(start, places, staying)
     stuck = places.first_where(it => not boards[boards.size - 1].pegs.has(it)) else return boards
 
     // That frees its hole and may crowd another, so the rest choose again.
@@ -20,10 +21,25 @@ pub fn seat(start: Board) -> List<Board> {
   }
 }
 
-// The pegs go together for as long as nothing stops any of them, and then one at a time.
-fn carry(start: Board, places: [Peg]) -> List<Board> {
-  var boards = glide(start, places)
-  for place in places { boards.extend(glide(boards[boards.size - 1], [place])[1..]) }
+// A peg that has been jammed, or shoved out of its hole, tries again in the next round.
+const most_rounds = 8
+
+// The pegs go straight there together if they can, and otherwise one at a time. The last to choose
+// have furthest to go, so they leave before the others close in around them.
+fn carry(start: Board, places: [Peg], staying: [Peg]) -> List<Board> {
+  straight = glide(start, places)
+  if places.all(it => straight[straight.size - 1].pegs.has(it)) { return straight }
+
+  var boards: List<Board> = [start]
+  for _ in 0..most_rounds {
+    size_before = boards.size
+    for place in reverse places {
+      if thread(boards[boards.size - 1], place, staying) is some(path) { boards.extend(path[1..]) }
+    }
+
+    if boards.size == size_before { break }
+  }
+
   boards
 }
 

@@ -1,0 +1,61 @@
+// Takes one peg through a crowd. It goes around the pegs that are staying, and shoves others aside.
+import ./board { Board, lead_on_from }
+import ./peg { Peg, nearest_on_board, spacing }
+import ./settling { step }
+import ./sliding { step_pegs }
+import ./wayfinding { way_between }
+
+// A peg that's squeezed out from between two others goes further than they do, and has to fit in a
+// step even then.
+const shoving_stride = step / 2.0
+
+// Pegs that still overlap after this many shoves are jammed.
+const most_shoves = 60
+
+// Returns each board on a peg's way to its `place`, or as far as the crowd lets it go. This is none
+// if the pegs that are staying shut it off, or if the band won't stretch that far.
+pub fn thread(start: Board, place: Peg, staying: [Peg]) -> List<Board>? {
+  claim if result is some(path) { lead_on_from(start, path) }
+
+  var peg = try start.peg(place.id)
+  var crowd = start.pegs.filter(it => it.id != peg.id and not staying.has(it))
+  var boards: List<Board> = [start]
+  for corner in try way_between(peg.center, place.center, staying, crowd) {
+    while peg.center != corner {
+      peg.center = peg.center.toward(corner, shoving_stride)
+      moves = shove(edit crowd, staying + [peg]) else return boards
+      boards.push(try step_pegs(boards[boards.size - 1], moves + [peg]))
+    }
+  }
+
+  boards
+}
+
+// Spreads out the crowd until every peg has room, and returns those that have moved. This is none
+// if they can't get there in one step.
+fn shove(edit crowd: List<Peg>, firm: [Peg]) -> List<Peg>? {
+  before = copy crowd
+  for _ in 0..most_shoves {
+    all = firm + copy crowd
+    if crowd.all(peg => all.all(other => not overlaps(peg, other))) {
+      is_near = crowd.size.all_below(i => crowd[i].center.distance_to(before[i].center) <= step)
+      return if is_near { crowd.filter(peg => not before.has(peg)) } else { none }
+    }
+
+    for edit peg in crowd { peg = given_way(peg, all) }
+  }
+
+  none
+}
+
+fn overlaps(a: Peg, b: Peg) -> Bool { a.id != b.id and a.center.distance_to(b.center) < spacing }
+
+// Each of two pegs that overlap goes half of the way, and a little more, so that they do get apart.
+fn given_way(peg: Peg, all: [Peg]) -> Peg {
+  var center = peg.center
+  for other in all.filter(it => overlaps(peg, it)) {
+    center += (peg.center.outside(other.center, spacing + 0.5) - peg.center) * 0.5
+  }
+
+  Peg { ..peg, center: nearest_on_board(center) }
+}

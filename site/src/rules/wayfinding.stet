@@ -1,0 +1,42 @@
+// Finds a peg's way to its hole. The way follows a grid that's twice as fine as the holes, and so
+// runs through the middle of each gap between two pegs that are in them.
+import ./geometry { Line, Point }
+import ./peg { Peg, is_on_board, spacing }
+
+const grid = 15.0
+
+data Way { corners: List<Point>, cost: F64 }
+
+fn Way.end(self) -> Point { @corners[@corners.size - 1] }
+fn is_cheaper(a: Way, b: Way) -> Bool { a.cost < b.cost }
+
+// The corners of a short way that's clear of the `firm` pegs, and that goes between the `movable`
+// ones where it can. This is none if the firm pegs shut it off.
+pub fn way_between(from: Point, hole: Point, firm: [Peg], movable: [Peg]) -> List<Point>? {
+  var ways = Heap.of([Way { corners: [from], cost: 0.0 }], is_cheaper), reached = Set<(Int, Int)>()
+  loop {
+    way = try ways.pop(is_cheaper)
+    if way.end() == hole { return way.corners }
+
+    // The start is off the grid, so it doesn't count as reaching the nearest point that's on it.
+    if way.corners.size > 1 and not reached.add(nearest_on_grid(way.end())) { continue }
+
+    for next in grid_around(way.end()) {
+      line = Line { start: way.end(), end: next }
+      if reached.has(nearest_on_grid(next)) or not is_on_board(next) { continue }
+      if firm.any(peg => line.distance_to(peg.center) < spacing) { continue }
+      overlap = movable.sum(peg => max(spacing - next.distance_to(peg.center), 0.0))
+      cost = way.cost + line.length() + overlap
+      ways.push(Way { corners: way.corners + [next], cost }, is_cheaper)
+    }
+  }
+}
+
+fn nearest_on_grid(place: Point) -> (Int, Int) {
+  ((place.x / grid).round().to_int_clamped(), (place.y / grid).round().to_int_clamped())
+}
+
+fn grid_around(place: Point) -> List<Point> {
+  (column, row) = nearest_on_grid(place)
+  List.filled_by(9, i => Point(F64(column + i / 3 - 1), F64(row + i % 3 - 1)) * grid)
+}
