@@ -118,3 +118,18 @@ test "a peg is left if the band won't stretch to its hole, and doesn't use up th
   expect start.band.length().is_near(7986.0, 0.5)
   expect places(seated(start).pegs) == "105x285_727x285_405x105"
 }
+
+test "the band slips off the middle one of three pegs that are seated in a line, at any slope" {
+  for across in 2..8 {
+    for down in 0..4 {
+      (x, y) = (105 + 30 * across, 105 + 30 * down)
+      (far_x, far_y) = (105 + 90 * across, 105 + 90 * down)
+
+      // Either the middle peg comes into line, or it's in its hole and the far one does.
+      for line in ["{x + 3}x{y - 6}_{far_x}x{far_y}", "{x}x{y}_{far_x - 3}x{far_y + 6}"] {
+        board = seated(board_of("105x105_{line}_105x555-1c120_2c5_3c120_4c120"))
+        expect visits(board) == [1, 3, 4]
+      }
+    }
+  }
+}
