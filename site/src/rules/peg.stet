@@ -21,6 +21,8 @@ claim solid_radius > 0.99 * wrap_radius
 
 pub data Peg { key id: Int, center: Point }
 
+pub fn Peg.is_among(self, pegs: [Peg]) -> Bool { pegs.any(peg => peg.id == @id) }
+
 pub fn is_on_board(point: Point) -> Bool {
   margin <= point.x <= board_width - margin and margin <= point.y <= board_height - margin
 }

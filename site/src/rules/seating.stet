@@ -2,7 +2,7 @@
 import ./board { Board, lead_on_from }
 import ./holes { choose_holes, is_hole }
 import ./peg { Peg }
-import ./sliding { step_pegs }
+import ./sliding { moves_only, step_pegs }
 import ./threading { thread }
 import ./tuner { glide }
 
@@ -10,17 +10,44 @@ import ./tuner { glide }
 pub fn seat(start: Board) -> List<Board> {
   claim lead_on_from(start, result)
 
-  var staying = start.pegs.filter(peg => is_hole(peg.center))
-  loop {
-    moving = start.pegs.filter(peg => not staying.has(peg))
-    places = choose_holes(moving, staying)
-    boards = carry(start, places, staying)
-    stuck = places.first_where(it => not boards[boards.size - 1].pegs.has(it))
-      else return if moving.is_empty() { boards } else { straightened(boards) }
-
-    // That frees its hole and may crowd another, so the rest choose again.
-    staying.push(start.peg(stuck.id) else panic("only the board's pegs are given holes"))
+  // No peg is left part of the way, and none is taken out of its hole.
+  spec end = result[result.size - 1].pegs
+  claim end.size == start.pegs.size
+  claim every i, peg in start.pegs { identical(end[i], peg) or is_hole(end[i].center) }
+  claim every i, peg in start.pegs {
+    if is_hole(peg.center) { identical(end[i], peg) }
   }
+
+  claim if start.pegs.all(peg => is_hole(peg.center)) { result.size == 1 }
+
+  var moving = start.pegs.filter(peg => not is_hole(peg.center))
+  while not moving.is_empty() {
+    invariant if start.pegs.all(peg => is_hole(peg.center)) { moving.is_empty() }
+    invariant every peg in start.pegs { not (is_hole(peg.center) and peg.is_among(moving)) }
+
+    staying = start.pegs.filter(peg => not peg.is_among(moving))
+    places = choose_holes(moving, staying)
+    boards = carry(start, places)
+    last = boards[boards.size - 1]
+    stuck = last.pegs.filter(peg => peg.is_among(places) and not places.has(peg))
+    if stuck.is_empty() {
+      prove every peg in last.pegs {
+        if peg.is_among(places) { places.has(peg) }
+      }
+
+      prove every peg in last.pegs {
+        if peg.is_among(places) { is_hole(peg.center) }
+      }
+
+      return boards + [straightened(last)]
+    }
+
+    // Leaving a peg frees its hole and may crowd another, so the rest choose again.
+    first_stuck = stuck.map(peg => peg.id).min()
+    moving.retain(peg => peg.id != first_stuck)
+  }
+
+  [start]
 }
 
 // A peg that has been jammed, or shoved out of its hole, tries again in the next round.
@@ -28,15 +55,21 @@ const most_rounds = 8
 
 // The pegs go straight there together if they can, and otherwise one at a time. The last to choose
 // have furthest to go, so they leave before the others close in around them.
-fn carry(start: Board, places: [Peg], staying: [Peg]) -> List<Board> {
+fn carry(start: Board, places: [Peg]) -> List<Board> {
+  claim lead_on_from(start, result) and moves_only(start, result[result.size - 1], places)
+
   straight = glide(start, places)
   if places.all(it => straight[straight.size - 1].pegs.has(it)) { return straight }
 
   var boards: List<Board> = [start]
   for _ in 0..most_rounds {
+    invariant lead_on_from(start, boards) and moves_only(start, boards[boards.size - 1], places)
+
     size_before = boards.size
     for place in reverse places {
-      if thread(boards[boards.size - 1], place, staying) is some(path) { boards.extend(path[1..]) }
+      invariant lead_on_from(start, boards) and moves_only(start, boards[boards.size - 1], places)
+
+      if thread(boards[boards.size - 1], place, places) is some(path) { boards.extend(path[1..]) }
     }
 
     if boards.size == size_before { break }
@@ -53,25 +86,34 @@ const least_bend = 1e-9
 const nudge = 0.0005
 
 // Lets the band slip off each peg that it runs straight past, as it would if nothing were rounded.
-fn straightened(take boards: List<Board>) -> List<Board> {
-  for _ in 0..boards[boards.size - 1].band.contacts.size {
-    boards.push(slip_straight_contact(boards[boards.size - 1]) else break)
-  }
+fn straightened(start: Board) -> Board {
+  claim result.band.comes_from(start.band) and identical(result.pegs, start.pegs)
 
-  boards
+  var board = start
+  for _ in start.band.contacts { board = slip_straight_contact(board) else break }
+  board
 }
 
 // Backs a peg away from the band, too little to see, and puts it back.
 fn slip_straight_contact(board: Board) -> Board? {
+  claim if result is some(next) {
+    next.band.comes_from(board.band) and identical(next.pegs, board.pegs)
+  }
+
   index = try board.band.contacts.find_where(contact => contact.bend < least_bend)
   contact = board.band.contacts[index]
   :peg(id) = contact.post else return none
   away = (contact.center - board.band.spans()[index].line.start).unit()
   backed = try step_pegs(board, [Peg { id, center: contact.center + away * nudge }])
-  step_pegs(backed, [Peg { id, center: contact.center }])
+  board.with_band((try step_pegs(backed, [Peg { id, center: contact.center }])).band)
 }
 
 // The numbers of the pegs that aren't in a hole, from the lowest.
 pub fn unseated(board: Board) -> List<Int> {
+  claim every peg in board.pegs { is_hole(peg.center) or result.has(peg.id) }
+  claim every id in result {
+    any peg in board.pegs { peg.id == id and not is_hole(peg.center) }
+  }
+
   board.pegs.filter(peg => not is_hole(peg.center)).map(peg => peg.id).sorted()
 }

@@ -54,6 +54,14 @@ pub fn next_place(pegs: [Peg], moving: Peg, target: Point) -> Point {
   nearest_on_board(place)
 }
 
+// Whether every peg is still there, and only those that are named in `moves` may have moved.
+pub spec fn moves_only(before: Board, after: Board, moves: [Peg]) -> Bool {
+  after.pegs.size == before.pegs.size and every i, peg in before.pegs {
+    after.pegs[i].id == peg.id
+      and (moves.any(move => move.id == peg.id) or identical(after.pegs[i], peg))
+  }
+}
+
 // Moves some pegs up to one step toward their new places. This is none if that would break a rule.
 pub fn step_pegs(board: Board, moves: [Peg]) -> Board? {
   claim if result is some(next) { next.band.comes_from(board.band) }

@@ -2,7 +2,7 @@
 import ./board { Board, lead_on_from }
 import ./peg { Peg, nearest_on_board, spacing }
 import ./settling { step }
-import ./sliding { step_pegs }
+import ./sliding { moves_only, step_pegs }
 import ./wayfinding { way_between }
 
 // A peg that's squeezed out from between two others goes further than they do, and has to fit in a
@@ -13,17 +13,26 @@ const shoving_stride = step / 2.0
 const most_shoves = 60
 
 // Returns each board on a peg's way to its `place`, or as far as the crowd lets it go. This is none
-// if the pegs that are staying shut it off, or if the band won't stretch that far.
-pub fn thread(start: Board, place: Peg, staying: [Peg]) -> List<Board>? {
+// if it's shut off, or if the band won't stretch that far. Only the `moving` pegs may be shoved.
+pub fn thread(start: Board, place: Peg, moving: [Peg]) -> List<Board>? {
+  proved require place.is_among(moving)
   claim if result is some(path) { lead_on_from(start, path) }
+  claim if result is some(path) { moves_only(start, path[path.size - 1], moving) }
 
   var peg = try start.peg(place.id)
-  var crowd = start.pegs.filter(it => it.id != peg.id and not staying.has(it))
+  staying = start.pegs.filter(it => not it.is_among(moving))
+  var crowd = start.pegs.filter(it => it.id != peg.id and it.is_among(moving))
   var boards: List<Board> = [start]
   for corner in try way_between(peg.center, place.center, staying, crowd) {
+    invariant lead_on_from(start, boards) and moves_only(start, boards[boards.size - 1], moving)
+    invariant peg.id == place.id and crowd.all(it => it.is_among(moving))
+
     while peg.center != corner {
+      invariant lead_on_from(start, boards) and moves_only(start, boards[boards.size - 1], moving)
+      invariant peg.id == place.id and crowd.all(it => it.is_among(moving))
+
       peg.center = peg.center.toward(corner, shoving_stride)
-      moves = shove(edit crowd, staying + [peg]) else return boards
+      moves = shove(edit crowd, [peg] + copy staying) else return boards
       boards.push(try step_pegs(boards[boards.size - 1], moves + [peg]))
     }
   }
@@ -34,6 +43,9 @@ pub fn thread(start: Board, place: Peg, staying: [Peg]) -> List<Board>? {
 // Spreads out the crowd until every peg has room, and returns those that have moved. This is none
 // if they can't get there in one step.
 fn shove(edit crowd: List<Peg>, firm: [Peg]) -> List<Peg>? {
+  claim crowd.size == old crowd.size and every i, peg in crowd { peg.id == (old crowd)[i].id }
+  claim if result is some(moves) { moves.all(peg => peg.is_among(crowd)) }
+
   before = copy crowd
   for _ in 0..most_shoves {
     all = firm + copy crowd

@@ -6,7 +6,7 @@ import ./geometry { Line, Point }
 import ./note { height_of, hertz_of }
 import ./peg { Peg }
 import ./pitch
-import ./sliding { next_place, step_pegs, stride }
+import ./sliding { moves_only, next_place, step_pegs, stride }
 
 pub type Goal = nearest_notes | chord(root: Int, kind: Kind)
 
@@ -56,6 +56,7 @@ pub fn follow_plan(board: Board, home: Board, goal: Goal) -> List<Board>? {
 // Moves all the pegs in straight lines, so that they arrive together.
 pub fn glide(start: Board, places: [Peg]) -> List<Board> {
   claim lead_on_from(start, result)
+  claim moves_only(start, result[result.size - 1], places)
 
   paths = places.filter_map(
     place => (place.id, Line { start: (try start.peg(place.id)).center, end: place.center })
@@ -65,6 +66,8 @@ pub fn glide(start: Board, places: [Peg]) -> List<Board> {
 
   var boards: List<Board> = [start]
   for done in 1..=steps {
+    invariant lead_on_from(start, boards) and moves_only(start, boards[boards.size - 1], places)
+
     moves = paths.map(((id, path)) => Peg { id, center: path.point_at(F64(done) / F64(steps)) })
 
     // The last step goes to the very places, so that rounding doesn't leave a peg just short.
