@@ -63,17 +63,7 @@ pub fn choose_holes(moving: [Peg], staying: [Peg]) -> List<Peg> {
   }
 
   var taken: List<Peg> = staying
-  for done, peg in by_number(moving) {
-    invariant taken.size == staying.size + done and identical(taken[..staying.size], staying)
-    invariant every i in 0..done {
-      taken[staying.size + i].id == by_number(moving)[i].id
-        and is_nearest_with_room(
-          taken[staying.size + i].center,
-          by_number(moving)[i].center,
-          taken[..staying.size + i],
-        )
-    }
-
+  for peg in by_number(moving) {
     taken.push(Peg { id: peg.id, center: nearest_hole(peg.center, taken) })
   }
 

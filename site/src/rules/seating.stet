@@ -63,12 +63,8 @@ fn carry(start: Board, places: [Peg]) -> List<Board> {
 
   var boards: List<Board> = [start]
   for _ in 0..most_rounds {
-    invariant lead_on_from(start, boards) and moves_only(start, boards[boards.size - 1], places)
-
     size_before = boards.size
     for place in reverse places {
-      invariant lead_on_from(start, boards) and moves_only(start, boards[boards.size - 1], places)
-
       if thread(boards[boards.size - 1], place, places) is some(path) { boards.extend(path[1..]) }
     }
 

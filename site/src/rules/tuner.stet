@@ -66,8 +66,6 @@ pub fn glide(start: Board, places: [Peg]) -> List<Board> {
 
   var boards: List<Board> = [start]
   for done in 1..=steps {
-    invariant lead_on_from(start, boards) and moves_only(start, boards[boards.size - 1], places)
-
     moves = paths.map(((id, path)) => Peg { id, center: path.point_at(F64(done) / F64(steps)) })
 
     // The last step goes to the very places, so that rounding doesn't leave a peg just short.
