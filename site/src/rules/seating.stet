@@ -6,18 +6,30 @@ import ./sliding { moves_only, step_pegs }
 import ./threading { thread }
 import ./tuner { glide }
 
+// No peg is left part of the way, and none is taken out of its hole.
+spec fn only_seats(before: Board, after: Board) -> Bool {
+  after.pegs.size == before.pegs.size and every i, peg in before.pegs {
+    identical(after.pegs[i], peg) or (is_hole(after.pegs[i].center) and not is_hole(peg.center))
+  }
+}
+
 // Returns each board along the way. A peg that can't get to its hole is left where it was.
 pub fn seat(start: Board) -> List<Board> {
-  claim lead_on_from(start, result)
+  claim lead_on_from(start, result) and only_seats(start, result[result.size - 1])
+  claim if start.pegs.all(peg => is_hole(peg.center)) { result.size == 1 }
 
-  // No peg is left part of the way, and none is taken out of its hole.
-  spec end = result[result.size - 1].pegs
-  claim end.size == start.pegs.size
-  claim every i, peg in start.pegs { identical(end[i], peg) or is_hole(end[i].center) }
-  claim every i, peg in start.pegs {
-    if is_hole(peg.center) { identical(end[i], peg) }
+  // Seating some pegs may make room or slack for others, so those that were left try again.
+  var boards: List<Board> = [start]
+  loop {
+    more = try_seating(boards[boards.size - 1])
+    if more.size == 1 { return boards }
+    boards.extend(more[1..])
   }
+}
 
+// This returns just the start if it can't seat any peg.
+fn try_seating(start: Board) -> List<Board> {
+  claim lead_on_from(start, result) and only_seats(start, result[result.size - 1])
   claim if start.pegs.all(peg => is_hole(peg.center)) { result.size == 1 }
 
   var moving = start.pegs.filter(peg => not is_hole(peg.center))

@@ -5,7 +5,8 @@ import ./pitch
 import ./samples { board_of, dragged_shape, huddle, visits, with_short_band }
 import ./shapes { Shape }
 
-// Returns the last board, after checking each step on the way there.
+// Returns the last board, after checking each step on the way there, and that seating it again
+// moves nothing.
 fn seated(start: Board) -> Board {
   boards = seat(start)
   expect boards[0] == start
@@ -16,6 +17,7 @@ fn seated(start: Board) -> Board {
 
   end = copy boards[boards.size - 1]
   for peg in end.pegs { expect is_hole(peg.center) or start.pegs.has(peg) }
+  expect seat(end) == [end]
   expect board_of(layout.write(end) else "").band.length() == end.band.length()
   end
 }
@@ -37,10 +39,7 @@ test "a peg that's in a hole keeps it, even from one with a lower number" {
   expect places(board.pegs[4..]) == "75x525_135x525"
 }
 
-test "every shape can be seated, and seating it again moves nothing" {
-  board = seated(each(Shape.all).board())
-  expect unseated(board) == [] and seat(board) == [board]
-}
+test "every shape can be seated" { expect unseated(seated(each(Shape.all).board())) == [] }
 
 test "the band slips off a peg that's seated clear of it, and catches on one that's seated in it" {
   expect visits(seated(board_of("200x170_440x152_680x170_440x400-1c130_2c9_3c130_4c88")))
@@ -132,4 +131,9 @@ test "the band slips off the middle one of three pegs that are seated in a line,
       }
     }
   }
+}
+
+test "a peg that's jammed in the crowd is seated once the others have made room" {
+  set_time_limit(120s)
+  expect unseated(seated(huddle(45, 20, 0))) == []
 }
