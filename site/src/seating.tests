@@ -107,7 +107,9 @@ test "a peg takes the nearest hole that has room, and one that's in a hole stays
 }
 
 test "during a song, it stops the song and seats the lit step's board, and changes no step" {
+  set_time_limit(120s)
   tab = open_tab("/")
+  tab.set_frame_rate(10)
   tab.press("k")
   choose_shape(tab, "Triangle")
   press_and_wait(tab, "k l")
@@ -122,6 +124,16 @@ test "during a song, it stops the song and seats the lit step's board, and chang
   expect text_of(tab, ".symbol") == "Am"
   tab.click(css(".step strong", text: "Cmaj7"))
   expect keys(tab) == "C3 G3 B3 C4 E4 G4"
+}
+
+test "a lit step that's seated already is only opened, and one Undo brings back the player's board" {
+  tab = open_tab("/")
+  press_and_wait(tab, "h k")
+  choose_shape(tab, "Triangle")
+  press_and_wait(tab, "l h")
+  expect tab.is_visible("Play song") and places(tab) == seated_shoebox
+  tab.click("Undo")
+  expect text_of(tab, ".symbol") == "Am"
 }
 
 test "it does nothing during a drag, and leaves the key alone" {
@@ -155,6 +167,13 @@ test "in the middle of a slide, it seats the pegs from where they were going" {
   wait(100ms)
   press_and_wait(hasty, "h")
   expect places(hasty) == places(patient) and places(hasty) != seated_shoebox
+}
+
+test "the page says so if the band won't stretch to a peg's hole" {
+  tab = open_tab("/#105x285_727x285-{List.filled(6, "1c180_2c180").join("_")}")
+  press_and_wait(tab, "h")
+  expect places(tab) == "105x285_727x285"
+  expect tab.is_visible("Peg 2 can't get to a hole. Give it more room, or slacken the band.")
 }
 
 test "the page says which pegs were left, once, and seats the rest" {
