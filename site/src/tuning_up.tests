@@ -1,0 +1,78 @@
+import test_tabs { BrowserTab, css, open_tab, wait }
+import ./audio/speaker { Speaker }
+import ./player { SilentSpeaker, drag_along, keys, text_of }
+import ./rules/shapes { Shape }
+
+with test_tabs, Speaker = SilentSpeaker {}
+
+const falls_short = "That's as close as this shape can get."
+
+const changed =
+  "The notes have changed, since the old ones were out of reach. Undo brings them back."
+
+fn after_drag(shape: Shape, peg_id: Int, x: F64, y: F64) -> BrowserTab {
+  tab = open_tab("/#{shape.layout_text}")
+  tab.set_frame_rate(10)
+  from = shape.board().pegs[peg_id - 1].center
+  drag_along(tab, [(from.x, from.y), (x, y)])
+  tab
+}
+
+fn tune_up(tab: BrowserTab) {
+  tab.press("u")
+  wait(500ms)
+}
+
+// How far out the worst key says that it is. This is 0 if they all say "in tune".
+fn worst_key(tab: BrowserTab) -> Int {
+  tab.texts(css(".sour")).filter_map(text => text.cut_text("¢").0.to_int()).max() else 0
+}
+
+fn message(tab: BrowserTab) -> Text {
+  expect tab.count(css(".toast")) <= 1
+  text_of(tab, ".toast").replace("OK", "").trim()
+}
+
+const e_suspended = "E3 B3 B3 B3 C♯4 E♭4 E4 F♯4"
+
+test "Tune up keeps the keys' notes, though others would be better in tune" {
+  (shape, peg_id, x, y, notes) = each(
+    (Shape.shoebox, 5, 170.0, 190.0, e_suspended),
+    (Shape.triangle, 4, 460.0, 470.0, "D3 G♯3 B♭3 B3 B3"),
+  )
+
+  tab = after_drag(shape, peg_id, x, y)
+  expect keys(tab) == notes
+  tab.click("Tune up")
+  wait(500ms)
+  expect keys(tab) == notes and worst_key(tab) == 0 and message(tab) == ""
+}
+
+test "U changes no note of a band that's in tune" {
+  tab = open_tab(
+    "/#171x483_116.8x192.9_409x81.3_561.5x220.9_168.5x190.2_760.5x509.9"
+      + "-1c77_2c80_3c183_5a157_4a184_5c184_4c51_6c127"
+  )
+  tune_up(tab)
+  expect keys(tab) == e_suspended and worst_key(tab) == 0 and message(tab) == ""
+}
+
+test "notes that can't be quite in tune are kept however often U is pressed" {
+  tab = after_drag(:star, 4, 330.0, 280.0)
+  for _ in 0..3 {
+    tune_up(tab)
+    expect keys(tab) == "D3 A♭3 F4 F4 G4 G4 B♭4" and worst_key(tab) <= 30
+    expect message(tab) == if worst_key(tab) > 5 { falls_short } else { "" }
+  }
+}
+
+test "when the notes are out of reach, Tune up says that it has changed them, and Undo undoes it" {
+  tab = after_drag(:star, 4, 270.0, 190.0)
+  tune_up(tab)
+  others = keys(tab)
+  expect message(tab).starts_with(changed)
+  tune_up(tab)
+  expect keys(tab) == others
+  tab.click("Undo")
+  expect keys(tab) == "E♭3 F3 D♭4 D♭4 G4 A♭4 F5"
+}
