@@ -1,6 +1,8 @@
 import test_tabs { BrowserTab, css, open_tab, wait }
 import ./audio/speaker { Speaker }
-import ./player { SilentSpeaker, drag_along, keys, text_of }
+import ./player { SilentSpeaker, drag_along, keys, route, text_of }
+import ./rules/layout
+import ./rules/samples { dragged_shape }
 import ./rules/shapes { Shape }
 
 with test_tabs, Speaker = SilentSpeaker {}
@@ -75,4 +77,32 @@ test "when the notes are out of reach, Tune up says that it has changed them, an
   expect keys(tab) == others
   tab.click("Undo")
   expect keys(tab) == "E♭3 F3 D♭4 D♭4 G4 A♭4 F5"
+}
+
+fn notes_and_route(tab: BrowserTab) -> (Text, Text) { (keys(tab), route(tab)) }
+
+const refused = "The pegs can't get there. Untangle the band a little, or give it more room."
+
+test "on any board, Tune up says just what it has done, and a second press does no more" {
+  set_time_limit(120s)
+  seed = u16(each(0..30))
+  tab = open_tab("/#{layout.write(dragged_shape(seed, 1 + Int(seed) % 3)) else ""}")
+  tab.set_frame_rate(10)
+  (was, was_out) = (notes_and_route(tab), worst_key(tab))
+  tune_up(tab)
+  (now, out) = (notes_and_route(tab), worst_key(tab))
+  if was_out <= 30 { expect now == was and out <= was_out }
+  if out > 30 {
+    expect now == was and message(tab) == refused
+    return
+  }
+
+  expect message(tab)
+    == "{if now != was { changed } else { "" }} {if out > 5 { falls_short } else { "" }}".trim()
+  tune_up(tab)
+  expect notes_and_route(tab) == now
+  if now != was {
+    tab.click("Undo")
+    expect notes_and_route(tab) == was
+  }
 }

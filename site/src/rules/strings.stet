@@ -33,6 +33,21 @@ pub fn strings_of(band: Band) -> List<BandString> {
   })
 }
 
+// Whether two bands have the same spans, each with the same note.
+pub fn have_same_notes(one: Band, other: Band) -> Bool { notes_by_id(one) == notes_by_id(other) }
+
+fn notes_by_id(band: Band) -> List<(Int, Int)> {
+  strings_of(band).map(string => (string.id, string.note.number)).sorted()
+}
+
+// How far out the worst string is, as its key shows it.
+pub fn worst_cents(band: Band) -> Int {
+  claim every string in strings_of(band) { string.note.cents.abs() <= result }
+  claim any string in strings_of(band) { string.note.cents.abs() == result }
+
+  strings_of(band).map(string => string.note.cents.abs()).max() else panic("a band has spans")
+}
+
 pub proof fn shorter_strings_sound_higher(board: Board) {
   spec strings = strings_of(board.band)
   claim every one in strings {

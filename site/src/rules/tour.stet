@@ -4,6 +4,7 @@ import ./board { Board, lead_on_from }
 import ./geometry { Point }
 import ./peg { Peg }
 import ./sliding { step_pegs }
+import ./strings { have_same_notes, worst_cents }
 import ./tuner { Goal, follow_plan, glide, tune }
 
 // Each is too small to see, and ten times the depth at which a span catches on a peg.
@@ -40,6 +41,14 @@ pub fn Tour.learn_from(edit self, other: Tour) {
 pub fn Tour.tune_up(edit self) -> List<Board>? {
   claim if result is some(path) { leads(old @here.board, path, @here.board) }
   claim identical(@reached, old @reached)
+
+  // If every key is within 30 cents already, no note changes, and the worst gets no worse.
+  spec was = old @here.board.band
+  claim if worst_cents(was) <= 30 {
+    result is not none
+      and have_same_notes(was, @here.board.band)
+      and worst_cents(@here.board.band) <= worst_cents(was)
+  }
 
   path = try tune(@here.board, :nearest_notes)
   @here = @here.after(path)

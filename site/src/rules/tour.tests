@@ -1,3 +1,4 @@
+import random
 import ./crossings { expect_no_jumps }
 import ./samples { board_of, dragged_shape }
 import ./scale { Degree }
@@ -53,4 +54,32 @@ test "a chord comes back though the band was only brushing a peg, whether on it 
     expect played(edit tour, :chord(9, :minor)) == notes_of(home)
     expect played(edit tour, :chord(root, :major)) is not none
   }
+}
+
+// Shakes the pegs out of tune, by steps that change no note.
+fn shaken(start: Board, seed: u16) -> Board {
+  var rng = random.new(seed), board = start
+  for _ in 0..60 {
+    peg = board.pegs[rng.below(board.pegs.size)]
+    center = peg.center + Point(rng.float() - 0.5, rng.float() - 0.5) * 6.0
+    next = step_pegs(board, [Peg { ..peg, center }]) else continue
+    if have_same_notes(next.band, start.band) { board = next }
+  }
+
+  board
+}
+
+type Drags = Int where 1 <= it <= 4
+
+test "Tune up keeps notes that are known to be in reach, and gets as close as is known" (
+  seed: u16,
+  drags: Drags,
+) {
+  set_time_limit(120s)
+  near = (tune(dragged_shape(seed, drags), :nearest_notes) else return).last() else return
+  sour = shaken(near, seed)
+  var tour = Tour(sour, sour)
+  expect_no_jumps(tour.tune_up() else panic("it was refused"))
+  expect notes_of(tour.board()) == notes_of(near)
+  expect worst_cents(tour.board().band) <= max(worst_cents(near.band), 5)
 }
