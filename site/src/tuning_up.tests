@@ -32,7 +32,7 @@ fn worst_key(tab: BrowserTab) -> Int {
 
 fn message(tab: BrowserTab) -> Text {
   expect tab.count(css(".toast")) <= 1
-  text_of(tab, ".toast").replace("OK", "").trim()
+  text_of(tab, ".toast").cut_text(" OK").0
 }
 
 const e_suspended = "E3 B3 B3 B3 C♯4 E♭4 E4 F♯4"
@@ -86,7 +86,7 @@ const refused = "The pegs can't get there. Untangle the band a little, or give i
 test "on any board, Tune up says just what it has done, and a second press does no more" {
   set_time_limit(120s)
   seed = u16(each(0..30))
-  tab = open_tab("/#{layout.write(dragged_shape(seed, 1 + Int(seed) % 3)) else ""}")
+  tab = open_tab("/#{layout.write(dragged_shape(seed, 6 - Int(seed) % 6)) else ""}")
   tab.set_frame_rate(10)
   (was, was_out) = (notes_and_route(tab), worst_key(tab))
   tune_up(tab)
@@ -100,7 +100,7 @@ test "on any board, Tune up says just what it has done, and a second press does 
   expect message(tab)
     == "{if now != was { changed } else { "" }} {if out > 5 { falls_short } else { "" }}".trim()
   tune_up(tab)
-  expect notes_and_route(tab) == now
+  expect notes_and_route(tab) == now and worst_key(tab) == out
   if now != was {
     tab.click("Undo")
     expect notes_and_route(tab) == was

@@ -37,7 +37,7 @@ pub fn Fit.moves(self) -> List<Point> {
   size = rows.size
   for pivot in 0..size {
     for i in 0..size {
-      if i == pivot { continue }
+      if i == pivot or rows[i][pivot] == 0.0 { continue }
       factor = rows[i][pivot] / rows[pivot][pivot]
       for j in pivot..=size { rows[i][j] -= factor * rows[pivot][j] }
     }

@@ -37,7 +37,7 @@ pub fn Tour.learn_from(edit self, other: Tour) {
   if @start == other.start and @home == other.home { @reached = other.reached }
 }
 
-// Returns each board on the way to the nearest notes, or none if the pegs can't get near.
+// Returns each board on the way to being in tune, or none if the pegs can't get near any notes.
 pub fn Tour.tune_up(edit self) -> List<Board>? {
   claim if result is some(path) { leads(old @here.board, path, @here.board) }
   claim identical(@reached, old @reached)
@@ -50,7 +50,7 @@ pub fn Tour.tune_up(edit self) -> List<Board>? {
       and worst_cents(@here.board.band) <= worst_cents(was)
   }
 
-  path = try tune(@here.board, :nearest_notes)
+  path = try tuner.tune_up(@here.board)
   @here = @here.after(path)
   path
 }

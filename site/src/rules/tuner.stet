@@ -7,6 +7,8 @@ import ./note { height_of, hertz_of }
 import ./peg { Peg }
 import ./pitch
 import ./sliding { moves_only, next_place, step_pegs, stride }
+import ./strings { worst_cents }
+import ./truing { true_up }
 
 pub type Goal = nearest_notes | chord(root: Int, kind: Kind)
 
@@ -37,6 +39,19 @@ pub fn tune(board: Board, goal: Goal) -> List<Board>? {
   }
 
   best
+}
+
+// Tune up keeps the spans' own notes if it can get each of them within this many cents.
+const keepable = 30
+
+// Returns each board along the way, or none if the pegs can't get near any notes.
+pub fn tune_up(board: Board) -> List<Board>? {
+  claim if result is some(boards) { lead_on_from(board, boards) }
+
+  kept = true_up(board)
+  if worst_cents(kept[kept.size - 1].band) <= keepable { return kept }
+  others = try tune(board, :nearest_notes)
+  others + true_up(others[others.size - 1])[1..]
 }
 
 // Tuning each chord from the last would slowly wear the band's shape away. So this works out the

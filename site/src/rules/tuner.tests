@@ -14,7 +14,7 @@ fn checked_end(start: Board, found: List<Board>?) -> Board {
   boards[boards.size - 1]
 }
 
-fn tuned(board: Board, goal: Goal) -> Board { checked_end(board, tune(board, goal)) }
+fn tuned_up(board: Board) -> Board { checked_end(board, tune_up(board)) }
 
 fn retuned(board: Board, home: Board, goal: Goal) -> Board {
   var tour = Tour(board, home)
@@ -29,7 +29,7 @@ expect tune(board_of(pair_text), :chord(0, :major)) is none
 test "tuning up brings each span to the note that it was nearest" {
   sour = slide_peg(triangle(), 2, Point(640.0, 170.0))
   expect not notes_of(sour).all(note => note.is_in_tune())
-  sweet = tuned(sour, :nearest_notes)
+  sweet = tuned_up(sour)
   expect notes_of(sweet).map(note => note.number) == notes_of(sour).map(note => note.number)
   expect notes_of(sweet).all(note => note.cents.abs() <= 2)
   expect sweet.pegs[3..] == sour.pegs[3..]
@@ -60,7 +60,7 @@ test "wherever one peg is dragged, the band can be tuned up" {
   var rng = random.new(1)
   for _ in 0..100 {
     target = Point(30.0 + rng.float() * 840.0, 30.0 + rng.float() * 540.0)
-    board = tuned(slide_peg(Shape.shoebox.board(), rng.below(11) + 1, target), :nearest_notes)
+    board = tuned_up(slide_peg(Shape.shoebox.board(), rng.below(11) + 1, target))
     expect notes_of(board).all(note => note.cents.abs() <= 30)
 
     // A straight and a crossed span between the same two pegs always differ by a few cents.

@@ -1,15 +1,22 @@
-// Slides the pegs to the nearest notes, to a chord of the player's key, or into the holes.
+// Slides the pegs into tune, to a chord of the player's key, or into the holes.
 import ../rules/board { Board }
 import ../rules/chord { Chord }
 import ../rules/scale { Degree }
 import ../rules/seating { seat, unseated }
 import ../rules/song { Settings, Tonic }
 import ../rules/spelling { Spelling }
+import ../rules/strings { have_same_notes }
 import ../rules/tour { Tour }
 import ../rules/tuner { Goal }
 import ./bench
 import ./notices
 import ./picking
+
+const out_of_reach = "The pegs can't get there. Untangle the band a little, or give it more room."
+const falls_short = "That's as close as this shape can get."
+
+const notes_changed =
+  "The notes have changed, since the old ones were out of reach. Undo brings them back."
 
 pub live tonic = bench.settings.tonic
 pub var has_sevenths = false
@@ -30,8 +37,16 @@ pub fn tune_up() {
   if bench.is_held { return }
   bench.take_over()
   var toured = bench.tour_so_far
-  found = toured.tune_up()
-  slide_through(found, toured)
+  boards = toured.tune_up() else return notices.say(out_of_reach)
+  is_kept = have_same_notes(bench.resting.band, toured.board().band)
+  slide_and_strum(boards, toured)
+
+  // A second message would replace the first, so there's just one.
+  if not is_kept {
+    notices.say(if bench.is_in_tune { notes_changed } else { "{notes_changed} {falls_short}" })
+  } else if not bench.is_in_tune {
+    notices.say(falls_short)
+  }
 }
 
 pub fn tune_to(degree: Degree) {
@@ -49,8 +64,9 @@ pub fn tune_to(degree: Degree) {
     return
   }
 
-  found = toured.retune(goal)
-  slide_through(found, toured)
+  boards = toured.retune(goal) else return notices.say(out_of_reach)
+  slide_and_strum(boards, toured)
+  if not bench.is_in_tune { notices.say(falls_short) }
 }
 
 // The pads take this for a change by hand, so it starts a new tour.
@@ -68,16 +84,6 @@ pub fn seat_pegs() {
       "Pegs {left[..left.size - 1].join(", ")} and {last} can't get to holes. Give them more room, or slacken the band."
     }
   )
-}
-
-fn slide_through(take found: List<Board>?, take toured: Tour) {
-  boards = found else {
-    notices.say("The pegs can't get there. Untangle the band a little, or give it more room.")
-    return
-  }
-
-  slide_and_strum(boards, toured)
-  if not bench.is_in_tune { notices.say("That's as close as this shape can get.") }
 }
 
 fn slide_and_strum(take boards: List<Board>, take toured: Tour?) {
