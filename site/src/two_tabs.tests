@@ -1,7 +1,14 @@
+import json
+import random
 import test_tabs { BrowserTab, css, open_tab }
 import ./audio/speaker { Speaker }
-import ./composer { change_step, choose_shape, strip }
+import ./composer { change_step, choose_shape, copy_link, strip }
 import ./player { SilentSpeaker, drag_along }
+import ./rules/layout
+import ./rules/link
+import ./rules/score
+import ./rules/shapes { Shape }
+import ./rules/shelf { SavedBoard, SavedSong }
 
 with test_tabs, Speaker = SilentSpeaker {}
 
@@ -46,4 +53,65 @@ test "a board outlasts another tab's changing it" {
   expect first_peg(idle) == first_peg(busy) and first_peg(idle) != was
   idle.click("Undo")
   expect first_peg(idle) == was
+}
+
+fn saved_layouts(tab: BrowserTab) -> List<Text> {
+  // Until there's a save, every tab opens on the Shoebox.
+  text = tab.stored(:local, "boards") else return [Shape.shoebox.layout_text]
+  json.decode<List<SavedBoard>>(text).map(board => board.layout)
+}
+
+fn saved_scores(tab: BrowserTab) -> List<Text> {
+  json.decode<List<SavedSong>>(tab.stored(:local, "songs") else "[]").map(song => song.score)
+}
+
+// There are few places to go, so the tabs often come to the same board or song by different ways.
+type Deed = up | down | triangle | add_step | tempo | follow_link | undo | redo | reload
+
+test "whatever any tab does, what each open tab shows stays saved" {
+  set_time_limit(120s)
+  tabs = [open_tab("/"), open_tab("/"), open_tab("/")]
+  var rng = random.new(each(0..10)), links = tabs.map(tab => copy_link(tab))
+  for _ in 0..40 {
+    turn = rng.below(3)
+    tab = tabs[turn]
+    match Deed.all[rng.below(Deed.all.size)] {
+      :up => tab.press_in("Peg 7, loose", "shift+up")
+      :down => tab.press_in("Peg 7, loose", "shift+down")
+      :triangle => choose_shape(tab, "Triangle")
+      :add_step => tab.press("k")
+      :tempo => tab.type("Tempo", "{60 + rng.below(2)}")
+      :follow_link => tab.visit(links[rng.below(3)])
+      :undo => tab.press("ctrl+z")
+      :redo => tab.press("ctrl+shift+z")
+      :reload => tab.reload()
+    }
+
+    links[turn] = copy_link(tab)
+    (layouts, scores) = (saved_layouts(tab), saved_scores(tab))
+    for address in links {
+      shown = link.read(address[2..]) else panic("the link is damaged")
+      expect layouts.has(layout.write(shown.board) else "")
+      if shown.song is some(song) { expect scores.has(score.write(song)) }
+    }
+  }
+}
+
+test "two tabs that take turns keep a version each, and not one for every change" {
+  set_time_limit(120s)
+  first = open_tab("/")
+  for key in ["a", "k"] { first.press(key) }
+  tabs = [first, open_tab("/")]
+
+  // They may make just the same changes.
+  directions = ["shift+up", each("shift+up", "shift+down")]
+  for _ in 0..10 {
+    for i, tab in tabs {
+      tab.press_in("Peg 7, loose", directions[i])
+      for key in ["k", "ctrl+z", "ctrl+shift+z"] { tab.press(key) }
+    }
+  }
+
+  // The others are the Shoebox, and what both tabs showed when the second was opened.
+  expect saved_layouts(first).size <= 4 and saved_scores(first).size <= 3
 }
