@@ -78,7 +78,7 @@ test "whatever any tab does, what each open tab shows stays saved" {
     match Deed.all[rng.below(Deed.all.size)] {
       :up => tab.press_in("Peg 7, loose", "shift+up")
       :down => tab.press_in("Peg 7, loose", "shift+down")
-      :triangle => choose_shape(tab, "Triangle")
+      :triangle => tab.visit("/#{Shape.triangle.layout_text}")
       :add_step => tab.press("k")
       :tempo => tab.type("Tempo", "{60 + rng.below(2)}")
       :follow_link => tab.visit(links[rng.below(3)])

@@ -27,9 +27,23 @@ var current = @at_opening.last() else panic("there's always a board to start fro
 var history = history_before(@at_opening)
 var next_origin = max(@saved.value.size, @saved_songs.value.size)
 
-// Each song as this tab last read it or saved it, by its origin.
-var song_saves =
-  Map.of(List.filled_by(@saved_songs.value.size, i => i), i => (i, copy @saved_songs.value[i]))
+// This marks the tab's own saves. It's drawn afresh at a reload, since a copy of a tab would share
+// anything that outlasted one.
+var this_tab = Random.below(1 << 52)
+
+// Each song as this tab last saved it, by its origin.
+var song_saves = Map<Int, SavedSong>()
+
+// This tab shows what it found on the shelves, so the tabs that saved it may no longer replace it.
+task share_saves {
+  if @saved.value.any(it => it.tab is not none) {
+    @saved.change(all => for edit it in all { it.tab = none })
+  }
+
+  if @saved_songs.value.any(it => it.tab is not none) {
+    @saved_songs.change(all => for edit it in all { it.tab = none })
+  }
+}
 
 // A change takes effect here at once, and `board`, which is what's seen and heard, catches up. So
 // there's never a change half made, whatever interrupts its animation.
@@ -126,9 +140,9 @@ pub fn open(other: Board, other_song: Song? = none) {
   if other_song is some(given) and score.write(given) != score.write(@song) {
     (next.song, next.song_origin) = (given, @next_origin)
 
-    // A song that's on the shelf already is taken down from there, and isn't saved twice.
+    // A song that this tab has saved already is taken down from the shelf, and isn't saved twice.
     text = score.write(given)
-    if @saved_songs.value.last_where(it => it.score == text) is some(earlier) {
+    if @saved_songs.value.last_where(it => it.score == text and it.tab == @this_tab) is some(earlier) {
       @song_saves[@next_origin] = earlier
     }
   }
@@ -258,22 +272,23 @@ fn save(left: Version) {
   save_song(left, order)
 }
 
-// The board replaces the one that was `left` only if they have one origin.
+// The board may replace the one that was `left` only if they have one origin.
 fn save_board(left: Version, order: Int) {
   (was, now) = (left.as_saved(), @current.as_saved())
   if was == now { return }
   outdated = if left.origin == @current.origin { some(copy was.layout) } else { none }
+  entry = SavedBoard { ..now, order, tab: @this_tab }
 
   // Before the first save, the board that the page opened with isn't on the shelf.
   @saved.change(it => {
     if it.is_empty() { it.push(was) }
-    it = shelf.put(it, SavedBoard { ..now, order }, outdated)
+    it = shelf.put(it, entry, outdated)
   })
 }
 
 fn save_song(left: Version, order: Int) {
   if left.song == @song or (left.song.steps.is_empty() and @song.steps.is_empty()) { return }
-  now = SavedSong { score: score.write(@song), order }
+  now = SavedSong { score: score.write(@song), order, tab: @this_tab }
   outdated = copy @song_saves.get(@current.song_origin)
   @saved_songs.change(it => it = shelf.put_song(it, now, outdated))
   @song_saves[@current.song_origin] = now
