@@ -4,7 +4,6 @@
 A page test's taps never make a double click, so only this has the browser make one from touches.
 """
 import collections
-import json
 import os
 import signal
 import sys
@@ -17,9 +16,9 @@ from support.chromium import browser_on
 RECTANGLE = "195x165_675x165_675x405_195x405-1c90_2c90_3c90_4c90"
 HEIGHT = 373
 
-Outcome = collections.namedtuple("Outcome", "has_plucked pegs can_undo")
-PLUCKED = Outcome(has_plucked=True, pegs=4, can_undo=False)
-ADDED = Outcome(has_plucked=False, pegs=5, can_undo=True)
+Outcome = collections.namedtuple("Outcome", "has_plucked pegs has_changed")
+PLUCKED = Outcome(has_plucked=True, pegs=4, has_changed=False)
+ADDED = Outcome(has_plucked=False, pegs=5, has_changed=True)
 
 # A span is drawn with a blur while it rings.
 WATCH = """
@@ -31,12 +30,11 @@ WATCH = """
 
 
 def open_rectangle(tab):
-    """The board is saved and the page reloaded, so that there's nothing to undo."""
     tab.call("Emulation.setDeviceMetricsOverride", width=390, height=844, deviceScaleFactor=1, mobile=True)
     tab.call("Emulation.setTouchEmulationEnabled", enabled=True)
-    tab.evaluate(f"localStorage.boards = JSON.stringify([{{ layout: {json.dumps(RECTANGLE)} }}])")
-    tab.call("Page.reload")
+    tab.evaluate(f"location.hash = '{RECTANGLE}'")
     tab.wait_for("document.querySelectorAll('.peg').length == 4", "the rectangle didn't open")
+    tab.wait_for("document.querySelector('#board').viewBox.baseVal.width == 600", "the box didn't stand on end")
     tab.evaluate(WATCH)
 
 
@@ -46,6 +44,7 @@ def double_tap(browser, first, second):
     for _ in range(10):
         with browser.first_visit() as tab:
             open_rectangle(tab)
+            saved = tab.evaluate("localStorage.boards")
             for x in [first, second]:
                 tab.call("Input.dispatchTouchEvent", type="touchStart", touchPoints=[{"x": x, "y": HEIGHT}])
                 tab.call("Input.dispatchTouchEvent", type="touchEnd", touchPoints=[])
@@ -57,7 +56,7 @@ def double_tap(browser, first, second):
                 return Outcome(
                     has_plucked=tab.evaluate("seen.blur"),
                     pegs=tab.evaluate("document.querySelectorAll('.peg').length"),
-                    can_undo=tab.evaluate("!document.querySelector('[aria-label=Undo]').disabled"),
+                    has_changed=tab.evaluate("localStorage.boards") != saved,
                 )
     sys.exit(f"the browser never took taps at {first} and {second} for a double click")
 
@@ -68,11 +67,23 @@ def a_double_tap_beside_a_span_only_plucks_it_and_one_further_off_adds_a_peg(bro
         assert outcome == expected, f"two taps at {x} gave {outcome}"
 
 
+def wherever_two_taps_land_they_either_pluck_or_add_a_peg(browser):
+    # These cross all of the span's reach. A finger seldom lands twice on the same spot.
+    outcomes = set()
+    for first in range(80, 130, 7):
+        for second in [first - 6, first, first + 6]:
+            outcome = double_tap(browser, first, second)
+            assert outcome in [PLUCKED, ADDED], f"taps at {first} and {second} gave {outcome}"
+            outcomes.add(outcome)
+    assert len(outcomes) == 2
+
+
 signal.signal(signal.SIGALRM, lambda *_: sys.exit("Chromium has hung"))
 signal.alarm(240)
 with browser_on(os.environ["SITE"]) as chromium:
     for test in [
         a_double_tap_beside_a_span_only_plucks_it_and_one_further_off_adds_a_peg,
+        wherever_two_taps_land_they_either_pluck_or_add_a_peg,
     ]:
         test(chromium)
         print("passed:", test.__name__.replace("_", " "))
