@@ -38,9 +38,9 @@ var hold: Hold? = none
 // These are kept by the ids of their pointers.
 var strokes = Map<Int, Stroke>()
 
-// The board captures the pointer, so a double click doesn't say that it was on a label. And the
-// song may have taken away the span that it was on.
-var has_press_sounded = false
+// How many presses there have been since one plucked. A double click can't tell by itself, since it
+// doesn't say where its first press was, or that it was on a label or made by a finger.
+var silent_presses = 0
 
 // Where the arrow keys have taken their pointer.
 var arrows_place = Point(0.0, 0.0)
@@ -77,7 +77,7 @@ pub fn press(touch: Touch, label: Int?) {
   cancel(touch.pointer)
   lift_arrows()
 
-  @has_press_sounded = label is not none
+  @silent_presses = if label is none { @silent_presses + 1 } else { 0 }
   can_grab = @hold is none and label is none
 
   if can_grab and bench.is_song_playing and grasp_at(touch) is some(grasp) {
@@ -98,10 +98,7 @@ pub fn press(touch: Touch, label: Int?) {
 fn play_along(touch: Touch, grasp: Grasp) {
   peg_id = if grasp is :peg(id, _) { some(id) } else { none }
   @hold = Hold { start: touch, grasp: :touched(peg_id) }
-  if grasp is :span(index) {
-    pluck_at(bench.in_band_order[index], touch.place, 0.7)
-    @has_press_sounded = true
-  }
+  if grasp is :span(index) { pluck_at(bench.in_band_order[index], touch.place, 0.7) }
 }
 
 // Once a touch has become a drag, it stops the song and takes hold of the lit step's board.
@@ -173,9 +170,9 @@ fn arrows_touch() -> Touch {
   Touch { pointer: arrows, place: @arrows_place, milliseconds: 0.0, is_finger: false }
 }
 
-// Two taps on a span or a label are just two plucks.
+// If either tap plucked, the player is only playing.
 pub fn double_click(touch: Touch) {
-  if @has_press_sounded { return }
+  if @silent_presses < 2 { return }
   match grasp_at(touch) {
     none => editing.add_peg(nearest_on_board(touch.place))
     some(:peg(id, _)) => editing.remove_peg(id)
@@ -209,6 +206,7 @@ fn within_box(place: Point) -> Point {
 }
 
 fn let_band_go() {
+  @silent_presses = 0
   boards = let_go(bench.board) else {
     bench.revert()
     toasts.show("The band needs two pegs to hold it, so that pull was undone.")
@@ -240,5 +238,6 @@ fn strum(stroke: Stroke, now: Touch) {
 }
 
 fn pluck_at(string: BandString, place: Point, strength: F64) {
+  @silent_presses = 0
   bench.pluck(string, strength: strength, fraction: string.span.line.fraction_nearest(place))
 }
