@@ -23,6 +23,8 @@ pub type Board { pub readonly pegs: List<Peg>, pub readonly band: Band }
   }
   // It touches only pegs that are really there, and that it's bending around.
   claim every contact in @band.contacts { is_supported(contact, @pegs) }
+  // Each of those bends is far more than rounding could leave in a straight band.
+  claim every contact in @band.contacts { not contact.is_peg() or contact.bend >= 1e-9 }
   claim have_room(@pegs)
   // Its lengths are ones at which a shorter span is proved to sound higher.
   claim shortest_band <= @band.length() <= longest_band
