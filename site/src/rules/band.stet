@@ -119,6 +119,10 @@ pub fn Band.touches(self, peg_id: Int) -> Bool {
 // The place of the contact that the fingers make, if they're holding the band.
 pub fn Band.find_fingers(self) -> Int? { @contacts.find_where(contact => not contact.is_peg()) }
 
+// Pegs are often exactly in line, and rounding may then leave a bend of up to about 1e-14 in a
+// straight band. So a bend that's less than this is measured as none.
+pub const least_bend = 1e-9
+
 // The spans give each bend only up to whole turns. Things move a little at a time, so the true one
 // is the nearest to the last.
 fn measured(take ring: List<Contact>) -> List<Contact> {
@@ -128,7 +132,8 @@ fn measured(take ring: List<Contact>) -> List<Contact> {
   for i, span in spans {
     arriving = spans[if i == 0 { spans.size - 1 } else { i - 1 }]
     angle = arriving.line.angle_to(span.line) * ring[i].turn.sign
-    ring[i].bend = angle_near(angle, ring[i].bend)
+    bend = angle_near(angle, ring[i].bend)
+    ring[i].bend = if bend.abs() < least_bend { 0.0 } else { bend }
   }
 
   ring

@@ -1,6 +1,6 @@
 // A board is some pegs and the band around them. Other files propose changes, and `Board.of`
 // refuses any that would break a rule, so every Board anywhere in the page keeps them all.
-import ./band { Band, Contact, Span }
+import ./band { Band, Contact, Span, least_bend }
 import ./geometry { Point }
 import ./peg { Peg, is_on_board, solid_radius, spacing, wrap_radius }
 
@@ -34,7 +34,7 @@ fn is_clear(span: Span, peg: Peg) -> Bool { span.line.distance_to(peg.center) >=
 
 fn is_supported(contact: Contact, pegs: [Peg]) -> Bool {
   :peg(id) = contact.post else return true
-  contact.bend > 0.0
+  contact.bend >= least_bend
     and contact.radius == wrap_radius
     and pegs.has(Peg { id, center: contact.center })
 }

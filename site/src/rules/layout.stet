@@ -32,7 +32,11 @@ pub fn read(text: Str) -> Board? {
   var contacts = List<Contact>()
   for part in contact_texts.split('_') { contacts.push(try read_contact(part, pegs)) }
 
-  Board.of(pegs, try Band.through(contacts))
+  // Earlier releases could save a band that was held by a peg which it ran straight past.
+  var band = try Band.through(contacts)
+  if band.contacts.any(contact => contact.bend < 0.0) { return none }
+  while band.slip() is not none {}
+  Board.of(pegs, band)
 }
 
 // The board with its pegs numbered afresh, so that a save or a link gives back just the same. They

@@ -2,7 +2,7 @@
 import ./board { Board, lead_on_from }
 import ./holes { choose_holes, is_hole }
 import ./peg { Peg }
-import ./sliding { moves_only, step_pegs }
+import ./sliding { moves_only }
 import ./threading { thread }
 import ./tuner { glide }
 
@@ -51,7 +51,7 @@ fn try_seating(start: Board) -> List<Board> {
         if peg.is_among(places) { is_hole(peg.center) }
       }
 
-      return boards + [straightened(last)]
+      return boards
     }
 
     // Leaving a peg frees its hole and may crowd another, so the rest choose again.
@@ -84,36 +84,6 @@ fn carry(start: Board, places: [Peg]) -> List<Board> {
   }
 
   boards
-}
-
-// Holes are often exactly in line, and rounding may then leave a bend this small in a straight
-// band.
-const least_bend = 1e-9
-
-// This is half the depth at which a span catches on a peg, so it makes no new contact.
-const nudge = 0.0005
-
-// Lets the band slip off each peg that it runs straight past, as it would if nothing were rounded.
-fn straightened(start: Board) -> Board {
-  claim result.band.comes_from(start.band) and identical(result.pegs, start.pegs)
-
-  var board = start
-  for _ in start.band.contacts { board = slip_straight_contact(board) else break }
-  board
-}
-
-// Backs a peg away from the band, too little to see, and puts it back.
-fn slip_straight_contact(board: Board) -> Board? {
-  claim if result is some(next) {
-    next.band.comes_from(board.band) and identical(next.pegs, board.pegs)
-  }
-
-  index = try board.band.contacts.find_where(contact => contact.bend < least_bend)
-  contact = board.band.contacts[index]
-  :peg(id) = contact.post else return none
-  away = (contact.center - board.band.spans()[index].line.start).unit()
-  backed = try step_pegs(board, [Peg { id, center: contact.center + away * nudge }])
-  board.with_band((try step_pegs(backed, [Peg { id, center: contact.center }])).band)
 }
 
 // The numbers of the pegs that aren't in a hole, from the lowest.
