@@ -142,7 +142,8 @@ pub fn open(other: Board, other_song: Song? = none) {
 
     // A song that this tab has saved already is taken down from the shelf, and isn't saved twice.
     text = score.write(given)
-    if @saved_songs.value.last_where(it => it.score == text and it.tab == @this_tab) is some(earlier) {
+    if @saved_songs.value.last_where(it => it.score == text and it.tab == @this_tab)
+        is some(earlier) {
       @song_saves[@next_origin] = earlier
     }
   }
