@@ -7,6 +7,7 @@ import ./player {
 }
 import ./rules/layout
 import ./rules/samples { dragged_shape }
+import ./rules/shapes { Shape }
 
 with test_tabs, Speaker = SilentSpeaker {}
 
@@ -170,6 +171,24 @@ test "a seventh comes back after another chord has left the band with three span
   }
 
   expect played.map(it => it.words().list().size) == [4, 3, 4] and played[2] == played[0]
+}
+
+test "a seventh that's in reach isn't refused because another pad has left three spans" {
+  set_time_limit(120s)
+  tab = open_tab("/#{Shape.triangle.layout_text}")
+  tab.set_frame_rate(10)
+  drag_along(tab, [(170.5, 470.5), (70.0, 70.0)])
+  tab.click("Tune to Em")
+  wait(1s)
+  expect tab.count(css(".key")) == 3
+  if each(false, true) { tab.reload() }
+  for label in ["Sevenths", "Tune to Cmaj7"] { tab.click(label) }
+  wait(1s)
+  expect keys(tab) == "G2 C3 E4 B4 B4"
+
+  tab.visit("/#{Shape.triangle.layout_text}")
+  tab.click("Tune to Cmaj7")
+  expect tab.is_visible("Cmaj7 needs 4 spans. Hook the band on another peg.")
 }
 
 test "a pad doesn't put back a peg that the player has moved since it was last pressed" {
