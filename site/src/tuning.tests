@@ -7,7 +7,10 @@ import ./player {
 }
 import ./rules/layout
 import ./rules/samples { dragged_shape }
+import ./rules/scale { Degree }
 import ./rules/shapes { Shape }
+import ./rules/tour { Tour }
+import ./rules/tuner { tune }
 
 with test_tabs, Speaker = SilentSpeaker {}
 
@@ -189,6 +192,30 @@ test "a seventh that's in reach isn't refused because another pad has left three
   tab.visit("/#{Shape.triangle.layout_text}")
   tab.click("Tune to Cmaj7")
   expect tab.is_visible("Cmaj7 needs 4 spans. Hook the band on another peg.")
+}
+
+test "whichever pad has left three spans, the page plays each seventh that the board can reach" {
+  set_time_limit(120s)
+  home = dragged_shape(u16(each(0..130)), 1)
+  if not (4 <= home.band.contacts.size <= 5) { return }
+  joining = Degree.all.first_where(degree => {
+    var tour = Tour(home, home)
+    tour.retune(:chord(degree.step, degree.triad)) is not none
+      and tour.board().band.contacts.size == 3
+  }) else return
+
+  tab = open_tab("/#{layout.write(home) else ""}")
+  tab.set_frame_rate(10)
+  tab.click("Tune to {tab.texts(css(".pad strong"))[Int(joining)]}")
+  tab.click("Sevenths")
+  for degree in Degree.all {
+    if tune(home, :chord(degree.step, degree.seventh)) is none { continue }
+    name = tab.texts(css(".pad strong"))[Int(degree)]
+    tab.click("Tune to {name}")
+    wait(500ms)
+    expect text_of(tab, ".sounding strong") == name
+    tab.click("Undo")
+  }
 }
 
 test "a pad doesn't put back a peg that the player has moved since it was last pressed" {

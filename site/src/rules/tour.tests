@@ -56,6 +56,29 @@ test "a chord comes back though the band was only brushing a peg, whether on it 
   }
 }
 
+test "a chord that's in reach when it's pressed first is in reach after spans have joined" {
+  set_time_limit(120s)
+  home = dragged_shape(u16(each(0..320)), 1)
+
+  // The fewer spans there are, the likelier it is that a join leaves too few.
+  if home.band.contacts.size > 5 { return }
+  var tour = Tour(home, home)
+  _ = if each(Degree.all.map(it => some(it)) + [none]) is some(degree) {
+    tour.retune(:chord(degree.step, degree.triad))
+  } else {
+    tour.tune_up()
+  }
+
+  if tour.board().band.contacts.size >= home.band.contacts.size { return }
+  for degree in Degree.all {
+    goal = Goal.chord(degree.step, degree.seventh)
+    var first = Tour(home, home), next = copy tour, after_reload = Tour(tour.board(), home)
+    if played(edit first, goal) is none { continue }
+    expect played(edit next, goal) is not none
+    expect played(edit after_reload, goal) is not none
+  }
+}
+
 // Shakes the pegs out of tune, by steps that change no note.
 fn shaken(start: Board, seed: u16) -> Board {
   var rng = random.new(seed), board = start
