@@ -28,6 +28,20 @@ pub fn slide_peg(take start: Board, id: Int, target: Point) -> Board {
   board
 }
 
+// Slides each peg in turn a stride toward its place, until none can get any nearer. Returns each
+// board along the way.
+pub fn slide_pegs(start: Board, places: [Peg]) -> List<Board> {
+  var boards: List<Board> = [start]
+  loop {
+    size_before = boards.size
+    for place in places {
+      boards.push(slide_once(boards[boards.size - 1], place.id, place.center) else continue)
+    }
+
+    if boards.size == size_before { return boards }
+  }
+}
+
 // One stride of a slide. This is none once the peg can get no nearer.
 fn slide_once(board: Board, id: Int, target: Point) -> Board? {
   peg = try board.peg(id)

@@ -1,10 +1,11 @@
 // Where the tuner has taken the pegs since the player last changed the board. In a tangle there may
 // be no straight way from one chord to the next, but the pegs can go back the way that they came.
 import ./board { Board, lead_on_from }
+import ./chord { Chord }
 import ./geometry { Point }
 import ./peg { Peg }
-import ./sliding { step_pegs }
-import ./strings { have_same_notes, worst_cents }
+import ./sliding { slide_pegs, step_pegs }
+import ./strings { have_same_notes, strings_of, worst_cents }
 import ./tuner { Goal, follow_plan, glide, tune }
 
 // Each is too small to see, and ten times the depth at which a span catches on a peg.
@@ -29,8 +30,6 @@ pub fn Tour.new(start: Board, home: Board) -> Tour {
 }
 
 pub fn Tour.board(self) -> read Board { @here.board }
-
-pub fn Tour.has_reached(self, goal: Goal) -> Bool { @reached.has(goal) }
 
 // Each step of Undo has its own copy of a tour, which has to be told of the chords reached since.
 pub fn Tour.learn_from(edit self, other: Tour) {
@@ -98,10 +97,34 @@ fn Tour.way_to(self, goal: Goal) -> (List<Board>, Stop)? {
   (path, @here.after(path))
 }
 
-// A new chord is worked out from the start, so that it doesn't depend on the ones before it.
+// A new chord is worked out from home, so that it doesn't depend on the ones before it, which would
+// slowly wear the band's shape away.
 fn Tour.stop_for(self, goal: Goal) -> Stop? {
   if @reached.get(goal) is some(stop) { return stop }
-  Stop(@start).after(try follow_plan(@start, @home, goal))
+  planned = Stop(@home).after(try tune(@home, goal))
+  Stop(@start).after(follow_plan(@start, planned.board, goal) else try @by_way_of_home(planned))
+}
+
+// The tuner may have led one peg around another, so that there's no straight way to its chord. This
+// goes back from the start to home, and on by the tuner's own steps.
+fn Tour.by_way_of_home(self, planned: Stop) -> List<Board>? {
+  if @start == @home { return travel(Stop(@start), planned) }
+
+  // A reload has forgotten how the pegs came from home. If they can't just slide back, the tuner
+  // shows the way again, by going to the chord that they play or by tuning up.
+  chord = try Chord.of(strings_of(@start.band).map(string => string.note.number))
+  ways: List<List<Board>?> = [
+    [@home],
+    tune(@home, :chord(chord.root, chord.kind)),
+    tuner.tune_up(@home),
+  ]
+  for way in ways {
+    out = way else continue
+    came = Stop(@home).after(out + slide_pegs(@start, out[out.size - 1].pegs).reversed())
+    if travel(came, planned) is some(path) { return path }
+  }
+
+  none
 }
 
 // Takes the pegs straight there if nothing's in their way, and otherwise by way of the start.

@@ -54,12 +54,10 @@ pub fn tune_up(board: Board) -> List<Board>? {
   others + true_up(others[others.size - 1])[1..]
 }
 
-// Tuning each chord from the last would slowly wear the band's shape away. So this works out the
-// chord for `home`, the shape that the player made, and takes the pegs there from where they are.
-pub fn follow_plan(board: Board, home: Board, goal: Goal) -> List<Board>? {
+// Takes the pegs from where they are to a chord that has been worked out from another board.
+pub fn follow_plan(board: Board, planned: Board, goal: Goal) -> List<Board>? {
   claim if result is some(path) { lead_on_from(board, path) }
 
-  planned = try (try tune(home, goal)).last()
   boards = glide(board, planned.pegs)
 
   if boards[boards.size - 1].looks_like(planned) { return boards }

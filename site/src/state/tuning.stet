@@ -53,20 +53,20 @@ pub fn tune_to(degree: Degree) {
   if bench.is_held { return }
   bench.take_over()
   chord = chord_on(degree)
-  goal = Goal.chord(chord.root, chord.kind)
   var toured = bench.tour_so_far
-
-  // Spans that have joined since a chord was reached will split again on the way back to it.
-  if bench.resting.band.contacts.size < chord.kind.steps.size and not toured.has_reached(goal) {
-    notices.say(
-      "{chord.symbol(@key_names)} needs {chord.kind.steps.size} spans. Hook the band on another peg."
-    )
-    return
-  }
-
-  boards = toured.retune(goal) else return notices.say(out_of_reach)
+  boards = toured.retune(:chord(chord.root, chord.kind)) else return notices.say(why_not(chord))
   slide_and_strum(boards, toured)
   if not bench.is_in_tune { notices.say(falls_short) }
+}
+
+// Spans that the tuner has joined would split again, so they aren't what's missing.
+fn why_not(chord: Chord) -> Text {
+  needed = chord.kind.steps.size
+  if [bench.resting, bench.tour_so_far.home].any(board => board.band.contacts.size >= needed) {
+    return out_of_reach
+  }
+
+  "{chord.symbol(@key_names)} needs {needed} spans. Hook the band on another peg."
 }
 
 // The pads take this for a change by hand, so it starts a new tour.
