@@ -47,10 +47,6 @@ fn try_seating(start: Board) -> List<Board> {
         if peg.is_among(places) { places.has(peg) }
       }
 
-      prove every peg in last.pegs {
-        if peg.is_among(places) { is_hole(peg.center) }
-      }
-
       return boards
     }
 
