@@ -69,3 +69,21 @@ test "a pluck leaves nothing to undo, and a whole drag is one step" {
   tab.click("Undo")
   expect labels(tab) == first_labels and tab.is_disabled("Undo")
 }
+
+test "a double click that's too near a peg says that there's no room, and leaves nothing to undo" {
+  tab = open_tab("/")
+  double_click_at(tab, 300.0, 330.0)
+  expect tab.is_visible("There's no room for a peg there.")
+  expect tab.count(css(".peg")) == 11 and tab.is_disabled("Undo")
+}
+
+test "Undo goes back 200 steps, and no further" {
+  set_time_limit(120s)
+  tab = open_tab("/#300x300_500x300_100x100-1c180_2c180")
+  tab.focus("Peg 3, loose")
+  for _ in 0..205 { tab.press("shift+right") }
+  expect tab.attribute(css("#peg-3"), "transform") == "translate(305 100)"
+  for _ in 0..200 { tab.click("Undo") }
+  expect tab.attribute(css("#peg-3"), "transform") == "translate(105 100)"
+  expect tab.is_disabled("Undo")
+}

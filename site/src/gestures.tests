@@ -3,7 +3,8 @@
 import test_tabs { css, open_tab, wait }
 import ./audio/speaker { Speaker }
 import ./player {
-  SilentSpeaker, drag_along, first_labels, first_route, heard, hold_along, labels, route, text_of,
+  SilentSpeaker, drag_along, first_labels, first_route, heard, hold_along, keys, labels, route,
+  text_of,
 }
 
 with test_tabs, Speaker = SilentSpeaker {}
@@ -129,4 +130,39 @@ test "a band that snaps onto a peg sounds, though both its strands were touching
   tab.pointer_up()
   wait(500ms)
   expect heard()[earlier..] == [125, 125]
+}
+
+test "while a peg is held, U and A do nothing, and a link waits until it's let go" {
+  tab = open_tab("/")
+  dragged = "A2 A♭3 C4 C4 F4 A♭4"
+  hold_along(tab, [(164.0, 487.0), (40.0, 500.0)])
+  for key in ["u", "a"] { tab.press(key) }
+  tab.visit("/#300x300_500x300-1c180_2c180")
+  wait(500ms)
+  expect tab.count(css(".peg")) == 11 and keys(tab) == dragged and tab.count(css(".sour")) == 6
+
+  tab.pointer_up()
+  expect keys(tab) == "E♭3 E♭3"
+  tab.click("Undo")
+  expect keys(tab) == dragged
+  tab.click("Undo")
+  expect labels(tab) == first_labels and tab.is_disabled("Undo")
+}
+
+test "the hint says what the peg that's held can do" {
+  (x, y, hint) = each(
+    (270.0, 330.0, "Push this peg into the band to split a span in two."),
+    (560.0, 220.0, "The band slips off this peg when it stops bending around it."),
+  )
+
+  tab = open_tab("/")
+  hold_along(tab, [(x, y)])
+  expect text_of(tab, ".hint") == hint
+}
+
+test "a peg stays put if the band won't stretch any further, and the hint says so" {
+  tab = open_tab("/#105x285_727x285-{List.filled(6, "1c180_2c180").join("_")}")
+  hold_along(tab, [(727.0, 285.0), (850.0, 285.0)])
+  expect tab.attribute(css("#peg-2"), "transform") == "translate(727 285)"
+  expect text_of(tab, ".hint") == "The band won't stretch any further."
 }

@@ -1,7 +1,9 @@
+import json
 import random
-import test_tabs { BrowserTab, css, open_blank_tab, open_tab }
+import test_tabs { BrowserTab, css, open_blank_tab, open_tab, wait }
 import ./audio/speaker { Speaker }
-import ./player { SilentSpeaker, first_labels, labels }
+import ./player { SilentSpeaker, first_labels, keys, labels }
+import ./rules/shelf { SavedBoard }
 
 with test_tabs, Speaker = SilentSpeaker {}
 
@@ -76,6 +78,31 @@ test "a change in a tab that was left open doesn't lose what was made in another
   later = open_tab("/")
   later.click("Undo")
   expect labels(later) == a_minor
+}
+
+test "the last fifty boards outlast a reload, and Undo goes back through them" {
+  set_time_limit(120s)
+  tab = open_tab("/")
+  for x in 400..=451 { tab.visit("/#300x300_{x}x300-1c180_2c180") }
+  tab.reload()
+  expect tab.attribute(css("#peg-2"), "transform") == "translate(451 300)"
+  for _ in 0..49 { tab.click("Undo") }
+  expect tab.attribute(css("#peg-2"), "transform") == "translate(402 300)"
+  expect tab.is_disabled("Undo")
+}
+
+test "a saved board whose home is damaged opens without a word, and the pads work from it" {
+  tab = open_blank_tab()
+  triangle = "170.5x470.5_375x122.5_774.5x437-1c124_2c98_3c139"
+  tab.store(:local, "boards", `[{"layout":"` + triangle + `","home":"300x","order":1,"tab":7}]`)
+  tab.visit("/")
+  expect keys(tab) == "A2 C3 E3" and tab.count(css(".toast")) == 0
+  tab.click("Tune to F")
+  wait(1s)
+  expect keys(tab) == "A2 C3 F3"
+  expect json.decode<List<SavedBoard>>(tab.stored(:local, "boards") else "[]").size == 2
+  tab.click("Undo")
+  expect keys(tab) == "A2 C3 E3"
 }
 
 type Deed = nudge | open_link | choose_shape | undo | redo | reload

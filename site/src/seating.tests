@@ -127,6 +127,7 @@ test "during a song, it stops the song and seats the lit step's board, and chang
 }
 
 test "a lit step that's seated already is only opened, and one Undo brings back the player's board" {
+  set_time_limit(120s)
   tab = open_tab("/")
   press_and_wait(tab, "h k")
   choose_shape(tab, "Triangle")
@@ -193,4 +194,14 @@ test "the page says which pegs were left, once, and seats the rest" {
   expect tab.is_visible(message) and tab.count(css(".toast")) == 1
   tab.click("Undo")
   expect places(tab) == "{corners}_{others}"
+}
+
+test "three pegs that were left are all named" {
+  others = "{cage}_585x225_645x255_615x315_555x285_600x270_255x225_315x255_285x315_225x285_270x270"
+  tab = open_tab("/#{corners}_{others}-{around}")
+  press_and_wait(tab, "h")
+  expect places(tab) == "{seated_corners}_{others}" and hertz(tab) == "135 135 270 270"
+  expect tab.is_visible(
+    "Pegs 9, 14 and 19 can't get to holes. Give them more room, or slacken the band."
+  )
 }

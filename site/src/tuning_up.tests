@@ -106,3 +106,15 @@ test "on any board, Tune up says just what it has done, and a second press does 
     expect notes_and_route(tab) == was
   }
 }
+
+test "when it changes the notes and still falls short, one message says both" {
+  tab = open_tab(
+    "/#450.5x97_620x508_165x239.5_442x507_326.5x473_130x450_790x440_230x90_690x80"
+      + "-1c167_4a104_2c189_4c44_3c180_4c152_5c92"
+  )
+  tune_up(tab)
+  expect keys(tab) == "F♯3 F♯3 G3 G3 A♭4 A♭4 E♭5" and worst_key(tab) == 8
+  expect message(tab) == "{changed} {falls_short}"
+  tab.click("Undo")
+  expect keys(tab) == "G3 A♭3 A♭3 A♭3 A4 B♭4 E5"
+}
