@@ -1,49 +1,20 @@
 // The board and the song that are on the bench, and what follows from them.
-import storage
 import extra/undo { History }
 import ../rules/board { Board }
 import ../rules/chord { Chord }
-import ../rules/layout
-import ../rules/score
-import ../rules/shapes { Shape }
-import ../rules/shelf { SavedBoard, SavedSong }
 import ../rules/song { Settings, Song, Step }
 import ../rules/strings { BandString, from_lowest, strings_of }
 import ../rules/tour { Tour }
+import ../rules/version { Version }
 import ./ringing
+import ./saves
 
-// A step of Undo. Versions share an `origin` if they come from the same opening of a shape, a link
-// or a saved board. They share a `song_origin` if they come from the same opening of a song.
-data Version { tour: Tour, origin: Int, song: Song, song_origin: Int }
+var loaded = saves.load()
+var current = @loaded.last() else panic("there's always a board to start from")
+var history = history_before(@loaded)
 
-live saved = storage.slot<List<SavedBoard>>("boards", [])
-live saved_songs = storage.slot<List<SavedSong>>("songs", [])
-
-// Earlier releases saved just one board, here.
-live only_saved = storage.slot<Text>("board", "")
-
-var at_opening = saved_versions()
-var current = @at_opening.last() else panic("there's always a board to start from")
-var history = history_before(@at_opening)
-var next_origin = max(@saved.value.size, @saved_songs.value.size)
-
-// This marks the tab's own saves. It's drawn afresh at a reload, since a copy of a tab would share
-// anything that outlasted one.
-var this_tab = Random.below(1 << 52)
-
-// Each song as this tab last saved it, by its origin.
-var song_saves = Map<Int, SavedSong>()
-
-// This tab shows what it found on the shelves, so the tabs that saved it may no longer replace it.
-task share_saves {
-  if @saved.value.any(it => it.tab is not none) {
-    @saved.change(all => for edit it in all { it.tab = none })
-  }
-
-  if @saved_songs.value.any(it => it.tab is not none) {
-    @saved_songs.change(all => for edit it in all { it.tab = none })
-  }
-}
+// How many times a board has been opened in this visit.
+var openings = 0
 
 // A change takes effect here at once, and `board`, which is what's seen and heard, catches up. So
 // there's never a change half made, whatever interrupts its animation.
@@ -132,27 +103,8 @@ pub fn keep(
 // Starts on another board, and perhaps another song. Those that were on the bench stay saved.
 pub fn open(other: Board, other_song: Song? = none) {
   stop_song()
-  var next = copy @current
-  if not other.looks_like(@resting) {
-    (next.tour, next.origin) = (Tour(other, other), @next_origin)
-  }
-
-  if other_song is some(given) and score.write(given) != score.write(@song) {
-    (next.song, next.song_origin) = (given, @next_origin)
-
-    // A song that this tab has saved already is taken down from the shelf, and isn't saved twice.
-    text = score.write(given)
-    if @saved_songs.value.last_where(it => it.score == text and it.tab == @this_tab)
-        is some(earlier) {
-      @song_saves[@next_origin] = earlier
-    }
-  }
-
-  if next.origin == @next_origin or next.song_origin == @next_origin {
-    advance(next)
-    @next_origin += 1
-  }
-
+  @openings += 1
+  if @current.after_opening(other, other_song, :opened(@openings)) is some(next) { advance(next) }
   animate([], 0.0, 0.0)
 }
 
@@ -165,12 +117,12 @@ pub fn keep_song(take changed: Song) {
 pub fn set_settings(chosen: Settings) {
   left = copy @current
   @current.song.settings = chosen
-  save(left)
+  saves.save(left, @current)
 }
 
 fn advance(take next: Version) {
   left = replace(edit @current, next)
-  save(left)
+  saves.save(left, @current)
   @history.record(left)
 }
 
@@ -261,82 +213,8 @@ pub fn redo() {
 fn jump(left: Version) {
   @current.tour.learn_from(left.tour)
   if left.song_origin == @current.song_origin { @current.song.settings = left.song.settings }
-  save(left)
+  saves.save(left, @current)
   animate([], 0.0, 0.0)
-}
-
-// Saves only what has changed, so that a tab that was left open doesn't put its old song or board
-// in front of a newer one.
-fn save(left: Version) {
-  order = max(@saved.value.last()?.order else 0, @saved_songs.value.last()?.order else 0) + 1
-  save_board(left, order)
-  save_song(left, order)
-}
-
-// The board may replace the one that was `left` only if they have one origin.
-fn save_board(left: Version, order: Int) {
-  (was, now) = (left.as_saved(), @current.as_saved())
-  if was == now { return }
-  outdated = if left.origin == @current.origin { some(copy was.layout) } else { none }
-  entry = SavedBoard { ..now, order, tab: @this_tab }
-
-  // Before the first save, the board that the page opened with isn't on the shelf.
-  @saved.change(it => {
-    if it.is_empty() { it.push(was) }
-    it = shelf.put(it, entry, outdated)
-  })
-}
-
-fn save_song(left: Version, order: Int) {
-  if left.song == @song or (left.song.steps.is_empty() and @song.steps.is_empty()) { return }
-  now = SavedSong { score: score.write(@song), order, tab: @this_tab }
-  outdated = copy @song_saves.get(@current.song_origin)
-  @saved_songs.change(it => it = shelf.put_song(it, now, outdated))
-  @song_saves[@current.song_origin] = now
-}
-
-fn Version.as_saved(self) -> SavedBoard {
-  (some(now), some(made)) = (layout.write(@tour.board()), layout.write(@tour.home)) else {
-    panic("nobody is holding a resting band")
-  }
-
-  SavedBoard { layout: now, home: made }
-}
-
-// What has been read from a shelf. Its origin is its place there, or -1 if it stands in for
-// nothing.
-data Found<T> { value: T, origin: Int = -1, order: Int = 0 }
-
-fn found_tours() -> List<Found<Tour>> {
-  var tours = List<Found<Tour>>()
-  for origin, entry in @saved.value {
-    start = layout.read(entry.layout) else continue
-    value = Tour(start, layout.read(entry.home) else start)
-    tours.push(Found { value, origin, order: entry.order })
-  }
-
-  if not tours.is_empty() { return tours }
-  first = layout.read(@only_saved.value) else Shape.shoebox.board()
-  [Found { value: Tour(first, first) }]
-}
-
-fn found_songs() -> List<Found<Song>> {
-  var songs = List<Found<Song>>()
-  for origin, entry in @saved_songs.value {
-    songs.push(Found { value: score.read(entry.score) else continue, origin, order: entry.order })
-  }
-
-  if songs.is_empty() { [Found { value: Song() }] } else { songs }
-}
-
-fn saved_versions() -> List<Version> {
-  (tours, songs) = (found_tours(), found_songs())
-  shelf.pair_up(tours.map(it => it.order), songs.map(it => it.order)).map(((i, j)) => Version {
-    tour: tours[i].value,
-    origin: tours[i].origin,
-    song: songs[j].value,
-    song_origin: songs[j].origin,
-  })
 }
 
 // Undo goes back from the last of these through the others.
