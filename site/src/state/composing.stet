@@ -2,21 +2,25 @@
 import ../rules/layout
 import ../rules/song { Change, Song, most_steps }
 import ./bench
+import ./changes
 import ./notices
+import ./spotlight
 
 // The id of the step that was last added or changed, for the strip to show.
 pub var last_changed: Int? = none
 
 pub fn add_step() {
-  if bench.is_held { return }
+  if changes.is_held { return }
   var changed = bench.song
-  if not changed.add(layout.renumbered(bench.present)) { return refuse() }
+  if not changed.add(layout.renumbered(spotlight.lit_or_own_board)) { return refuse() }
   @last_changed = changed.steps.last()?.id
-  bench.keep_song(changed)
+  changes.keep_song(changed)
 }
 
 pub fn replace_board(id: Int) {
-  if not bench.is_held { change_step(id, :board(layout.renumbered(bench.present))) }
+  if not changes.is_held {
+    change_step(id, :board(layout.renumbered(spotlight.lit_or_own_board)))
+  }
 }
 
 pub fn change_step(id: Int, change: Change) {
@@ -24,7 +28,7 @@ pub fn change_step(id: Int, change: Change) {
   place = changed.place_of(id) else return
   if not changed.change(place, change) { return refuse() }
   @last_changed = if change is :duplicate { changed.steps[place + 1].id } else { id }
-  bench.keep_song(changed)
+  changes.keep_song(changed)
 }
 
 fn refuse() {

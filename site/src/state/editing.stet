@@ -4,21 +4,24 @@ import ../rules/board { Board, most_pegs }
 import ../rules/geometry { Point }
 import ../rules/sliding { slide_peg }
 import ./bench
+import ./changes
 import ./picking
 import ./ringing
+import ./spotlight
+import ./stage
 
 pub fn start_from(board: Board) {
-  if bench.is_held { return }
-  bench.open(board)
+  if changes.is_held { return }
+  changes.open(board)
   if not picking.is_playing { picking.strum() }
 }
 
 pub fn add_peg(place: Point) {
-  if bench.is_held { return }
-  if bench.present.with_peg(place) is some(changed) {
-    bench.take_over()
-    bench.keep([changed])
-  } else if bench.present.pegs.size == most_pegs {
+  if changes.is_held { return }
+  if spotlight.lit_or_own_board.with_peg(place) is some(changed) {
+    changes.open_lit_step()
+    changes.keep([changed])
+  } else if spotlight.lit_or_own_board.pegs.size == most_pegs {
     toasts.show("All {most_pegs} pegs are on the board.")
   } else {
     toasts.show("There's no room for a peg there.")
@@ -26,19 +29,19 @@ pub fn add_peg(place: Point) {
 }
 
 pub fn nudge_peg(id: Int, offset: Point) {
-  if bench.is_held { return }
-  peg = bench.present.peg(id) else return
-  bench.take_over()
-  before = copy bench.in_band_order
-  bench.keep([slide_peg(bench.resting, id, peg.center + offset)])
-  ringing.creak(before, bench.in_band_order, id)
+  if changes.is_held { return }
+  peg = spotlight.lit_or_own_board.peg(id) else return
+  changes.open_lit_step()
+  before = copy stage.in_band_order
+  changes.keep([slide_peg(bench.own_board, id, peg.center + offset)])
+  ringing.creak(before, stage.in_band_order, id)
 }
 
 pub fn remove_peg(id: Int) {
-  if bench.is_held { return }
-  if bench.present.without_peg(id) is some(changed) {
-    bench.take_over()
-    bench.keep([changed])
+  if changes.is_held { return }
+  if spotlight.lit_or_own_board.without_peg(id) is some(changed) {
+    changes.open_lit_step()
+    changes.keep([changed])
   } else {
     toasts.show(
       "Peg {id} is holding the band. Slide it until the band slips free, and then it'll come out."

@@ -7,9 +7,12 @@ import ../rules/pulling { pinch, pull }
 import ../rules/recoil { let_go }
 import ../rules/sliding { slide_peg }
 import ../rules/strings { BandString }
-import ./bench
+import ./changes
 import ./editing
+import ./plucking
 import ./ringing
+import ./spotlight
+import ./stage
 
 // How near the pointer has to be to take hold of something. A finger is given some more.
 pub const peg_reach = 23.0
@@ -50,7 +53,7 @@ pub live held_peg = if @hold?.grasp is some(:peg(id, _)) { some(id) } else { non
 
 // Whether this peg is being held, or has the band held above it.
 pub fn is_on_peg(id: Int) -> Bool {
-  @held_peg == id or bench.board.band.contacts.any(contact => contact.post == :above(id))
+  @held_peg == id or stage.shown_board.band.contacts.any(contact => contact.post == :above(id))
 }
 
 fn Touch.allowance(self) -> F64 {
@@ -58,7 +61,8 @@ fn Touch.allowance(self) -> F64 {
 }
 
 fn grasp_at(touch: Touch) -> Grasp? {
-  if nearest_within(bench.board.pegs, touch.place, peg_reach + touch.allowance()) is some(peg) {
+  if nearest_within(stage.shown_board.pegs, touch.place, peg_reach + touch.allowance())
+      is some(peg) {
     return :peg(peg.id, peg.center - touch.place)
   }
 
@@ -66,7 +70,7 @@ fn grasp_at(touch: Touch) -> Grasp? {
 }
 
 fn span_within(place: Point, reach: F64) -> Grasp? {
-  distances = bench.in_band_order.map(string => string.span.line.distance_to(place))
+  distances = stage.in_band_order.map(string => string.span.line.distance_to(place))
   nearest = try distances.min()
   if nearest <= reach { :span(try distances.find(nearest)) } else { none }
 }
@@ -80,15 +84,19 @@ pub fn press(touch: Touch, label: Int?) {
   @silent_presses = if label is none { @silent_presses + 1 } else { 0 }
   can_grab = @hold is none and label is none
 
-  if can_grab and bench.is_song_playing and grasp_at(touch) is some(grasp) {
+  if can_grab and spotlight.is_song_playing and grasp_at(touch) is some(grasp) {
     return play_along(touch, grasp)
   }
 
   // A strum lets the pegs go on moving, but they have to be at rest before anything is picked up.
-  if can_grab and grasp_at(touch) is not none { bench.skip_animation() }
+  if can_grab and grasp_at(touch) is not none {
+    changes.open_lit_step()
+    stage.skip_animation()
+  }
+
   if can_grab and grasp_at(touch) is some(grasp) {
     @hold = Hold { start: touch, grasp }
-    bench.take_hold()
+    changes.take_hold()
   } else {
     @strokes[touch.pointer] = Stroke { last: touch, sounded: label }
   }
@@ -98,21 +106,22 @@ pub fn press(touch: Touch, label: Int?) {
 fn play_along(touch: Touch, grasp: Grasp) {
   peg_id = if grasp is :peg(id, _) { some(id) } else { none }
   @hold = Hold { start: touch, grasp: :touched(peg_id) }
-  if grasp is :span(index) { pluck_at(bench.in_band_order[index], touch.place, 0.7) }
+  if grasp is :span(index) { pluck_at(stage.in_band_order[index], touch.place, 0.7) }
 }
 
 // Once a touch has become a drag, it stops the song and takes hold of the lit step's board.
 fn start_dragging(start: Touch, peg_id: Int?, now: Touch) {
   if start.place.distance_to(now.place) < tap_distance + now.allowance() { return }
   @hold = none
-  bench.skip_animation()
+  changes.open_lit_step()
+  stage.skip_animation()
   grasp = match peg_id {
-    some(id) => bench.board.peg(id).map(peg => Grasp.peg(id, peg.center - start.place))
+    some(id) => stage.shown_board.peg(id).map(peg => Grasp.peg(id, peg.center - start.place))
     none => span_within(start.place, F64.infinity())
   }
 
   @hold = Hold { start, grasp: grasp else return }
-  bench.take_hold()
+  changes.take_hold()
   move(now)
 }
 
@@ -132,10 +141,10 @@ pub fn move(touch: Touch) {
 pub fn lift(pointer: Int) {
   released = release(pointer) else return
   match released.grasp {
-    :peg(_, _) => bench.keep([bench.board])
+    :peg(_, _) => changes.keep([stage.shown_board])
     :span(index) => {
-      bench.revert()
-      pluck_at(bench.in_band_order[index], released.start.place, 0.7)
+      changes.revert()
+      pluck_at(stage.in_band_order[index], released.start.place, 0.7)
     }
     :band => let_band_go()
     :touched(_) => {}
@@ -143,7 +152,7 @@ pub fn lift(pointer: Int) {
 }
 
 pub fn cancel(pointer: Int) {
-  if release(pointer) is not none and bench.is_held { bench.revert() }
+  if release(pointer) is not none and changes.is_held { changes.revert() }
 }
 
 pub fn put_back() {
@@ -152,11 +161,12 @@ pub fn put_back() {
 
 pub fn press_arrows(string: BandString) {
   if @hold is not none { return }
-  bench.skip_animation()
-  index = bench.in_band_order.find_where(it => it.id == string.id) else return
-  @arrows_place = bench.in_band_order[index].span.line.point_at(0.5)
+  changes.open_lit_step()
+  stage.skip_animation()
+  index = stage.in_band_order.find_where(it => it.id == string.id) else return
+  @arrows_place = stage.in_band_order[index].span.line.point_at(0.5)
   @hold = Hold { start: arrows_touch(), grasp: :span(index) }
-  bench.take_hold()
+  changes.take_hold()
 }
 
 pub fn move_arrows(offset: Point) {
@@ -187,19 +197,19 @@ fn release(pointer: Int) -> Hold? {
 }
 
 fn drag_peg(id: Int, target: Point) {
-  before = copy bench.in_band_order
-  bench.show(slide_peg(bench.board, id, nearest_on_board(target)))
-  ringing.creak(before, bench.in_band_order, id)
+  before = copy stage.in_band_order
+  stage.show(slide_peg(stage.shown_board, id, nearest_on_board(target)))
+  ringing.creak(before, stage.in_band_order, id)
 }
 
 fn start_pulling(start: Touch, span_index: Int, place: Point) {
   if start.place.distance_to(place) < tap_distance { return }
-  bench.show(pinch(bench.board, span_index, start.place) else return)
+  stage.show(pinch(stage.shown_board, span_index, start.place) else return)
   @hold = Hold { start, grasp: :band }
   pull_band(place)
 }
 
-fn pull_band(place: Point) { bench.show(pull(bench.board, within_box(place))) }
+fn pull_band(place: Point) { stage.show(pull(stage.shown_board, within_box(place))) }
 
 fn within_box(place: Point) -> Point {
   Point(place.x.clamp(0.0, board_width), place.y.clamp(0.0, board_height))
@@ -207,15 +217,15 @@ fn within_box(place: Point) -> Point {
 
 fn let_band_go() {
   @silent_presses = 0
-  boards = let_go(bench.board) else {
-    bench.revert()
+  boards = let_go(stage.shown_board) else {
+    changes.revert()
     toasts.show("The band needs two pegs to hold it, so that pull was undone.")
     return
   }
 
   // The further the band has to spring back, the longer that takes and the louder it sounds.
   strides = F64(boards.size)
-  bench.keep(
+  changes.keep(
     boards,
     milliseconds: min(0.7 * strides, 400.0),
     twang: min(0.55 + strides / 60.0, 1.0),
@@ -226,7 +236,7 @@ fn let_band_go() {
 fn strum(stroke: Stroke, now: Touch) {
   path = Line { start: stroke.last.place, end: now.place }
   speed = path.length() / max(now.milliseconds - stroke.last.milliseconds, 4.0)
-  crossed = bench.low_to_high.filter(string => string.span.line.crosses(path))
+  crossed = stage.low_to_high.filter(string => string.span.line.crosses(path))
   first = crossed.min_by(string => path.fraction_crossing(string.span.line))?.id
   for string in crossed {
     if string.id == first and string.id == stroke.sounded { continue }
@@ -239,5 +249,5 @@ fn strum(stroke: Stroke, now: Touch) {
 
 fn pluck_at(string: BandString, place: Point, strength: F64) {
   @silent_presses = 0
-  bench.pluck(string, strength: strength, fraction: string.span.line.fraction_nearest(place))
+  plucking.pluck(string, strength: strength, fraction: string.span.line.fraction_nearest(place))
 }

@@ -2,13 +2,16 @@
 import widgets/shortcuts { Command, Keys }
 import ../rules/geometry { Point }
 import ../rules/scale { Degree }
-import ./bench
+import ./changes
 import ./composing
 import ./editing
 import ./hands
 import ./performing
 import ./picking
+import ./plucking
 import ./screen
+import ./spotlight
+import ./stage
 import ./tuning
 
 pub type Order =
@@ -96,7 +99,7 @@ pub fn press(event: KeyEvent) {
 
 // A tooltip, a toast or a lifted step would keep Escape from reaching `press`.
 task hear_escape {
-  run while bench.is_held and not @is_help_open
+  run while changes.is_held and not @is_help_open
 
   loop {
     await Window.wait_for_key("Escape")
@@ -106,17 +109,17 @@ task hear_escape {
 
 fn obey(order: Order) {
   match order {
-    :pluck(place) => if bench.low_to_high.get(place) is some(string) { bench.pluck(string) }
+    :pluck(place) => if stage.low_to_high.get(place) is some(string) { plucking.pluck(string) }
     :chord(degree) => tuning.tune_to(degree)
     :strum => picking.strum()
     :play => picking.toggle()
     :tune_up => tuning.tune_up()
     :seat_pegs => tuning.seat_pegs()
-    :add_peg => editing.add_peg(bench.present.roomiest_place())
+    :add_peg => editing.add_peg(spotlight.lit_or_own_board.roomiest_place())
     :add_step => composing.add_step()
     :play_song => performing.toggle()
-    :undo => bench.undo()
-    :redo => bench.redo()
+    :undo => changes.undo()
+    :redo => changes.redo()
     :put_back => hands.put_back()
     :help => @is_help_open = true
   }

@@ -3,7 +3,9 @@ import ../audio/speaker
 import ../rules/playhead { Playhead }
 import ../rules/transition { Ends, Transition }
 import ./bench
+import ./changes
 import ./picking
+import ./spotlight
 
 // This fits between two notes at the fastest tempo.
 const slide_time = 120ms
@@ -21,14 +23,14 @@ live coming = if @playhead is some(head) and head.next_step(bench.song) is some(
 }
 
 pub fn toggle() {
-  if bench.is_song_playing { return bench.stop_song() }
-  if bench.is_held or bench.song.steps.is_empty() { return }
+  if spotlight.is_song_playing { return spotlight.stop_song() }
+  if changes.is_held or bench.song.steps.is_empty() { return }
   picking.stop()
-  bench.start_song()
+  spotlight.start_song()
 }
 
 task perform {
-  run while bench.is_song_playing
+  run while spotlight.is_song_playing
 
   // Every change to the song, the resting board or Undo is saved, and playing saves nothing.
   claim never uses Storage.set
@@ -41,7 +43,7 @@ task perform {
     note_end += picking.note_time
     if Clock.monotonic() < note_end {
       @playhead = head
-      bench.light(head.step)
+      spotlight.light(head.step)
       picking.pick_note(head.string(picking.style), head.note)
 
       // If that's the page's first sound, the beat starts when it's heard.
@@ -66,7 +68,7 @@ fn sleep_until(time: MonotonicTime) { await sleep(max(time - Clock.monotonic(), 
 
 fn start_sliding() {
   transition = @transitions.first_where(it => it.ends == @coming) else return
-  bench.slide(transition.slide() else return, slide_time)
+  spotlight.slide(transition.slide() else return, slide_time)
 }
 
 // The one that's coming goes first. It may be from a step that has just been removed.

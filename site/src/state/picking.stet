@@ -3,7 +3,10 @@ import ../rules/pattern { Pattern }
 import ../rules/song { Settings, Tempo }
 import ../rules/strings { BandString }
 import ./bench
+import ./plucking
 import ./ringing
+import ./spotlight
+import ./stage
 
 pub var is_playing = false
 pub live style = bench.settings.pattern
@@ -11,7 +14,7 @@ pub live beats_a_minute = bench.settings.tempo
 pub live note_time = 30s / @beats_a_minute
 
 pub fn toggle() {
-  bench.stop_song()
+  spotlight.stop_song()
   @is_playing = not @is_playing
 }
 
@@ -32,10 +35,10 @@ pub fn set_tempo(chosen: Tempo) {
 pub action strum() {
   restart if running
 
-  await until not bench.is_animating
+  await until not stage.is_animating
   var place = 0
-  while bench.low_to_high.get(place) is some(string) {
-    bench.pluck(string, strength: 0.6)
+  while stage.low_to_high.get(place) is some(string) {
+    plucking.pluck(string, strength: 0.6)
     place += 1
     await sleep(45ms)
   }
@@ -46,7 +49,7 @@ task pick {
 
   var beat: Size = 0
   loop {
-    pick_note(@style.string_at(beat, bench.in_band_order), beat)
+    pick_note(@style.string_at(beat, stage.in_band_order), beat)
     beat += 1
     await sleep(@note_time)
   }

@@ -5,12 +5,15 @@ import ../rules/scale { Degree }
 import ../rules/seating { seat, unseated }
 import ../rules/song { Settings, Tonic }
 import ../rules/spelling { Spelling }
-import ../rules/strings { have_same_notes }
+import ../rules/strings { have_same_notes, strings_of }
 import ../rules/tour { Tour }
 import ../rules/tuner { Goal }
 import ./bench
+import ./changes
 import ./notices
 import ./picking
+import ./spotlight
+import ./stage
 
 const out_of_reach = "The pegs can't get there. Untangle the band a little, or give it more room."
 const falls_short = "That's as close as this shape can get."
@@ -23,7 +26,12 @@ pub var has_sevenths = false
 
 // The first spells the pads. The second spells the band's notes, wherever they're shown.
 pub live key_names = Spelling.of_key(@tonic)
-pub live band_names = Spelling.of_band(bench.harmony else panic("a band has notes"), @tonic)
+pub live band_names = Spelling.of_band(stage.harmony else panic("a band has notes"), @tonic)
+
+// This looks ahead to where moving pegs will stop, so that it doesn't flicker between two chords.
+pub live is_in_tune = strings_of(
+  if changes.is_held { stage.shown_board.band } else { spotlight.lit_or_own_board.band }
+).all(string => string.note.is_in_tune())
 
 pub fn set_tonic(chosen: Tonic) {
   bench.set_settings(Settings { ..bench.settings, tonic: chosen })
@@ -34,35 +42,35 @@ pub fn set_sevenths(is_on: Bool) { @has_sevenths = is_on }
 pub fn chord_on(degree: Degree) -> Chord { degree.chord_in(@tonic, @has_sevenths) }
 
 pub fn tune_up() {
-  if bench.is_held { return }
-  bench.take_over()
+  if changes.is_held { return }
+  changes.open_lit_step()
   var toured = bench.tour_so_far
   boards = toured.tune_up() else return notices.say(out_of_reach)
-  is_kept = have_same_notes(bench.resting.band, toured.board().band)
+  is_kept = have_same_notes(bench.own_board.band, toured.board().band)
   slide_and_strum(boards, toured)
 
   // A second message would replace the first, so there's just one.
   if not is_kept {
-    notices.say(if bench.is_in_tune { notes_changed } else { "{notes_changed} {falls_short}" })
-  } else if not bench.is_in_tune {
+    notices.say(if @is_in_tune { notes_changed } else { "{notes_changed} {falls_short}" })
+  } else if not @is_in_tune {
     notices.say(falls_short)
   }
 }
 
 pub fn tune_to(degree: Degree) {
-  if bench.is_held { return }
-  bench.take_over()
+  if changes.is_held { return }
+  changes.open_lit_step()
   chord = chord_on(degree)
   var toured = bench.tour_so_far
   boards = toured.retune(:chord(chord.root, chord.kind)) else return notices.say(why_not(chord))
   slide_and_strum(boards, toured)
-  if not bench.is_in_tune { notices.say(falls_short) }
+  if not @is_in_tune { notices.say(falls_short) }
 }
 
 // Spans that the tuner has joined would split again, so they aren't what's missing.
 fn why_not(chord: Chord) -> Text {
   needed = chord.kind.steps.size
-  if [bench.resting, bench.tour_so_far.home].any(board => board.band.contacts.size >= needed) {
+  if [bench.own_board, bench.tour_so_far.home].any(board => board.band.contacts.size >= needed) {
     return out_of_reach
   }
 
@@ -71,11 +79,11 @@ fn why_not(chord: Chord) -> Text {
 
 // The pads take this for a change by hand, so it starts a new tour.
 pub fn seat_pegs() {
-  if bench.is_held { return }
-  bench.take_over()
-  slide_and_strum(seat(bench.resting), none)
+  if changes.is_held { return }
+  changes.open_lit_step()
+  slide_and_strum(seat(bench.own_board), none)
 
-  left = unseated(bench.resting).map(id => "{id}")
+  left = unseated(bench.own_board).map(id => "{id}")
   last = left.last() else return
   notices.say(
     if left.size == 1 {
@@ -87,6 +95,6 @@ pub fn seat_pegs() {
 }
 
 fn slide_and_strum(take boards: List<Board>, take toured: Tour?) {
-  bench.keep(boards, milliseconds: 260.0, toured: toured)
+  changes.keep(boards, milliseconds: 260.0, toured: toured)
   if not picking.is_playing { picking.strum() }
 }

@@ -2,14 +2,14 @@
 import ../rules/band { Band }
 import ../rules/board { longest_band }
 import ../rules/pitch { rest_length }
-import ../state/bench
+import ../state/stage
 import ../state/tuning
 
 pub view ChordCard() {
-  live length = bench.board.band.length()
+  live length = stage.shown_board.band.length()
 
   <section class="tag" aria-label="Chord">
-    if bench.harmony is some(chord) {
+    if stage.harmony is some(chord) {
       symbol = chord.symbol(tuning.band_names)
       is_long = symbol.char_count() + chord.additions().char_count() / 2 > 8
       <p class="symbol" class.long={is_long}>
@@ -24,7 +24,7 @@ pub view ChordCard() {
         "{(@length / rest_length).to_fixed(1)}× stretch"
       </dd>
       <dt>"Pegs"</dt>
-      <dd class="route">{route_of(bench.board.band)}</dd>
+      <dd class="route">{route_of(stage.shown_board.band)}</dd>
     </dl>
   </section>
 }

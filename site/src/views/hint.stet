@@ -1,14 +1,14 @@
 // One line under the board, which says what the player can do just now.
 import ../rules/board { longest_band }
-import ../state/bench
 import ../state/hands
+import ../state/stage
 
 pub view Hint() {
   <p class="hint">{advice()}</p>
 }
 
 fn advice() -> Text {
-  band = bench.board.band
+  band = stage.shown_board.band
   if band.length() > longest_band - 20.0 { return "The band won't stretch any further." }
 
   let_go = if hands.is_held_by_arrows { "Press Enter" } else { "Let go" }

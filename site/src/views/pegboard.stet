@@ -1,12 +1,14 @@
 // The shoebox, with its pegs, its band and a label for each span.
 import ../rules/geometry { Point }
 import ../rules/peg { Peg, board_height, board_width }
-import ../state/bench
+import ../state/changes
 import ../state/editing
 import ../state/hands { Touch }
 import ../state/keyboard
+import ../state/plucking
 import ../state/ringing
 import ../state/screen
+import ../state/stage
 import ../state/tuning
 import ./drawing { band_path, blur_path, hue_of }
 import ./lid { Lid }
@@ -14,7 +16,7 @@ import ./tags { tags_on }
 import ../rules/strings { BandString }
 
 pub view Pegboard() {
-  live tags = tags_on(bench.board)
+  live tags = tags_on(stage.shown_board)
 
   // A label leaves its string's id here, as its press bubbles up to the board.
   var pressed_label: Int? = none
@@ -32,7 +34,7 @@ pub view Pegboard() {
         viewBox="0 0 {screen.size.x} {screen.size.y}"
         role="group"
         aria-label="Pegboard"
-        class.held={bench.is_held}
+        class.held={changes.is_held}
         on.pointerdown={press(event)}
         on.pointermove={hands.move(touch_of(event))}
         on.pointerup={hands.lift(event.id)}
@@ -55,7 +57,7 @@ pub view Pegboard() {
           for i, tag in @tags key i {
             <Label string={tag.string} place={tag.place} on.press={@pressed_label = tag.string.id}/>
           }
-          for peg in bench.board.pegs {
+          for peg in stage.shown_board.pegs {
             <PegHead peg={peg}/>
           }
         </g>
@@ -71,7 +73,7 @@ fn touch_of(event: PointerEvent) -> Touch {
 
 // This repeats the chord's name where the player is looking, though the band may cross it.
 view ChordInHole() {
-  live symbol = bench.harmony?.symbol(tuning.band_names) else ""
+  live symbol = stage.harmony?.symbol(tuning.band_names) else ""
 
   <text
     class="in-hole"
@@ -89,19 +91,19 @@ view ChordInHole() {
     font-size="13"
     aria-hidden="true"
   >
-    {bench.harmony?.additions() else ""}
+    {stage.harmony?.additions() else ""}
   </text>
 }
 
 view RubberBand() {
-  live path = band_path(bench.board, ringing.waves)
+  live path = band_path(stage.shown_board, ringing.waves)
 
   // Rubber gets thinner as it's stretched.
-  live thickness = (8.0 - bench.board.band.length() / 1500.0).clamp(3.5, 6.5)
+  live thickness = (8.0 - stage.shown_board.band.length() / 1500.0).clamp(3.5, 6.5)
 
-  for i, string in bench.in_band_order key i {
+  for i, string in stage.in_band_order key i {
     wave = ringing.waves.get(string.id) else continue
-    <path class="blur" d={blur_path(string.span.line, wave, bench.board.pegs)}/>
+    <path class="blur" d={blur_path(string.span.line, wave, stage.shown_board.pegs)}/>
   }
   <g class="band" stroke-width={@thickness}>
     <path class="shadow" d={@path} transform="translate(4 6)"/>
@@ -117,7 +119,7 @@ view Label(string: BandString, place: Point, on.press) {
     class="label"
     transform="translate({place.x} {place.y}) {screen.flip} scale({1.0 + 0.4 * ringing.loudness_of(string)})"
     on.pointerdown={
-      bench.pluck(string)
+      plucking.pluck(string)
       on.press()
     }
   >
@@ -144,7 +146,7 @@ fn press_on_peg(id: Int, event: KeyEvent) {
 }
 
 view PegHead(peg: Peg) {
-  live is_holding = bench.board.band.touches(peg.id)
+  live is_holding = stage.shown_board.band.touches(peg.id)
 
   <g
     class="peg"

@@ -13,12 +13,13 @@ import ../state/bench
 import ../state/composing { change_step }
 import ../state/editing
 import ../state/performing
+import ../state/spotlight
 import ../state/tuning
 import ./drawing { band_path }
 
 pub view SongStrip() {
   task bring_into_view {
-    run while bench.is_song_playing
+    run while spotlight.is_song_playing
 
     for id in ["song", "board"] { Window.scroll_into_view(id) }
   }
@@ -27,7 +28,7 @@ pub view SongStrip() {
     <div class="song-buttons">
       <button on.click={composing.add_step()}><Icon name={icons.list_plus}/>"Add to song"</button>
       <button class="primary" disabled={bench.song.steps.is_empty()} on.click={performing.toggle()}>
-        if bench.is_song_playing {
+        if spotlight.is_song_playing {
           <Icon name={icons.square}/>"Stop song"
         } else {
           <Icon name={icons.play}/>"Play song"
@@ -58,13 +59,13 @@ view Steps() {
     restart on composing.last_changed, bench.song.steps.map(step => step.id)
 
     await next_draw()
-    if composing.last_changed is some(id) and not bench.is_song_playing { scroll_to_step(id) }
+    if composing.last_changed is some(id) and not spotlight.is_song_playing { scroll_to_step(id) }
   }
 
   task follow_song {
-    restart on bench.lit?.id, bench.song.steps.map(step => step.id)
+    restart on spotlight.lit?.id, bench.song.steps.map(step => step.id)
 
-    id = bench.lit?.id else return
+    id = spotlight.lit?.id else return
     await next_draw()
 
     // Scrolling would carry off a step that's being moved, or its open menu.
@@ -108,7 +109,7 @@ view StepCard(step: Step, place: Int) {
   <div
     id="step-{step.id}"
     class="step"
-    aria-current={if bench.lit?.id == step.id { "step" } else { none }}
+    aria-current={if spotlight.lit?.id == step.id { "step" } else { none }}
     on.keydown={
       if event.key is ("Enter" | " " | "ArrowUp" | "ArrowDown") { scroll_to_step(step.id) }
     }

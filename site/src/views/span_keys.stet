@@ -1,17 +1,18 @@
 // A key for each span, from the longest and lowest to the shortest and highest.
 import ../rules/note { Note }
 import ../rules/strings { BandString }
-import ../state/bench
 import ../state/hands
 import ../state/keyboard
+import ../state/plucking
 import ../state/ringing
+import ../state/stage
 import ../state/tuning
 import ./drawing { hue_of }
 
 pub view SpanKeys() {
   <div class="keys" role="group" aria-label="Spans, from low to high">
-    for i, string in bench.low_to_high key i {
-      <SpanKey string={string} longest={bench.low_to_high[0].length()} place={i}/>
+    for i, string in stage.low_to_high key i {
+      <SpanKey string={string} longest={stage.low_to_high[0].length()} place={i}/>
     }
   </div>
 }
@@ -24,8 +25,8 @@ view SpanKey(string: BandString, longest: F64, place: Int) {
     class="plain key"
     aria-label="Pluck {@name}"
     style.background-color="oklch(0.92 {0.05 + 0.16 * ringing.loudness_of(string)} {hue_of(string.note)})"
-    on.pointerdown={if event.button == 0 { bench.pluck(string) }}
-    on.click={if event.click_count == 0 { bench.pluck(string) }}
+    on.pointerdown={if event.button == 0 { plucking.pluck(string) }}
+    on.click={if event.click_count == 0 { plucking.pluck(string) }}
     on.keydown={if keyboard.offset_for(event) is not none { hands.press_arrows(string) }}
     on.blur={hands.lift_arrows()}
   >

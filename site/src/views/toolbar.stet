@@ -4,9 +4,11 @@ import widgets/tooltips
 import ../rules/peg { board_height, board_width }
 import ../rules/shapes { Shape }
 import ../state/bench
+import ../state/changes
 import ../state/editing
 import ../state/keyboard
 import ../state/sharing
+import ../state/spotlight
 import ./drawing { band_path }
 
 pub view Toolbar() {
@@ -21,7 +23,7 @@ pub view Toolbar() {
     </menus.Menu>
     <button
       data-tip="Or double-click the board"
-      on.click={editing.add_peg(bench.present.roomiest_place())}
+      on.click={editing.add_peg(spotlight.lit_or_own_board.roomiest_place())}
     >
       <Icon name={icons.plus}/>"Add peg"
     </button>
@@ -30,7 +32,7 @@ pub view Toolbar() {
       aria-label="Undo"
       data-tip="Undo"
       disabled={not bench.can_undo}
-      on.click={bench.undo()}
+      on.click={changes.undo()}
     >
       <Icon name={icons.undo_2}/>
     </button>
@@ -39,7 +41,7 @@ pub view Toolbar() {
       aria-label="Redo"
       data-tip="Redo"
       disabled={not bench.can_redo}
-      on.click={bench.redo()}
+      on.click={changes.redo()}
     >
       <Icon name={icons.redo_2}/>
     </button>

@@ -1,19 +1,19 @@
 import icons { Icon }
 import ../rules/scale { Degree }
 import ../rules/spelling { Spelling }
-import ../state/bench
 import ../state/keyboard
+import ../state/stage
 import ../state/tuning
 
 pub view TuningPanel() {
   <section class="panel" aria-label="Tuning">
     <div class="pair">
       <button
-        class.wanted={not bench.is_in_tune}
-        disabled={bench.is_in_tune}
+        class.wanted={not tuning.is_in_tune}
+        disabled={tuning.is_in_tune}
         on.click={tuning.tune_up()}
       >
-        if bench.is_in_tune {
+        if tuning.is_in_tune {
           <Icon name={icons.check}/>"In tune"
         } else {
           <Icon name={icons.wand_sparkles}/>"Tune up"
@@ -53,7 +53,7 @@ view Pad(degree: Degree) {
   <button
     class="pad"
     aria-label="Tune to {@symbol}"
-    class.sounding={@chord.is_made_by(bench.notes)}
+    class.sounding={@chord.is_made_by(stage.notes)}
     on.click={tuning.tune_to(degree)}
   >
     <strong>{@symbol}</strong>
