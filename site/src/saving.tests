@@ -105,6 +105,16 @@ test "a saved board whose home is damaged opens without a word, and the pads wor
   expect keys(tab) == "A2 C3 E3"
 }
 
+// Taking out a peg makes the step's board another one, since its pegs are numbered afresh.
+test "changing a step's board replaces the saved board that it came from" {
+  tab = open_tab("/")
+  tab.press_in("Peg 7, loose", "delete")
+  tab.press("k")
+  tab.click("Open step 1, Cmaj7")
+  tab.press_in("Peg 7, loose", "up")
+  expect json.decode<List<SavedBoard>>(tab.stored(:local, "boards") else "[]").size == 2
+}
+
 type Deed = nudge | open_link | choose_shape | undo | redo | reload
 
 // Peg 7 is loose on all these boards. So the labels tell which was opened, and its place tells how

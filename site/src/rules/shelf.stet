@@ -1,77 +1,110 @@
 // The boards and the songs that are saved in the browser. Each has a shelf, with the newest last,
 // which all the tabs share.
+//
+// A change replaces only a version that the same tab saved, and only if no tab has been opened or
+// reloaded since. For that, each save is marked with the tab that made it, `put` replaces only what
+// has that tab's mark, and a tab that opens takes all the marks off with `share`.
 import json { Json }
 
-pub const most_boards = 50
-pub const most_songs = 50
+const most_saves = 50
 
 // `home` is the layout from before the tuner moved any pegs. `order` counts the saves on both
-// shelves, and is the same for a board and a song that were saved together. `tab` is the one that
-// made the save, which alone may replace it. That's none once any other tab may be showing it.
+// shelves, and is the same for a board and a song that were saved together. `tab` is the mark.
 pub data SavedBoard { layout: Text, home: Text = "", order: Int = 0, tab: Int? = none }
 pub SavedBoard is Json
 
 pub data SavedSong { score: Text, order: Int, tab: Int? = none }
 pub SavedSong is Json
 
-// `outdated` is the layout that this board had before, if it's a change to an earlier one.
-pub fn put(shelf: [SavedBoard], board: SavedBoard, outdated: Text?) -> List<SavedBoard> {
-  require board.tab is not none
-  claim result.last() is some(last) and SavedBoard { ..last, tab: board.tab } == board
-  claim result.size <= most_boards
+pub trait Save {
+  contents(self) -> Str
+  mark(self) -> Int?
+  marked(self, tab: Int?) -> Self
 
-  // No other board is lost, unless it's this tab's own outdated one, or the shelf is full and it's
-  // the oldest. And one that wasn't this tab's doesn't become so.
-  claim if shelf.size <= most_boards {
-    every i, other in shelf {
-      result.has(other)
-        or (other.tab == board.tab and (other.layout == outdated or other.layout == board.layout))
-        or (other.tab is none and other.layout == board.layout and result.last()?.tab is none)
-        or (i == 0 and shelf.size == most_boards and result.size == most_boards)
-    }
-  }
-
-  is_shared = shelf.any(other => other.tab is none and other.layout == board.layout)
-  others = shelf.filter(other => {
-    is_same = other.layout == board.layout
-    if other.tab == board.tab {
-      not is_same and other.layout != outdated
-    } else {
-      not is_same or other.tab is not none
-    }
-  })
-
-  others[max(others.size + 1 - most_boards, 0)..]
-    + [SavedBoard { ..board, tab: if is_shared { none } else { board.tab } }]
+  // Whether another of the tab's own saves is out of date, once this one follows `previous`. Boards
+  // and songs differ only here.
+  outdates(self, other: Self, previous: Self?) -> Bool
 }
 
-// `outdated` is this song's own earlier save. Another of the tab's that has the same score stays,
-// since two songs are often alike for a while, as when they begin with the same step.
-pub fn put_song(shelf: [SavedSong], song: SavedSong, outdated: SavedSong?) -> List<SavedSong> {
-  require song.tab is not none
-  claim result.last() is some(last) and SavedSong { ..last, tab: song.tab } == song
+pub SavedBoard is Save {
+  fn contents(self) -> Str { @layout }
+  fn mark(self) -> Int? { @tab }
+  fn marked(self, tab: Int?) -> SavedBoard { SavedBoard { ..self, tab } }
+
+  // A board is known by its layout, so a tab keeps just one copy of each.
+  fn outdates(self, other: SavedBoard, previous: SavedBoard?) -> Bool {
+    other.layout == @layout or (previous is some(earlier) and other.layout == earlier.layout)
+  }
+}
+
+pub SavedSong is Save {
+  fn contents(self) -> Str { @score }
+  fn mark(self) -> Int? { @tab }
+  fn marked(self, tab: Int?) -> SavedSong { SavedSong { ..self, tab } }
+
+  // Two songs are often alike for a while, as when they begin with the same step. So a song isn't
+  // known by its score, and replaces only the very save that it made before.
+  fn outdates(self, other: SavedSong, previous: SavedSong?) -> Bool { other == previous }
+}
+
+// `previous` is what this tab last saved of the same board or song, if anything.
+pub fn put<T: Save + Copy + Equal>(shelf: [T], save: T, previous: T?) -> List<T> {
+  require save.mark() is not none
+  claim result.last() is some(last)
+    and (identical(last, save) or identical(last, save.marked(none)))
   claim result.size <= 50
 
-  // No other song is lost, unless it's this tab's own outdated one, or the shelf is full and it's
-  // the oldest. And one that wasn't this tab's doesn't become so.
+  // No other save is lost, unless it's this tab's own and out of date, or the shelf is full and
+  // it's the oldest. And one that was shared doesn't become this tab's by being saved again.
   claim if shelf.size <= 50 {
     every i, other in shelf {
-      result.has(other)
-        or (other.tab == song.tab and other == outdated)
-        or (other.tab is none and other.score == song.score and result.last()?.tab is none)
+      result.any(it => identical(it, other))
+        or (other.mark() == save.mark() and save.outdates(other, previous))
+        or (other.mark() is none
+          and other.contents() == save.contents()
+          and identical(result[result.size - 1], save.marked(none)))
         or (i == 0 and shelf.size == 50 and result.size == 50)
     }
   }
 
-  is_shared = shelf.any(other => other.tab is none and other.score == song.score)
-  others = shelf.filter(other => if other.tab == song.tab {
-    other != outdated
-  } else {
-    other.score != song.score or other.tab is not none
+  is_shared = shelf.any(other => is_shared_copy(other, save))
+  others = shelf.filter(other => {
+    is_replaced = other.mark() == save.mark() and save.outdates(other, previous)
+    not is_replaced and not is_shared_copy(other, save)
   })
 
-  others[max(others.size + 1 - most_songs, 0)..]
-    + [SavedSong { ..song, tab: if is_shared { none } else { song.tab } }]
+  others[max(others.size + 1 - most_saves, 0)..]
+    + [if is_shared { save.marked(none) } else { save }]
+}
+
+fn is_shared_copy<T: Save>(other: T, save: T) -> Bool {
+  other.mark() is none and other.contents() == save.contents()
+}
+
+// The claims on `put` go by a save's methods. These two say what that means for each shelf's
+// fields.
+pub proof fn boards_go_by_layout(board: SavedBoard, other: SavedBoard, previous: SavedBoard?) {
+  claim board.contents() == board.layout and board.mark() == board.tab
+  claim board.marked(none) == SavedBoard { ..board, tab: none }
+  claim if board.outdates(other, previous) {
+    other.layout == board.layout or other.layout == previous?.layout
+  }
+}
+
+pub proof fn songs_go_by_save(song: SavedSong, other: SavedSong, previous: SavedSong?) {
+  claim song.contents() == song.score and song.mark() == song.tab
+  claim song.marked(none) == SavedSong { ..song, tab: none }
+  claim if song.outdates(other, previous) { other == previous }
+}
+
+pub fn has_marks<T: Save>(shelf: [T]) -> Bool { shelf.any(save => save.mark() is not none) }
+
+// A tab that opens may show anything on the shelf, so the tabs that saved it can't replace it now.
+pub fn share<T: Save>(shelf: [T]) -> List<T> { shelf.map(save => save.marked(none)) }
+
+// The tab's own last save with the same contents.
+pub fn own_copy<T: Save + Copy>(shelf: [T], save: T) -> T? {
+  shelf.last_where(other => other.mark() == save.mark() and other.contents() == save.contents())
 }
 
 // Given the orders of some boards and songs, returns the places of a board and a song for each step

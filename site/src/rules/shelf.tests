@@ -3,8 +3,8 @@ fn board_from(word: Str) -> SavedBoard {
   SavedBoard { layout: word.first_bytes(1), tab: word[1..].to_int() }
 }
 
-fn after_putting(shelf: Str, board: Str, outdated: Text?) -> Text {
-  put(shelf.words().map(board_from), board_from(board), outdated)
+fn after_putting(shelf: Str, board: Str, previous: Text?) -> Text {
+  put(shelf.words().map(board_from), board_from(board), previous.map(board_from))
     .map(it => it.layout + (it.tab.map(tab => "{tab}") else ""))
     .join(" ")
 }
@@ -32,10 +32,10 @@ test "the fifty-first board pushes out the oldest" {
 test "a song replaces only its own earlier save, and the fifty-first pushes out the oldest" {
   var shelf = List<SavedSong>()
   for order in 1..=51 {
-    shelf = put_song(shelf, SavedSong { score: "a", order, tab: 1 }, none)
+    shelf = put(shelf, SavedSong { score: "a", order, tab: 1 }, none)
   }
 
-  shelf = put_song(
+  shelf = put(
     shelf,
     SavedSong { score: "b", order: 52, tab: 1 },
     SavedSong { score: "a", order: 3, tab: 1 },
@@ -45,8 +45,14 @@ test "a song replaces only its own earlier save, and the fifty-first pushes out 
 
 test "a song that other tabs may be showing is moved to the front, and isn't saved twice" {
   shelf = [SavedSong { score: "a", order: 1 }, SavedSong { score: "b", order: 2, tab: 2 }]
-  expect put_song(shelf, SavedSong { score: "a", order: 3, tab: 1 }, none)
+  expect put(shelf, SavedSong { score: "a", order: 3, tab: 1 }, none)
     == [shelf[1], SavedSong { score: "a", order: 3 }]
+}
+
+test "opening a tab takes every mark off, and changes nothing else" {
+  shelf = "a1 b c2".words().map(board_from)
+  expect share(shelf) == "a b c".words().map(board_from)
+  expect has_marks(shelf) and not has_marks(share(shelf))
 }
 
 expect pair_up([0], [0]) == [(0, 0)]

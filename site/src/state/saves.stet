@@ -1,4 +1,5 @@
-// Writes the boards and the songs to the browser's storage, and reads them back.
+// Writes the boards and the songs to the browser's storage, and reads them back. shelf.stet has the
+// rule about which saves a tab may replace.
 import storage
 import ../rules/layout
 import ../rules/score
@@ -18,18 +19,13 @@ live only_board = storage.slot<Text>("board", "")
 // anything that outlasted one.
 var this_tab = Random.below(1 << 52)
 
-// Each song as this tab last saved it.
-var song_saves = Map<Origin, SavedSong>()
+// Each board and each song as this tab last saved it, which is what its next change replaces.
+var last_boards = Map<Origin, SavedBoard>()
+var last_songs = Map<Origin, SavedSong>()
 
-// This tab shows what it found on the shelves, so the tabs that saved it may no longer replace it.
 task share_saves {
-  if @boards.value.any(it => it.tab is not none) {
-    @boards.change(all => for edit it in all { it.tab = none })
-  }
-
-  if @songs.value.any(it => it.tab is not none) {
-    @songs.change(all => for edit it in all { it.tab = none })
-  }
+  if shelf.has_marks(@boards.value) { @boards.change(it => it = shelf.share(it)) }
+  if shelf.has_marks(@songs.value) { @songs.change(it => it = shelf.share(it)) }
 }
 
 // Saves only what has changed, so that a tab that was left open doesn't put its old song or board
@@ -40,32 +36,34 @@ pub fn save(left: Version, now: Version) {
   save_song(left, now, order)
 }
 
-// The board may replace the one that was `left` only if they have one origin.
 fn save_board(left: Version, now: Version, order: Int) {
   (was, board) = (written(left.tour), written(now.tour))
-  if was == board { return }
-  outdated = if left.board_origin == now.board_origin { some(copy was.layout) } else { none }
   entry = SavedBoard { ..board, order, tab: @this_tab }
+  previous = copy @last_boards.get(now.board_origin)
+
+  // A board is known by its layout, so one that needs no saving has the save of the one it's like.
+  @last_boards[now.board_origin] = entry
+  if was == board { return }
 
   // Before the first save, the board that the page opened with isn't on the shelf.
   @boards.change(it => {
     if it.is_empty() { it.push(was) }
-    it = shelf.put(it, entry, outdated)
+    it = shelf.put(it, entry, previous)
   })
 }
 
 fn save_song(left: Version, now: Version, order: Int) {
   if left.song == now.song or (left.song.steps.is_empty() and now.song.steps.is_empty()) { return }
   entry = SavedSong { score: score.write(now.song), order, tab: @this_tab }
-  var outdated = copy @song_saves.get(now.song_origin)
+  var previous = copy @last_songs.get(now.song_origin)
 
   // If a link opens a song that this tab has saved already, it isn't saved twice.
-  if outdated is none and now.song_origin is :opened(_) {
-    outdated = @songs.value.last_where(it => it.score == entry.score and it.tab == @this_tab)
+  if previous is none and now.song_origin is :opened(_) {
+    previous = shelf.own_copy(@songs.value, entry)
   }
 
-  @songs.change(it => it = shelf.put_song(it, entry, outdated))
-  @song_saves[now.song_origin] = entry
+  @last_songs[now.song_origin] = entry
+  @songs.change(it => it = shelf.put(it, entry, previous))
 }
 
 fn written(tour: Tour) -> SavedBoard {
