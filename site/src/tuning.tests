@@ -10,7 +10,7 @@ import ./rules/samples { dragged_shape }
 import ./rules/scale { Degree }
 import ./rules/shapes { Shape }
 import ./rules/tour { Tour }
-import ./rules/tuner { tune }
+import ./rules/tuner { Goal, tune_to_chord }
 
 with test_tabs, Speaker = SilentSpeaker {}
 
@@ -200,7 +200,7 @@ test "whichever pad has left three spans, the page plays each seventh that the b
   if not (4 <= home.band.contacts.size <= 5) { return }
   joining = Degree.all.first_where(degree => {
     var tour = Tour(home, home)
-    tour.retune(:chord(degree.step, degree.triad)) is not none
+    tour.tune_to_chord(Goal(degree.step, degree.triad)) is not none
       and tour.board().band.contacts.size == 3
   }) else return
 
@@ -209,7 +209,7 @@ test "whichever pad has left three spans, the page plays each seventh that the b
   tab.click("Tune to {tab.texts(css(".pad strong"))[Int(joining)]}")
   tab.click("Sevenths")
   for degree in Degree.all {
-    if tune(home, :chord(degree.step, degree.seventh)) is none { continue }
+    if tune_to_chord(home, Goal(degree.step, degree.seventh)) is none { continue }
     name = tab.texts(css(".pad strong"))[Int(degree)]
     tab.click("Tune to {name}")
     wait(500ms)

@@ -2,9 +2,8 @@
 import ./board { Board, lead_on_from }
 import ./holes { choose_holes, is_hole }
 import ./peg { Peg }
-import ./sliding { moves_only }
+import ./sliding { glide, moves_only }
 import ./threading { thread }
-import ./tuner { glide }
 
 // No peg is left part of the way, and none is taken out of its hole.
 spec fn only_seats(before: Board, after: Board) -> Bool {

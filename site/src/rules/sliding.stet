@@ -1,7 +1,7 @@
 // Moves pegs a step at a time, and lets the band settle after each step.
 import ./band { Band }
-import ./board { Board }
-import ./geometry { Point }
+import ./board { Board, lead_on_from }
+import ./geometry { Line, Point }
 import ./peg { Peg, nearest_on_board, spacing, wrap_radius }
 import ./settling { settle, step }
 
@@ -40,6 +40,30 @@ pub fn slide_pegs(start: Board, places: [Peg]) -> List<Board> {
 
     if boards.size == size_before { return boards }
   }
+}
+
+// Moves all the pegs in straight lines, so that they arrive together.
+pub fn glide(start: Board, places: [Peg]) -> List<Board> {
+  claim lead_on_from(start, result)
+  claim moves_only(start, result[result.size - 1], places)
+
+  paths = places.filter_map(
+    place => (place.id, Line { start: (try start.peg(place.id)).center, end: place.center })
+  )
+  longest = paths.map(((_, path)) => path.length()).max() else 0.0
+  steps = (longest / stride).ceil().to_int_clamped()
+
+  var boards: List<Board> = [start]
+  for done in 1..=steps {
+    moves = paths.map(((id, path)) => Peg { id, center: path.point_at(F64(done) / F64(steps)) })
+
+    // The last step goes to the very places, so that rounding doesn't leave a peg just short.
+    boards.push(
+      step_pegs(boards[boards.size - 1], if done == steps { places } else { moves }) else break
+    )
+  }
+
+  boards
 }
 
 // One stride of a slide. This is none once the peg can get no nearer.

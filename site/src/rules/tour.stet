@@ -4,9 +4,9 @@ import ./board { Board, lead_on_from }
 import ./chord { Chord }
 import ./geometry { Point }
 import ./peg { Peg }
-import ./sliding { slide_pegs, step_pegs }
+import ./sliding { glide, slide_pegs, step_pegs }
 import ./strings { have_same_notes, strings_of, worst_cents }
-import ./tuner { Goal, follow_plan, glide, tune }
+import ./tuner { Goal, tune_to_chord }
 
 // Each is too small to see, and ten times the depth at which a span catches on a peg.
 const nudges = [Point(0.01, 0.0), Point(-0.01, 0.0), Point(0.0, 0.01), Point(0.0, -0.01)]
@@ -55,13 +55,13 @@ pub fn Tour.tune_up(edit self) -> List<Board>? {
 }
 
 // Returns each board on the way to a chord, or none if the pegs can't get near.
-pub fn Tour.retune(edit self, goal: Goal) -> List<Board>? {
+pub fn Tour.tune_to_chord(edit self, goal: Goal) -> List<Board>? {
   // The band is carried there, and is never swapped for one that was planned or remembered.
   claim if result is some(path) { leads(old @here.board, path, @here.board) }
 
   // It doesn't refuse a chord that the tuner can reach from here.
   claim if result is none {
-    tune(old @here.board, goal) is none and identical(self, old self)
+    tune_to_chord(old @here.board, goal) is none and identical(self, old self)
   }
 
   // A chord is remembered as it was first reached, and none is ever forgotten or replaced.
@@ -93,7 +93,7 @@ fn Tour.way_to(self, goal: Goal) -> (List<Board>, Stop)? {
     return (path, Stop { ..stop, board: path[path.size - 1] })
   }
 
-  path = try tune(@here.board, goal)
+  path = try tune_to_chord(@here.board, goal)
   (path, @here.after(path))
 }
 
@@ -101,8 +101,20 @@ fn Tour.way_to(self, goal: Goal) -> (List<Board>, Stop)? {
 // slowly wear the band's shape away.
 fn Tour.stop_for(self, goal: Goal) -> Stop? {
   if @reached.get(goal) is some(stop) { return stop }
-  planned = Stop(@home).after(try tune(@home, goal))
+  planned = Stop(@home).after(try tune_to_chord(@home, goal))
   Stop(@start).after(follow_plan(@start, planned.board, goal) else try @by_way_of_home(planned))
+}
+
+// Takes the pegs from where they are to a chord that has been worked out from another board.
+fn follow_plan(board: Board, planned: Board, goal: Goal) -> List<Board>? {
+  claim if result is some(path) { lead_on_from(board, path) }
+
+  boards = glide(board, planned.pegs)
+
+  if boards[boards.size - 1].looks_like(planned) { return boards }
+
+  // If something got in the pegs' way, they're tuned from where they stopped.
+  boards + (try tune_to_chord(boards[boards.size - 1], goal))
 }
 
 // The tuner may have led one peg around another, so that there's no straight way to its chord. This
@@ -115,7 +127,7 @@ fn Tour.by_way_of_home(self, planned: Stop) -> List<Board>? {
   chord = try Chord.of(strings_of(@start.band).map(string => string.note.number))
   ways: List<List<Board>?> = [
     [@home],
-    tune(@home, :chord(chord.root, chord.kind)),
+    tune_to_chord(@home, Goal(chord.root, chord.kind)),
     tuner.tune_up(@home),
   ]
   for way in ways {

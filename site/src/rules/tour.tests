@@ -4,6 +4,7 @@ import ./samples { board_of, dragged_shape }
 import ./scale { Degree }
 import ./shapes { Shape }
 import ./strings { strings_of }
+import ./tugging { tug }
 
 fn notes_of(board: Board) -> List<Int> {
   strings_of(board.band).map(string => string.note.number).sorted()
@@ -11,7 +12,7 @@ fn notes_of(board: Board) -> List<Int> {
 
 // Returns the notes that a pad gives, after checking each step on the way to them.
 fn played(edit tour: Tour, goal: Goal) -> List<Int>? {
-  expect_no_jumps(try tour.retune(goal))
+  expect_no_jumps(try tour.tune_to_chord(goal))
   notes_of(tour.board())
 }
 
@@ -25,7 +26,7 @@ test "a song has the same notes backward, and the band never crosses a peg" (
   home = dragged_shape(seed, 2)
   var tour = Tour(home, home), given = List<(Goal, List<Int>)>()
   for (degree, is_tuned_up) in song {
-    goal = Goal.chord(degree.step, degree.triad)
+    goal = Goal(degree.step, degree.triad)
     if played(edit tour, goal) is some(notes) { given.push((goal, notes)) }
     if is_tuned_up { _ = tour.tune_up() }
   }
@@ -39,8 +40,8 @@ test "on every shape, each pad gives the notes that the tuner finds from that sh
   var tour = Tour(home, home)
   for kind in Set.of(Degree.all.flat_map(degree => [degree.triad, degree.seventh])) {
     for root in 0..12 {
-      planned = tune(home, :chord(root, kind)).map(path => notes_of(path[path.size - 1]))
-      expect played(edit tour, :chord(root, kind)) == planned
+      planned = tune_to_chord(home, Goal(root, kind)).map(path => notes_of(path[path.size - 1]))
+      expect played(edit tour, Goal(root, kind)) == planned
     }
   }
 }
@@ -51,8 +52,8 @@ test "a chord comes back though the band was only brushing a peg, whether on it 
   home = board_of(brushing + each("", "_4c0"))
   var tour = Tour(home, home)
   for root in 0..12 {
-    expect played(edit tour, :chord(9, :minor)) == notes_of(home)
-    expect played(edit tour, :chord(root, :major)) is not none
+    expect played(edit tour, Goal(9, :minor)) == notes_of(home)
+    expect played(edit tour, Goal(root, :major)) is not none
   }
 }
 
@@ -64,14 +65,14 @@ test "a chord that's in reach when it's pressed first is in reach after spans ha
   if home.band.contacts.size > 5 { return }
   var tour = Tour(home, home)
   _ = if each(Degree.all.map(it => some(it)) + [none]) is some(degree) {
-    tour.retune(:chord(degree.step, degree.triad))
+    tour.tune_to_chord(Goal(degree.step, degree.triad))
   } else {
     tour.tune_up()
   }
 
   if tour.board().band.contacts.size >= home.band.contacts.size { return }
   for degree in Degree.all {
-    goal = Goal.chord(degree.step, degree.seventh)
+    goal = Goal(degree.step, degree.seventh)
     var first = Tour(home, home), next = copy tour, after_reload = Tour(tour.board(), home)
     if played(edit first, goal) is none { continue }
     expect played(edit next, goal) is not none
@@ -99,7 +100,7 @@ test "Tune up keeps notes that are known to be in reach, and gets as close as is
   drags: Drags,
 ) {
   set_time_limit(120s)
-  near = (tune(dragged_shape(seed, drags), :nearest_notes) else return).last() else return
+  near = (tug(dragged_shape(seed, drags), :any_notes) else return).last() else return
   sour = shaken(near, seed)
   var tour = Tour(sour, sour)
   expect_no_jumps(tour.tune_up() else panic("it was refused"))

@@ -3,7 +3,7 @@
 import ./board { Board, lead_on_from }
 import ./geometry { Line }
 import ./peg { Peg }
-import ./tuner { glide }
+import ./sliding { glide }
 
 // Each leg ends on one frame of the slide.
 const legs = 24

@@ -1,6 +1,8 @@
 import random
 import ./crossings { expect_no_jumps }
+import ./geometry { Point }
 import ./note { Note }
+import ./pitch
 import ./samples { board_of, pair_text, triangle, windings }
 import ./shapes { Shape }
 import ./sliding { slide_peg }
@@ -16,15 +18,14 @@ fn checked_end(start: Board, found: List<Board>?) -> Board {
 
 fn tuned_up(board: Board) -> Board { checked_end(board, tune_up(board)) }
 
-fn retuned(board: Board, home: Board, goal: Goal) -> Board {
+fn tuned_to(board: Board, home: Board, goal: Goal) -> Board {
   var tour = Tour(board, home)
-  checked_end(board, tour.retune(goal))
+  checked_end(board, tour.tune_to_chord(goal))
 }
 
 fn notes_of(board: Board) -> List<Note> { pitch.frequencies(board.band).map(Note.nearest) }
 
-expect choose_notes([60.2, 60.9, 67.0], :chord(0, :major)) == [60, 64, 67]
-expect tune(board_of(pair_text), :chord(0, :major)) is none
+expect tune_to_chord(board_of(pair_text), Goal(0, :major)) is none
 
 test "tuning up brings each span to the note that it was nearest" {
   sour = slide_peg(triangle(), 2, Point(640.0, 170.0))
@@ -41,7 +42,7 @@ test "every shape can follow a long song, and the band never crosses a peg" {
   var board = start, rng = random.new(1)
   for _ in 0..100 {
     (root, is_minor) = (rng.below(12), rng.below(2) == 0)
-    board = retuned(board, start, :chord(root, if is_minor { :minor } else { :major }))
+    board = tuned_to(board, start, Goal(root, if is_minor { :minor } else { :major }))
     steps = Set.of(notes_of(board).map(note => (note.number - root) % 12))
     expect steps == Set.of([0, if is_minor { 3 } else { 4 }, 7])
     expect notes_of(board).all(note => note.is_in_tune())
@@ -51,8 +52,8 @@ test "every shape can follow a long song, and the band never crosses a peg" {
 
 test "a chord has the same notes whichever chord came before it" {
   home = Shape.shoebox.board()
-  direct = retuned(home, home, :chord(7, :major))
-  roundabout = retuned(retuned(home, home, :chord(each(0..12), :minor)), home, :chord(7, :major))
+  direct = tuned_to(home, home, Goal(7, :major))
+  roundabout = tuned_to(tuned_to(home, home, Goal(each(0..12), :minor)), home, Goal(7, :major))
   expect notes_of(roundabout).map(note => note.number) == notes_of(direct).map(note => note.number)
 }
 
@@ -74,6 +75,6 @@ test "a chord isn't refused when the pegs can get there from where they are" {
   home = board_of(
     "170.5x470.5_375x122.5_774.5x437_150x210_234x159_500x540_810x260-1c105_5c64_2c191_5a152_3c152"
   )
-  board = retuned(retuned(home, home, :chord(5, :major7)), home, :chord(1, :minor7))
+  board = tuned_to(tuned_to(home, home, Goal(5, :major7)), home, Goal(1, :minor7))
   expect Set.of(notes_of(board).map(note => note.number % 12)) == Set.of([1, 4, 8, 11])
 }

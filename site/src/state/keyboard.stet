@@ -110,7 +110,7 @@ task hear_escape {
 fn obey(order: Order) {
   match order {
     :pluck(place) => if stage.low_to_high.get(place) is some(string) { plucking.pluck(string) }
-    :chord(degree) => tuning.tune_to(degree)
+    :chord(degree) => tuning.press_pad(degree)
     :strum => picking.strum()
     :play => picking.toggle()
     :tune_up => tuning.tune_up()

@@ -57,12 +57,13 @@ pub fn tune_up() {
   }
 }
 
-pub fn tune_to(degree: Degree) {
+pub fn press_pad(degree: Degree) {
   if changes.is_held { return }
   changes.open_lit_step()
   chord = chord_on(degree)
   var toured = bench.tour_so_far
-  boards = toured.retune(:chord(chord.root, chord.kind)) else return notices.say(why_not(chord))
+  boards =
+    toured.tune_to_chord(Goal(chord.root, chord.kind)) else return notices.say(why_not(chord))
   slide_and_strum(boards, toured)
   if not @is_in_tune { notices.say(falls_short) }
 }

@@ -54,7 +54,7 @@ view Pad(degree: Degree) {
     class="pad"
     aria-label="Tune to {@symbol}"
     class.sounding={@chord.is_made_by(stage.notes)}
-    on.click={tuning.tune_to(degree)}
+    on.click={tuning.press_pad(degree)}
   >
     <strong>{@symbol}</strong>
     <small>{degree.numeral}</small>

@@ -1,6 +1,6 @@
 // Brings each span as near as it can to the note that it has, without splitting or joining any.
-// The pads' tuner lets each span tug at its own two pegs, which often falls short in a tangle. This
-// weighs all the spans at once, and steers around whatever would stop the pegs.
+// Tugging often falls short of that in a tangle, so this weighs all the spans at once, and steers
+// around whatever would stop the pegs.
 import ./band { Band }
 import ./board { Board, lead_on_from }
 import ./fitting { Fit }
@@ -9,12 +9,7 @@ import ./measures { Measure, errors_on, gaps_on }
 import ./peg { Peg }
 import ./sliding { step_pegs, stride }
 import ./strings { have_same_notes, strings_of, worst_cents }
-
-// The pegs stop once no span is more cents out than this.
-const exact = 2
-
-// An attempt is given up after this many steps without gaining a cent.
-const patience = 40
+import ./tolerance { exact_cents, patience }
 
 // Every span counts for at least this much, where the one that's hardest to tune counts for 1.
 const least_weight = 0.01
@@ -29,7 +24,7 @@ spec fn is_no_worse(before: Band, after: Band) -> Bool {
 }
 
 // Returns each board along the way.
-pub fn true_up(start: Board) -> List<Board> {
+pub fn refine(start: Board) -> List<Board> {
   claim lead_on_from(start, result) and is_no_worse(start.band, result[result.size - 1].band)
 
   // It ends only where a fresh attempt gains nothing, so doing it again moves no peg.
@@ -53,7 +48,7 @@ fn attempt(start: Board) -> List<Board> {
   notes = strings_of(start.band).map(string => string.note.number)
   var search = Search { weights: List.filled(notes.size, 1.0), damping: 1.0 }
   var boards: List<Board> = [start], best_size = 1, least = sourness(start.band)
-  while least.0 > exact and boards.size < best_size + patience {
+  while least.0 > exact_cents and boards.size < best_size + patience {
     invariant 1 <= best_size <= boards.size and is_no_worse(start.band, boards[best_size - 1].band)
     invariant lead_on_from(start, boards) and least.0 <= worst_cents(start.band)
 
