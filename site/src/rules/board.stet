@@ -68,13 +68,6 @@ pub fn Board.of(take pegs: List<Peg>, take band: Band) -> Board? {
   Board { pegs, band }
 }
 
-// Whether the boards start with `first`, and the band on each comes from the one before it.
-pub spec fn lead_on_from(first: Board, boards: [Board]) -> Bool {
-  boards.size > 0
-    and identical(boards[0], first)
-    and every i in 1..boards.size { boards[i].band.comes_from(boards[i - 1].band) }
-}
-
 pub fn Board.peg(self, id: Int) -> Peg? { @pegs.first_where(peg => peg.id == id) }
 
 // Whether two boards are the same, apart from rounding and from which contact their bands list

@@ -71,7 +71,7 @@ test "a peg that's exactly in line never holds the band, at any slope and howeve
       place = middle + step * 0.5
       held = pull(pinch(start, 0, place) else panic("it can't be pinched"), place + inward * 0.5)
       expect held.band.touches(4)
-      let_go(held)?.last() else panic("it didn't come to rest")
+      (let_go(held) else panic("it didn't come to rest")).end()
     }
     :loose_peg => slide_peg(slide_peg(start, 4, middle - inward), 4, middle)
     :end_peg => slide_peg(slide_peg(start, 2, far + inward), 2, far)

@@ -4,18 +4,19 @@ import ./layout
 import ./recoil { let_go }
 import ./samples { Spot, board_of, is_heard, pair_text, thicket, triangle, visits, windings }
 import ./sliding { slide_peg }
+import ./way { Way }
 
 // Pulls the band, and checks that it jumps no peg at any step.
 fn checked_pull(start: Board, target: Point) -> Board {
-  var boards: List<Board> = [start], passed = Set<Int>()
+  var way = Way(start), passed = Set<Int>()
   loop {
-    boards.push(pull_once(boards[boards.size - 1], target, edit passed) else break)
+    way.add(pull_once(way.end(), target, edit passed) else break)
   }
 
-  expect_no_jumps(boards)
+  expect_no_jumps(way.boards)
 
   held = pull(start, target)
-  expect boards.last() == held
+  expect way.end() == held
   held
 }
 
@@ -29,14 +30,13 @@ fn pulled(start: Board, span_index: Int, path: [(F64, F64)]) -> Board {
 }
 
 fn at_rest(held: Board) -> Board? {
-  boards = try let_go(held)
-  expect boards[0] == held
-  expect_no_jumps(boards)
+  way = try let_go(held)
+  expect way.boards[0] == held
+  expect_no_jumps(way.boards)
 
   // It sounds as it comes to rest, whichever of these boards the last frame happened to show.
-  rested = boards[boards.size - 1]
-  for shown in boards[..boards.size - 1] { expect is_heard(shown, rested) }
-  rested
+  for shown in way.boards[..way.boards.size - 1] { expect is_heard(shown, way.end()) }
+  way.end()
 }
 
 fn visits_after(start: Board, span_index: Int, path: [(F64, F64)]) -> List<Int>? {

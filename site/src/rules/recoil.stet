@@ -1,35 +1,33 @@
 // When the fingers let go, the band springs back, and catches on any pegs in its way.
 import ./band { Band, Contact, Span }
-import ./board { Board, lead_on_from }
+import ./board { Board }
 import ./peg { Peg, nearest_within }
 import ./pulling { Grip, clear_of, finger_room, grip_on, step_pinch }
 import ./settling { settle, step }
 import ./sliding { stride }
+import ./way { Way }
 
 // This is more than it takes for the longest band to unwind completely.
 const most_strides = 5000
 
-// Returns each board that the band passes through, and the last is the one where it comes to rest.
-// It's none if the band can't come to rest, as when it's left around just one peg.
-pub fn let_go(held: Board) -> List<Board>? {
-  claim if result is some(boards) {
-    boards.size > 0 and boards[boards.size - 1].band.find_fingers() is none
-  }
-
-  claim if result is some(boards) { lead_on_from(held, boards) }
+// The way ends where the band comes to rest. This is none if it can't, as when it's left around
+// just one peg.
+pub fn let_go(held: Board) -> Way? {
+  claim if result is some(way) { way.end().band.find_fingers() is none }
+  claim if result is some(way) { way.starts_on(held) }
 
   // Only the bend that the fingers made moves.
-  claim if result is some(boards) {
-    every board in boards { identical(board.pegs, held.pegs) }
+  claim if result is some(way) {
+    every board in way.boards { identical(board.pegs, held.pegs) }
   }
 
   claim before Band.follow(_, post, _, _) { post is not :peg(_) }
 
-  var boards: List<Board> = [held]
+  var way = Way(held)
   for _ in 0..most_strides {
-    board = boards[boards.size - 1]
-    grip = grip_on(board.band) else return boards
-    boards.push(try recoil(board, grip))
+    board = way.end()
+    grip = grip_on(board.band) else return way
+    way.add(try recoil(board, grip))
   }
 
   none

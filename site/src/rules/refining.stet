@@ -2,7 +2,7 @@
 // Tugging often falls short of that in a tangle, so this weighs all the spans at once, and steers
 // around whatever would stop the pegs.
 import ./band { Band }
-import ./board { Board, lead_on_from }
+import ./board { Board }
 import ./fitting { Fit }
 import ./geometry { Point }
 import ./measures { Measure, errors_on, gaps_on }
@@ -10,6 +10,7 @@ import ./peg { Peg }
 import ./sliding { step_pegs, stride }
 import ./strings { have_same_notes, strings_of, worst_cents }
 import ./tolerance { exact_cents, patience }
+import ./way { Way }
 
 // Every span counts for at least this much, where the one that's hardest to tune counts for 1.
 const least_weight = 0.01
@@ -23,16 +24,19 @@ spec fn is_no_worse(before: Band, after: Band) -> Bool {
   have_same_notes(before, after) and worst_cents(after) <= worst_cents(before)
 }
 
-// Returns each board along the way.
-pub fn refine(start: Board) -> List<Board> {
-  claim lead_on_from(start, result) and is_no_worse(start.band, result[result.size - 1].band)
+// It ends on the same notes, with the worst of them no further out.
+pub fn refine(start: Board) -> Way {
+  claim result.starts_on(start) and is_no_worse(start.band, result.end().band)
 
   // It ends only where a fresh attempt gains nothing, so doing it again moves no peg.
-  var boards: List<Board> = [start]
+  var way = Way(start)
   loop {
-    more = attempt(boards[boards.size - 1])
-    if more.size == 1 { return boards }
-    boards.extend(more[1..])
+    invariant way.starts_on(start)
+    invariant if way.has_moved() { is_no_worse(start.band, way.end().band) }
+
+    more = attempt(way.end())
+    if not more.has_moved() { return way }
+    way.extend(more)
   }
 }
 
@@ -41,29 +45,30 @@ fn sourness(band: Band) -> (Int, Int) {
   (worst_cents(band), strings_of(band).sum(string => string.note.cents.abs()))
 }
 
-// This returns just the start if it finds nothing better.
-fn attempt(start: Board) -> List<Board> {
-  claim lead_on_from(start, result) and is_no_worse(start.band, result[result.size - 1].band)
+// This goes nowhere if it finds nothing better.
+fn attempt(start: Board) -> Way {
+  claim result.starts_on(start) and is_no_worse(start.band, result.end().band)
 
   notes = strings_of(start.band).map(string => string.note.number)
   var search = Search { weights: List.filled(notes.size, 1.0), damping: 1.0 }
-  var boards: List<Board> = [start], best_size = 1, least = sourness(start.band)
-  while least.0 > exact_cents and boards.size < best_size + patience {
-    invariant 1 <= best_size <= boards.size and is_no_worse(start.band, boards[best_size - 1].band)
-    invariant lead_on_from(start, boards) and least.0 <= worst_cents(start.band)
+  var way = Way(start), best_size = 1, least = sourness(start.band)
+  while least.0 > exact_cents and way.boards.size < best_size + patience {
+    invariant 1 <= best_size <= way.boards.size
+    invariant is_no_worse(start.band, way.boards[best_size - 1].band)
+    invariant way.starts_on(start) and least.0 <= worst_cents(start.band)
 
-    board = boards[boards.size - 1]
+    board = way.end()
     next = step_along(board, search.next_moves(board, notes)) else break
     now = sourness(next.band)
     if now < least and have_same_notes(start.band, next.band) {
-      (least, best_size) = (now, boards.size + 1)
+      (least, best_size) = (now, way.boards.size + 1)
     }
 
-    boards.push(next)
+    way.add(next)
   }
 
-  boards.truncate(best_size)
-  boards
+  way.truncate(best_size)
+  way
 }
 
 // Takes as much of the moves as keeps the band on the same pegs.

@@ -1,9 +1,10 @@
 // Seats the pegs in the holes. They slide there, so the band catches and slips on the way.
-import ./board { Board, lead_on_from }
+import ./board { Board }
 import ./holes { choose_holes, is_hole }
 import ./peg { Peg }
 import ./sliding { glide, moves_only }
 import ./threading { thread }
+import ./way { Way }
 
 // No peg is left part of the way, and none is taken out of its hole.
 spec fn only_seats(before: Board, after: Board) -> Bool {
@@ -12,24 +13,24 @@ spec fn only_seats(before: Board, after: Board) -> Bool {
   }
 }
 
-// Returns each board along the way. A peg that can't get to its hole is left where it was.
-pub fn seat(start: Board) -> List<Board> {
-  claim lead_on_from(start, result) and only_seats(start, result[result.size - 1])
-  claim if start.pegs.all(peg => is_hole(peg.center)) { result.size == 1 }
+// A peg that can't get to its hole is left where it was.
+pub fn seat(start: Board) -> Way {
+  claim result.starts_on(start) and only_seats(start, result.end())
+  claim if start.pegs.all(peg => is_hole(peg.center)) { result.boards.size == 1 }
 
   // Seating some pegs may make room or slack for others, so those that were left try again.
-  var boards: List<Board> = [start]
+  var way = Way(start)
   loop {
-    more = try_seating(boards[boards.size - 1])
-    if more.size == 1 { return boards }
-    boards.extend(more[1..])
+    more = try_seating(way.end())
+    if not more.has_moved() { return way }
+    way.extend(more)
   }
 }
 
-// This returns just the start if it can't seat any peg.
-fn try_seating(start: Board) -> List<Board> {
-  claim lead_on_from(start, result) and only_seats(start, result[result.size - 1])
-  claim if start.pegs.all(peg => is_hole(peg.center)) { result.size == 1 }
+// This goes nowhere if it can't seat any peg.
+fn try_seating(start: Board) -> Way {
+  claim result.starts_on(start) and only_seats(start, result.end())
+  claim if start.pegs.all(peg => is_hole(peg.center)) { result.boards.size == 1 }
 
   var moving = start.pegs.filter(peg => not is_hole(peg.center))
   while not moving.is_empty() {
@@ -38,15 +39,15 @@ fn try_seating(start: Board) -> List<Board> {
 
     staying = start.pegs.filter(peg => not peg.is_among(moving))
     places = choose_holes(moving, staying)
-    boards = carry(start, places)
-    last = boards[boards.size - 1]
+    way = carry(start, places)
+    last = way.end()
     stuck = last.pegs.filter(peg => peg.is_among(places) and not places.has(peg))
     if stuck.is_empty() {
       prove every peg in last.pegs {
         if peg.is_among(places) { places.has(peg) }
       }
 
-      return boards
+      return way
     }
 
     // Leaving a peg frees its hole and may crowd another, so the rest choose again.
@@ -54,7 +55,7 @@ fn try_seating(start: Board) -> List<Board> {
     moving.retain(peg => peg.id != first_stuck)
   }
 
-  [start]
+  Way(start)
 }
 
 // A peg that has been jammed, or shoved out of its hole, tries again in the next round.
@@ -62,23 +63,23 @@ const most_rounds = 8
 
 // The pegs go straight there together if they can, and otherwise one at a time. The last to choose
 // have furthest to go, so they leave before the others close in around them.
-fn carry(start: Board, places: [Peg]) -> List<Board> {
-  claim lead_on_from(start, result) and moves_only(start, result[result.size - 1], places)
+fn carry(start: Board, places: [Peg]) -> Way {
+  claim result.starts_on(start) and moves_only(start, result.end(), places)
 
   straight = glide(start, places)
-  if places.all(it => straight[straight.size - 1].pegs.has(it)) { return straight }
+  if places.all(it => straight.end().pegs.has(it)) { return straight }
 
-  var boards: List<Board> = [start]
+  var way = Way(start)
   for _ in 0..most_rounds {
-    size_before = boards.size
+    size_before = way.boards.size
     for place in reverse places {
-      if thread(boards[boards.size - 1], place, places) is some(path) { boards.extend(path[1..]) }
+      if thread(way.end(), place, places) is some(more) { way.extend(more) }
     }
 
-    if boards.size == size_before { break }
+    if way.boards.size == size_before { break }
   }
 
-  boards
+  way
 }
 
 // The numbers of the pegs that aren't in a hole, from the lowest.

@@ -8,16 +8,16 @@ import ./shapes { Shape }
 // Returns the last board, after checking each step on the way there, and that seating it again
 // moves nothing.
 fn seated(start: Board) -> Board {
-  boards = seat(start)
-  expect boards[0] == start
-  expect_no_jumps(boards)
+  way = seat(start)
+  expect way.boards[0] == start
+  expect_no_jumps(way.boards)
   for peg in start.pegs.filter(it => is_hole(it.center)) {
-    expect boards.all(board => board.pegs.has(peg))
+    expect way.boards.all(board => board.pegs.has(peg))
   }
 
-  end = copy boards[boards.size - 1]
+  end = copy way.end()
   for peg in end.pegs { expect is_hole(peg.center) or start.pegs.has(peg) }
-  expect seat(end) == [end]
+  expect seat(end).boards == [end]
   expect board_of(layout.write(end) else "").band.length() == end.band.length()
   end
 }
@@ -67,7 +67,7 @@ fn expect_all_seated(start: Board) {
 test "a row of pegs that touch is seated, though going straight would knock them together" {
   start = board_of("{corners}_100x500_144x500_188x500_232x500_276x500-{around}")
   straight = glide(start, choose_holes(start.pegs, []))
-  expect unseated(straight[straight.size - 1]) != []
+  expect unseated(straight.end()) != []
   expect places(seated(start).pegs[4..]) == "105x495_165x495_225x495_285x495_285x555"
 }
 

@@ -1,9 +1,10 @@
 // Moves pegs a step at a time, and lets the band settle after each step.
 import ./band { Band }
-import ./board { Board, lead_on_from }
+import ./board { Board }
 import ./geometry { Line, Point }
 import ./peg { Peg, nearest_on_board, spacing, wrap_radius }
 import ./settling { settle, step }
+import ./way { Way }
 
 // A move that gains less than this on its target has come to rest against something.
 pub const least_progress = 0.01
@@ -28,24 +29,23 @@ pub fn slide_peg(take start: Board, id: Int, target: Point) -> Board {
   board
 }
 
-// Slides each peg in turn a stride toward its place, until none can get any nearer. Returns each
-// board along the way.
-pub fn slide_pegs(start: Board, places: [Peg]) -> List<Board> {
-  var boards: List<Board> = [start]
+// Slides each peg in turn a stride toward its place, until none can get any nearer.
+pub fn slide_pegs(start: Board, places: [Peg]) -> Way {
+  var way = Way(start)
   loop {
-    size_before = boards.size
+    size_before = way.boards.size
     for place in places {
-      boards.push(slide_once(boards[boards.size - 1], place.id, place.center) else continue)
+      way.add(slide_once(way.end(), place.id, place.center) else continue)
     }
 
-    if boards.size == size_before { return boards }
+    if way.boards.size == size_before { return way }
   }
 }
 
 // Moves all the pegs in straight lines, so that they arrive together.
-pub fn glide(start: Board, places: [Peg]) -> List<Board> {
-  claim lead_on_from(start, result)
-  claim moves_only(start, result[result.size - 1], places)
+pub fn glide(start: Board, places: [Peg]) -> Way {
+  claim result.starts_on(start)
+  claim moves_only(start, result.end(), places)
 
   paths = places.filter_map(
     place => (place.id, Line { start: (try start.peg(place.id)).center, end: place.center })
@@ -53,17 +53,15 @@ pub fn glide(start: Board, places: [Peg]) -> List<Board> {
   longest = paths.map(((_, path)) => path.length()).max() else 0.0
   steps = (longest / stride).ceil().to_int_clamped()
 
-  var boards: List<Board> = [start]
+  var way = Way(start)
   for done in 1..=steps {
     moves = paths.map(((id, path)) => Peg { id, center: path.point_at(F64(done) / F64(steps)) })
 
     // The last step goes to the very places, so that rounding doesn't leave a peg just short.
-    boards.push(
-      step_pegs(boards[boards.size - 1], if done == steps { places } else { moves }) else break
-    )
+    way.add(step_pegs(way.end(), if done == steps { places } else { moves }) else break)
   }
 
-  boards
+  way
 }
 
 // One stride of a slide. This is none once the peg can get no nearer.

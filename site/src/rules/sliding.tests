@@ -5,11 +5,10 @@ import ./samples { Spot, board_of, is_heard, pair_text, thicket, triangle, visit
 
 // Slides a peg, and checks each stride along the way.
 fn checked_slide(start: Board, id: Int, target: Point) -> Board {
-  var boards: List<Board> = [start]
-  loop {
-    boards.push(slide_once(boards[boards.size - 1], id, target) else break)
-  }
+  var way = Way(start)
+  loop { way.add(slide_once(way.end(), id, target) else break) }
 
+  boards = way.boards
   expect_no_jumps(boards)
 
   // A stride sounds just when spans split or join.
@@ -18,7 +17,7 @@ fn checked_slide(start: Board, id: Int, target: Point) -> Board {
   }
 
   slid = slide_peg(start, id, target)
-  expect boards.last() == slid
+  expect way.end() == slid
   expect layout.read(layout.write(slid) else "") == slid
   slid
 }

@@ -1,9 +1,10 @@
 // Takes one peg through a crowd. It goes around the pegs that are staying, and shoves others aside.
-import ./board { Board, lead_on_from }
+import ./board { Board }
 import ./peg { Peg, nearest_on_board, spacing }
 import ./settling { step }
 import ./sliding { moves_only, step_pegs }
-import ./wayfinding { way_between }
+import ./way { Way }
+import ./wayfinding { corners_between }
 
 // A peg that's squeezed out from between two others goes further than they do, and has to fit in a
 // step even then.
@@ -12,32 +13,32 @@ const shoving_stride = step / 2.0
 // Pegs that still overlap after this many shoves are jammed.
 const most_shoves = 60
 
-// Returns each board on a peg's way to its `place`, or as far as the crowd lets it go. This is none
-// if it's shut off, or if the band won't stretch that far. Only the `moving` pegs may be shoved.
-pub fn thread(start: Board, place: Peg, moving: [Peg]) -> List<Board>? {
+// Takes a peg to its `place`, or as far as the crowd lets it go. This is none if it's shut off,
+// or if the band won't stretch that far. Only the `moving` pegs may be shoved.
+pub fn thread(start: Board, place: Peg, moving: [Peg]) -> Way? {
   proved require place.is_among(moving)
-  claim if result is some(path) { lead_on_from(start, path) }
-  claim if result is some(path) { moves_only(start, path[path.size - 1], moving) }
+  claim if result is some(way) { way.starts_on(start) }
+  claim if result is some(way) { moves_only(start, way.end(), moving) }
 
   var peg = try start.peg(place.id)
   staying = start.pegs.filter(it => not it.is_among(moving))
   var crowd = start.pegs.filter(it => it.id != peg.id and it.is_among(moving))
-  var boards: List<Board> = [start]
-  for corner in try way_between(peg.center, place.center, staying, crowd) {
-    invariant lead_on_from(start, boards) and moves_only(start, boards[boards.size - 1], moving)
+  var way = Way(start)
+  for corner in try corners_between(peg.center, place.center, staying, crowd) {
+    invariant way.starts_on(start) and moves_only(start, way.end(), moving)
     invariant peg.id == place.id and crowd.all(it => it.is_among(moving))
 
     while peg.center != corner {
-      invariant lead_on_from(start, boards) and moves_only(start, boards[boards.size - 1], moving)
+      invariant way.starts_on(start) and moves_only(start, way.end(), moving)
       invariant peg.id == place.id and crowd.all(it => it.is_among(moving))
 
       peg.center = peg.center.toward(corner, shoving_stride)
-      moves = shove(edit crowd, [peg] + copy staying) else return boards
-      boards.push(try step_pegs(boards[boards.size - 1], moves + [peg]))
+      moves = shove(edit crowd, [peg] + copy staying) else return way
+      way.add(try step_pegs(way.end(), moves + [peg]))
     }
   }
 
-  boards
+  way
 }
 
 // Spreads out the crowd until every peg has room, and returns those that have moved. This is none

@@ -12,7 +12,7 @@ fn notes_of(board: Board) -> List<Int> {
 
 // Returns the notes that a pad gives, after checking each step on the way to them.
 fn played(edit tour: Tour, goal: Goal) -> List<Int>? {
-  expect_no_jumps(try tour.tune_to_chord(goal))
+  expect_no_jumps((try tour.tune_to_chord(goal)).boards)
   notes_of(tour.board())
 }
 
@@ -40,7 +40,7 @@ test "on every shape, each pad gives the notes that the tuner finds from that sh
   var tour = Tour(home, home)
   for kind in Set.of(Degree.all.flat_map(degree => [degree.triad, degree.seventh])) {
     for root in 0..12 {
-      planned = tune_to_chord(home, Goal(root, kind)).map(path => notes_of(path[path.size - 1]))
+      planned = tune_to_chord(home, Goal(root, kind)).map(way => notes_of(way.end()))
       expect played(edit tour, Goal(root, kind)) == planned
     }
   }
@@ -100,10 +100,10 @@ test "Tune up keeps notes that are known to be in reach, and gets as close as is
   drags: Drags,
 ) {
   set_time_limit(120s)
-  near = (tug(dragged_shape(seed, drags), :any_notes) else return).last() else return
+  near = (tug(dragged_shape(seed, drags), :any_notes) else return).end()
   sour = shaken(near, seed)
   var tour = Tour(sour, sour)
-  expect_no_jumps(tour.tune_up() else panic("it was refused"))
+  expect_no_jumps((tour.tune_up() else panic("it was refused")).boards)
   expect notes_of(tour.board()) == notes_of(near)
   expect worst_cents(tour.board().band) <= max(worst_cents(near.band), 5)
 }

@@ -6,7 +6,7 @@ import ./sliding { slide_peg }
 fn slide_between(from: Board, to: Board) -> List<Board>? {
   var transition = Transition(Ends { from: Frozen.of(from), to: Frozen.of(to) })
   while not transition.is_worked_out() { transition.add_leg() }
-  transition.slide()
+  transition.slide()?.boards
 }
 
 test "the band catches on a peg that slides into it, and slips off on the way back" {
@@ -27,6 +27,6 @@ test "there's no slide if the pegs differ in number, would collide, or would lac
 
 test "the legs arrive just where one long glide does" (seed: u16) {
   (from, to) = (dragged_shape(seed, 1), dragged_shape(seed, 3))
-  arrives = glide(from, to.pegs).last()?.looks_like(to) == true
+  arrives = glide(from, to.pegs).end().looks_like(to)
   expect (slide_between(from, to) is not none) == arrives
 }

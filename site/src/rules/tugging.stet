@@ -1,12 +1,13 @@
 // Chooses notes for the spans, and lets each span tug at its own two pegs until it sounds its note.
 // That can take the pegs far, and spans may split or join on the way.
-import ./board { Board, lead_on_from }
+import ./board { Board }
 import ./chord { Kind }
 import ./geometry { Point }
 import ./note { height_of, hertz_of }
 import ./pitch
 import ./sliding { next_place, step_pegs }
 import ./tolerance { exact_cents, passable_cents, patience }
+import ./way { Way }
 
 // Which notes the spans may be given.
 pub type Aim = any_notes | chord(root: Int, kind: Kind)
@@ -15,32 +16,32 @@ pub type Aim = any_notes | chord(root: Int, kind: Kind)
 // about this many semitones away. A fraction moves some of the notes and leaves the others.
 const shifts = [0.0, 0.3, -0.3, 0.6, -0.6, 1.2, -1.2, 2.1, -2.1, 4.0]
 
-// The boards along the way, and how many semitones out the worst span is on the last of them.
-data Outcome { boards: List<Board>, error: F64 }
+// `error` is how many semitones out the worst span is at the end of the way.
+data Outcome { way: Way, error: F64 }
 
 fn in_semitones(cents: Int) -> F64 { F64(cents) / 100.0 }
 
-// Returns each board along the way, or none if the pegs can't get near.
-pub fn tug(board: Board, aim: Aim) -> List<Board>? {
-  claim if result is some(boards) { lead_on_from(board, boards) }
+// This is none if the pegs can't get near.
+pub fn tug(board: Board, aim: Aim) -> Way? {
+  claim if result is some(way) { way.starts_on(board) }
 
-  var best: List<Board>? = none, least_error = in_semitones(passable_cents)
+  var best: Way? = none, least_error = in_semitones(passable_cents)
   for shift in shifts {
     outcome = attempt(board, aim, shift)
-    if outcome.error <= in_semitones(exact_cents) { return outcome.boards }
-    if outcome.error < least_error { (best, least_error) = (outcome.boards, outcome.error) }
+    if outcome.error <= in_semitones(exact_cents) { return outcome.way }
+    if outcome.error < least_error { (best, least_error) = (outcome.way, outcome.error) }
   }
 
   best
 }
 
 fn attempt(start: Board, aim: Aim, shift: F64) -> Outcome {
-  claim lead_on_from(start, result.boards)
+  claim result.way.starts_on(start)
 
-  var boards: List<Board> = [start], notes = List<Int>()
+  var way = Way(start), notes = List<Int>()
   var least_error = F64.infinity(), best_size = 1
-  while least_error > in_semitones(exact_cents) and boards.size < best_size + patience {
-    board = boards[boards.size - 1]
+  while least_error > in_semitones(exact_cents) and way.boards.size < best_size + patience {
+    board = way.end()
     heights = pitch.frequencies(board.band).map(height_of)
 
     // The notes are chosen at the start, and again whenever spans have split or joined.
@@ -49,12 +50,12 @@ fn attempt(start: Board, aim: Aim, shift: F64) -> Outcome {
     }
 
     error = worst_error(heights, notes)
-    if error < least_error - 0.001 { (least_error, best_size) = (error, boards.size) }
-    boards.push(step_toward(board, notes) else break)
+    if error < least_error - 0.001 { (least_error, best_size) = (error, way.boards.size) }
+    way.add(step_toward(board, notes) else break)
   }
 
-  boards.truncate(best_size)
-  Outcome { boards, error: least_error }
+  way.truncate(best_size)
+  Outcome { way, error: least_error }
 }
 
 fn worst_error(heights: [F64], notes: [Int]) -> F64 {

@@ -9,11 +9,11 @@ import ./sliding { slide_peg }
 import ./tour { Tour }
 
 // Returns the last of the tuner's boards, after checking each step on the way there.
-fn checked_end(start: Board, found: List<Board>?) -> Board {
-  boards = found else panic("it couldn't be tuned")
-  expect boards[0] == start
-  expect_no_jumps(boards)
-  boards[boards.size - 1]
+fn checked_end(start: Board, found: Way?) -> Board {
+  way = found else panic("it couldn't be tuned")
+  expect way.boards[0] == start
+  expect_no_jumps(way.boards)
+  way.end()
 }
 
 fn tuned_up(board: Board) -> Board { checked_end(board, tune_up(board)) }

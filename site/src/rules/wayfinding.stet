@@ -1,33 +1,34 @@
-// Finds a peg's way to its hole. The way follows a grid that's twice as fine as the holes, and so
+// Finds a track for a peg to its hole. It follows a grid that's twice as fine as the holes, and so
 // runs through the middle of each gap between two pegs that are in them.
 import ./geometry { Line, Point }
 import ./peg { Peg, is_on_board, spacing }
 
 const grid = 15.0
 
-data Way { corners: List<Point>, cost: F64 }
+data Track { corners: List<Point>, cost: F64 }
 
-fn Way.end(self) -> Point { @corners[@corners.size - 1] }
-fn is_cheaper(a: Way, b: Way) -> Bool { a.cost < b.cost }
+fn Track.end(self) -> Point { @corners[@corners.size - 1] }
+fn is_cheaper(a: Track, b: Track) -> Bool { a.cost < b.cost }
 
-// The corners of a short way that's clear of the `firm` pegs, and that goes between the `movable`
+// The corners of a short track that's clear of the `firm` pegs, and that goes between the `movable`
 // ones where it can. This is none if the firm pegs shut it off.
-pub fn way_between(from: Point, hole: Point, firm: [Peg], movable: [Peg]) -> List<Point>? {
-  var ways = Heap.of([Way { corners: [from], cost: 0.0 }], is_cheaper), reached = Set<(Int, Int)>()
+pub fn corners_between(from: Point, hole: Point, firm: [Peg], movable: [Peg]) -> List<Point>? {
+  var tracks = Heap.of([Track { corners: [from], cost: 0.0 }], is_cheaper)
+  var reached = Set<(Int, Int)>()
   loop {
-    way = try ways.pop(is_cheaper)
-    if way.end() == hole { return way.corners }
+    track = try tracks.pop(is_cheaper)
+    if track.end() == hole { return track.corners }
 
     // The start is off the grid, so it doesn't count as reaching the nearest point that's on it.
-    if way.corners.size > 1 and not reached.add(nearest_on_grid(way.end())) { continue }
+    if track.corners.size > 1 and not reached.add(nearest_on_grid(track.end())) { continue }
 
-    for next in grid_around(way.end()) {
-      line = Line { start: way.end(), end: next }
+    for next in grid_around(track.end()) {
+      line = Line { start: track.end(), end: next }
       if reached.has(nearest_on_grid(next)) or not is_on_board(next) { continue }
       if firm.any(peg => line.distance_to(peg.center) < spacing) { continue }
       overlap = movable.sum(peg => max(spacing - next.distance_to(peg.center), 0.0))
-      cost = way.cost + line.length() + overlap
-      ways.push(Way { corners: way.corners + [next], cost }, is_cheaper)
+      cost = track.cost + line.length() + overlap
+      tracks.push(Track { corners: track.corners + [next], cost }, is_cheaper)
     }
   }
 }

@@ -3,6 +3,7 @@
 import ../rules/board { Board }
 import ../rules/song { Song }
 import ../rules/tour { Tour }
+import ../rules/way { Way }
 import ./bench
 import ./spotlight
 import ./stage
@@ -32,17 +33,12 @@ pub fn revert() {
   stage.show(bench.own_board, twang: 0.0)
 }
 
-// Makes the last of these boards the player's own, and plays through them all. `toured` is the tour
+// Makes the end of the way the player's own board, and plays through to it. `toured` is the tour
 // that has come to it, if the tuner moved the pegs.
-pub fn keep(
-  take boards: List<Board>,
-  milliseconds: F64 = 0.0,
-  twang: F64 = 0.35,
-  take toured: Tour? = none,
-) {
-  bench.set_board(boards.last() else return, toured)
+pub fn keep(take way: Way, milliseconds: F64 = 0.0, twang: F64 = 0.35, take toured: Tour? = none) {
+  bench.set_board(way.end(), toured)
   @is_held = false
-  stage.animate(boards, milliseconds, twang)
+  stage.animate(way, milliseconds, twang)
 }
 
 pub fn keep_song(take changed: Song) {

@@ -3,6 +3,7 @@ import widgets/toasts
 import ../rules/board { Board, most_pegs }
 import ../rules/geometry { Point }
 import ../rules/sliding { slide_peg }
+import ../rules/way { Way }
 import ./bench
 import ./changes
 import ./picking
@@ -20,7 +21,7 @@ pub fn add_peg(place: Point) {
   if changes.is_held { return }
   if spotlight.lit_or_own_board.with_peg(place) is some(changed) {
     changes.open_lit_step()
-    changes.keep([changed])
+    changes.keep(Way(changed))
   } else if spotlight.lit_or_own_board.pegs.size == most_pegs {
     toasts.show("All {most_pegs} pegs are on the board.")
   } else {
@@ -33,7 +34,7 @@ pub fn nudge_peg(id: Int, offset: Point) {
   peg = spotlight.lit_or_own_board.peg(id) else return
   changes.open_lit_step()
   before = copy stage.in_band_order
-  changes.keep([slide_peg(bench.own_board, id, peg.center + offset)])
+  changes.keep(Way(slide_peg(bench.own_board, id, peg.center + offset)))
   ringing.creak(before, stage.in_band_order, id)
 }
 
@@ -41,7 +42,7 @@ pub fn remove_peg(id: Int) {
   if changes.is_held { return }
   if spotlight.lit_or_own_board.without_peg(id) is some(changed) {
     changes.open_lit_step()
-    changes.keep([changed])
+    changes.keep(Way(changed))
   } else {
     toasts.show(
       "Peg {id} is holding the band. Slide it until the band slips free, and then it'll come out."

@@ -7,6 +7,7 @@ import ../rules/pulling { pinch, pull }
 import ../rules/recoil { let_go }
 import ../rules/sliding { slide_peg }
 import ../rules/strings { BandString }
+import ../rules/way { Way }
 import ./changes
 import ./editing
 import ./plucking
@@ -141,7 +142,7 @@ pub fn move(touch: Touch) {
 pub fn lift(pointer: Int) {
   released = release(pointer) else return
   match released.grasp {
-    :peg(_, _) => changes.keep([stage.shown_board])
+    :peg(_, _) => changes.keep(Way(stage.shown_board))
     :span(index) => {
       changes.revert()
       pluck_at(stage.in_band_order[index], released.start.place, 0.7)
@@ -217,19 +218,15 @@ fn within_box(place: Point) -> Point {
 
 fn let_band_go() {
   @silent_presses = 0
-  boards = let_go(stage.shown_board) else {
+  way = let_go(stage.shown_board) else {
     changes.revert()
     toasts.show("The band needs two pegs to hold it, so that pull was undone.")
     return
   }
 
   // The further the band has to spring back, the longer that takes and the louder it sounds.
-  strides = F64(boards.size)
-  changes.keep(
-    boards,
-    milliseconds: min(0.7 * strides, 400.0),
-    twang: min(0.55 + strides / 60.0, 1.0),
-  )
+  strides = F64(way.boards.size)
+  changes.keep(way, milliseconds: min(0.7 * strides, 400.0), twang: min(0.55 + strides / 60.0, 1.0))
 }
 
 // Plucks each string that the pointer has crossed, and harder if it was moving quickly.

@@ -2,6 +2,7 @@
 // slide from one step to the next. performing.stet says when.
 import ../rules/board { Board }
 import ../rules/song { Step }
+import ../rules/way { Way }
 import ./bench
 import ./ringing
 import ./stage
@@ -54,17 +55,18 @@ fn replace_shown() {
 }
 
 // Ringing notes catch up only once the pegs have arrived, so a step's last note is heard in tune.
-pub action slide(boards: List<Board>, time: Duration) {
+pub action slide(way: Way, time: Duration) {
   restart if running
 
-  @slide_target = boards.last()
+  @slide_target = way.end()
   start = Clock.monotonic()
   loop {
     _ = await Window.next_frame()
-    stage.show_unheard(boards.get((Clock.monotonic() - start) * boards.size / time) else break)
+    place = (Clock.monotonic() - start) * way.boards.size / time
+    stage.show_unheard(way.boards.get(place) else break)
   }
 
-  stage.show_unheard(boards[boards.size - 1])
+  stage.show_unheard(way.end())
 }
 
 // The pegs arrive at once. Returns false if the song wasn't sliding them.

@@ -2,6 +2,7 @@
 import ../rules/board { Board }
 import ../rules/chord { Chord }
 import ../rules/strings { from_lowest, strings_of }
+import ../rules/way { Way }
 import ./bench
 import ./ringing
 
@@ -24,8 +25,8 @@ pub fn show(take next: Board, twang: F64 = 0.35) {
 // Whatever is ringing keeps its pitch, until the next `show`.
 pub fn show_unheard(take next: Board) { @shown_board = next }
 
-// Plays through these boards, and ends on the player's own.
-pub action animate(boards: List<Board>, milliseconds: F64, twang: F64) {
+// Plays through the way, and ends on the player's own board.
+pub action animate(way: Way, milliseconds: F64, twang: F64) {
   restart if running
 
   // A pluck's recoil is too brief to see, and waiting for a frame would only delay its sound.
@@ -33,7 +34,8 @@ pub action animate(boards: List<Board>, milliseconds: F64, twang: F64) {
     start = await Window.next_frame()
     loop {
       progress = (await Window.next_frame() - start) / milliseconds
-      show(boards.get((progress * F64(boards.size)).to_int_clamped()) else break, twang: twang)
+      place = (progress * F64(way.boards.size)).to_int_clamped()
+      show(way.boards.get(place) else break, twang: twang)
     }
   }
 

@@ -1,5 +1,4 @@
 // Slides the pegs into tune, to a chord of the player's key, or into the holes.
-import ../rules/board { Board }
 import ../rules/chord { Chord }
 import ../rules/scale { Degree }
 import ../rules/seating { seat, unseated }
@@ -8,6 +7,7 @@ import ../rules/spelling { Spelling }
 import ../rules/strings { have_same_notes, strings_of }
 import ../rules/tour { Tour }
 import ../rules/tuner { Goal }
+import ../rules/way { Way }
 import ./bench
 import ./changes
 import ./notices
@@ -45,9 +45,9 @@ pub fn tune_up() {
   if changes.is_held { return }
   changes.open_lit_step()
   var toured = bench.tour_so_far
-  boards = toured.tune_up() else return notices.say(out_of_reach)
+  way = toured.tune_up() else return notices.say(out_of_reach)
   is_kept = have_same_notes(bench.own_board.band, toured.board().band)
-  slide_and_strum(boards, toured)
+  slide_and_strum(way, toured)
 
   // A second message would replace the first, so there's just one.
   if not is_kept {
@@ -62,9 +62,8 @@ pub fn press_pad(degree: Degree) {
   changes.open_lit_step()
   chord = chord_on(degree)
   var toured = bench.tour_so_far
-  boards =
-    toured.tune_to_chord(Goal(chord.root, chord.kind)) else return notices.say(why_not(chord))
-  slide_and_strum(boards, toured)
+  way = toured.tune_to_chord(Goal(chord.root, chord.kind)) else return notices.say(why_not(chord))
+  slide_and_strum(way, toured)
   if not @is_in_tune { notices.say(falls_short) }
 }
 
@@ -95,7 +94,7 @@ pub fn seat_pegs() {
   )
 }
 
-fn slide_and_strum(take boards: List<Board>, take toured: Tour?) {
-  changes.keep(boards, milliseconds: 260.0, toured: toured)
+fn slide_and_strum(take way: Way, take toured: Tour?) {
+  changes.keep(way, milliseconds: 260.0, toured: toured)
   if not picking.is_playing { picking.strum() }
 }
