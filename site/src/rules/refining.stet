@@ -8,7 +8,7 @@ import ./geometry { Point }
 import ./measures { Measure, errors_on, gaps_on }
 import ./peg { Peg }
 import ./sliding { step_pegs, stride }
-import ./strings { have_same_notes, strings_of, worst_cents }
+import ./strings { have_same_notes, note_numbers, strings_of, worst_cents }
 import ./tolerance { exact_cents, patience }
 import ./way { Way }
 
@@ -49,7 +49,7 @@ fn sourness(band: Band) -> (Int, Int) {
 fn attempt(start: Board) -> Way {
   claim result.starts_on(start) and is_no_worse(start.band, result.end().band)
 
-  notes = strings_of(start.band).map(string => string.note.number)
+  notes = note_numbers(strings_of(start.band))
   var search = Search { weights: List.filled(notes.size, 1.0), damping: 1.0 }
   var way = Way(start), best_size = 1, least = sourness(start.band)
   while least.0 > exact_cents and way.boards.size < best_size + patience {

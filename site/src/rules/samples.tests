@@ -4,7 +4,9 @@ import ./board { Board }
 import ./geometry { Point }
 import ./holes { choose_holes }
 import ./layout
+import ./note { Note }
 import ./peg { Peg, nearest_on_board, spacing }
+import ./pitch
 import ./shapes { Shape }
 import ./sliding { slide_peg }
 import ./song { Song }
@@ -27,6 +29,10 @@ pub fn visits(board: Board) -> List<Int> {
     if contact.turn == :clockwise { id } else { -id }
   })
 }
+
+// The note of each span, in the band's order. This doesn't go by the strings that the tuner reads.
+pub fn notes_of(board: Board) -> List<Note> { pitch.frequencies(board.band).map(Note.nearest) }
+pub fn numbers_of(board: Board) -> List<Int> { notes_of(board).map(note => note.number) }
 
 pub fn is_heard(before: Board, after: Board) -> Bool {
   not struck(strings_of(before.band), strings_of(after.band)).is_empty()

@@ -1,6 +1,7 @@
 // The band as an instrument, in which each span is a string with a note.
 import ./band { Band, Contact, Span }
 import ./board { Board }
+import ./chord { Chord }
 import ./note { Note }
 import ./pitch { least_difference }
 
@@ -31,6 +32,15 @@ pub fn strings_of(band: Band) -> List<BandString> {
     hertz: frequencies[i],
     note: Note.nearest(frequencies[i]),
   })
+}
+
+// A band's notes as numbers, with one for each of its strings, in their order.
+pub fn note_numbers(strings: [BandString]) -> List<Int> {
+  strings.map(string => string.note.number)
+}
+
+pub fn chord_of(band: Band) -> Chord {
+  Chord.of(note_numbers(strings_of(band))) else panic("a band has notes")
 }
 
 // Whether two bands have the same spans, each with the same note.

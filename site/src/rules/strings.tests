@@ -11,6 +11,9 @@ fn names(strings: [BandString]) -> Text {
 expect names(strings_of(triangle().band)) == "D3 G3 B♭2"
 expect names(from_lowest(strings_of(triangle().band))) == "B♭2 D3 G3"
 
+expect note_numbers(strings_of(triangle().band)) == [50, 55, 46]
+expect chord_of(triangle().band).symbol(Spelling.plain()) == "Gm/B♭"
+
 test "turns that lie on top of each other are one string, but equal spans side by side are two" {
   twice_around = strings_of(board_of("300x300_500x300-1c180_2c180_1c180_2c180").band)
   expect distinct(twice_around) == twice_around[..2]

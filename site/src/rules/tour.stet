@@ -1,11 +1,10 @@
 // Where the tuner has taken the pegs since the player last changed the board. In a tangle there may
 // be no straight way from one chord to the next, but the pegs can go back the way that they came.
 import ./board { Board }
-import ./chord { Chord }
 import ./geometry { Point }
 import ./peg { Peg }
 import ./sliding { glide, slide_pegs, step_pegs }
-import ./strings { have_same_notes, strings_of, worst_cents }
+import ./strings { chord_of, have_same_notes, worst_cents }
 import ./tuner { Goal, tune_to_chord }
 import ./way { Way }
 
@@ -127,7 +126,7 @@ fn Tour.by_way_of_home(self, planned: Stop) -> Way? {
 
   // A reload has forgotten how the pegs came from home. If they can't just slide back, the tuner
   // shows the way again, by going to the chord that they play or by tuning up.
-  chord = try Chord.of(strings_of(@start.band).map(string => string.note.number))
+  chord = chord_of(@start.band)
   ways: List<Way?> = [
     Way(@home),
     tune_to_chord(@home, Goal(chord.root, chord.kind)),

@@ -1,19 +1,14 @@
 import random
 import ./crossings { expect_no_jumps }
-import ./samples { board_of, dragged_shape }
+import ./samples { board_of, dragged_shape, numbers_of }
 import ./scale { Degree }
 import ./shapes { Shape }
-import ./strings { strings_of }
 import ./tugging { tug }
 
-fn notes_of(board: Board) -> List<Int> {
-  strings_of(board.band).map(string => string.note.number).sorted()
-}
-
-// Returns the notes that a pad gives, after checking each step on the way to them.
+// Returns the notes that a pad gives, from the lowest, after checking each step on the way to them.
 fn played(edit tour: Tour, goal: Goal) -> List<Int>? {
   expect_no_jumps((try tour.tune_to_chord(goal)).boards)
-  notes_of(tour.board())
+  numbers_of(tour.board()).sorted()
 }
 
 type Song = List<(Degree, Bool)> where 3 <= it.size <= 6
@@ -40,7 +35,7 @@ test "on every shape, each pad gives the notes that the tuner finds from that sh
   var tour = Tour(home, home)
   for kind in Set.of(Degree.all.flat_map(degree => [degree.triad, degree.seventh])) {
     for root in 0..12 {
-      planned = tune_to_chord(home, Goal(root, kind)).map(way => notes_of(way.end()))
+      planned = tune_to_chord(home, Goal(root, kind)).map(way => numbers_of(way.end()).sorted())
       expect played(edit tour, Goal(root, kind)) == planned
     }
   }
@@ -52,7 +47,7 @@ test "a chord comes back though the band was only brushing a peg, whether on it 
   home = board_of(brushing + each("", "_4c0"))
   var tour = Tour(home, home)
   for root in 0..12 {
-    expect played(edit tour, Goal(9, :minor)) == notes_of(home)
+    expect played(edit tour, Goal(9, :minor)) == numbers_of(home).sorted()
     expect played(edit tour, Goal(root, :major)) is not none
   }
 }
@@ -104,6 +99,6 @@ test "Tune up keeps notes that are known to be in reach, and gets as close as is
   sour = shaken(near, seed)
   var tour = Tour(sour, sour)
   expect_no_jumps((tour.tune_up() else panic("it was refused")).boards)
-  expect notes_of(tour.board()) == notes_of(near)
+  expect numbers_of(tour.board()).sorted() == numbers_of(near).sorted()
   expect worst_cents(tour.board().band) <= max(worst_cents(near.band), 5)
 }

@@ -1,9 +1,7 @@
 import random
 import ./crossings { expect_no_jumps }
 import ./geometry { Point }
-import ./note { Note }
-import ./pitch
-import ./samples { board_of, pair_text, triangle, windings }
+import ./samples { board_of, notes_of, numbers_of, pair_text, triangle, windings }
 import ./shapes { Shape }
 import ./sliding { slide_peg }
 import ./tour { Tour }
@@ -23,15 +21,13 @@ fn tuned_to(board: Board, home: Board, goal: Goal) -> Board {
   checked_end(board, tour.tune_to_chord(goal))
 }
 
-fn notes_of(board: Board) -> List<Note> { pitch.frequencies(board.band).map(Note.nearest) }
-
 expect tune_to_chord(board_of(pair_text), Goal(0, :major)) is none
 
 test "tuning up brings each span to the note that it was nearest" {
   sour = slide_peg(triangle(), 2, Point(640.0, 170.0))
   expect not notes_of(sour).all(note => note.is_in_tune())
   sweet = tuned_up(sour)
-  expect notes_of(sweet).map(note => note.number) == notes_of(sour).map(note => note.number)
+  expect numbers_of(sweet) == numbers_of(sour)
   expect notes_of(sweet).all(note => note.cents.abs() <= 2)
   expect sweet.pegs[3..] == sour.pegs[3..]
 }
@@ -54,7 +50,7 @@ test "a chord has the same notes whichever chord came before it" {
   home = Shape.shoebox.board()
   direct = tuned_to(home, home, Goal(7, :major))
   roundabout = tuned_to(tuned_to(home, home, Goal(each(0..12), :minor)), home, Goal(7, :major))
-  expect notes_of(roundabout).map(note => note.number) == notes_of(direct).map(note => note.number)
+  expect numbers_of(roundabout) == numbers_of(direct)
 }
 
 test "wherever one peg is dragged, the band can be tuned up" {

@@ -1,7 +1,7 @@
 // The board that's seen and heard, and the animation by which it catches up with the player's own.
 import ../rules/board { Board }
 import ../rules/chord { Chord }
-import ../rules/strings { from_lowest, strings_of }
+import ../rules/strings { from_lowest, note_numbers, strings_of }
 import ../rules/way { Way }
 import ./bench
 import ./ringing
@@ -11,7 +11,7 @@ pub var shown_board = bench.own_board
 
 pub live in_band_order = strings_of(@shown_board.band)
 pub live low_to_high = from_lowest(@in_band_order)
-pub live notes = @in_band_order.map(string => string.note.number)
+pub live notes = note_numbers(@in_band_order)
 pub live harmony = Chord.of(@notes)
 pub live is_animating = animate.running
 

@@ -8,7 +8,7 @@ import ../rules/chord { Chord }
 import ../rules/peg { board_height, board_width }
 import ../rules/song { Step, most_beats }
 import ../rules/spelling { Spelling }
-import ../rules/strings { strings_of }
+import ../rules/strings { chord_of }
 import ../state/bench
 import ../state/composing { change_step }
 import ../state/editing
@@ -50,7 +50,7 @@ view Steps() {
   live sorting = sortable.board(
     @lists,
     step => step.id,
-    step => symbol_of(chord_on(step.board.value)),
+    step => symbol_of(chord_of(step.board.band)),
     flow: :across,
     on.move: change_step(value.id, :move(value.to.index)),
   )
@@ -95,14 +95,10 @@ fn scroll_to_step(id: Int) {
   Window.scroll("strip", (step.x - row.x).to_int_clamped(), 0)
 }
 
-fn chord_on(board: Board) -> Chord {
-  Chord.of(strings_of(board.band).map(string => string.note.number)) else panic("a band has notes")
-}
-
 fn symbol_of(chord: Chord) -> Text { chord.symbol(Spelling.of_band(chord, tuning.tonic)) }
 
 view StepCard(step: Step, place: Int) {
-  live chord = chord_on(step.board.value)
+  live chord = chord_of(step.board.band)
   live symbol = symbol_of(@chord)
 
   // The song may have scrolled away from the step that has the focus, so its keys bring it back.
