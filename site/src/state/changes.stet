@@ -25,6 +25,14 @@ pub fn open_lit_step() {
   if spotlight.stop_on_lit_step() is some(board) { open(board) }
 }
 
+// Gets the board ready for a command that moves or changes its pegs. Returns false, and does
+// nothing, while the player is holding it.
+pub fn begin() -> Bool {
+  if @is_held { return false }
+  open_lit_step()
+  true
+}
+
 pub fn take_hold() { @is_held = true }
 
 // Puts back whatever has been moved since the player took hold.

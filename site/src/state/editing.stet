@@ -17,35 +17,37 @@ pub fn start_from(board: Board) {
   if not picking.is_playing { picking.strum() }
 }
 
-pub fn add_peg(place: Point) {
-  if changes.is_held { return }
-  if spotlight.lit_or_own_board.with_peg(place) is some(changed) {
-    changes.open_lit_step()
-    changes.keep(Way(changed))
-  } else if spotlight.lit_or_own_board.pegs.size == most_pegs {
-    toasts.show("All {most_pegs} pegs are on the board.")
-  } else {
-    toasts.show("There's no room for a peg there.")
-  }
-}
-
 pub fn nudge_peg(id: Int, offset: Point) {
-  if changes.is_held { return }
   peg = spotlight.lit_or_own_board.peg(id) else return
-  changes.open_lit_step()
+  if not changes.begin() { return }
   before = copy stage.in_band_order
   changes.keep(Way(slide_peg(bench.own_board, id, peg.center + offset)))
   ringing.creak(before, stage.in_band_order, id)
 }
 
+pub fn add_peg(place: Point) {
+  is_full = spotlight.lit_or_own_board.pegs.size == most_pegs
+  keep_or_refuse(
+    spotlight.lit_or_own_board.with_peg(place),
+    if is_full {
+      "All {most_pegs} pegs are on the board."
+    } else {
+      "There's no room for a peg there."
+    },
+  )
+}
+
 pub fn remove_peg(id: Int) {
-  if changes.is_held { return }
-  if spotlight.lit_or_own_board.without_peg(id) is some(changed) {
-    changes.open_lit_step()
-    changes.keep(Way(changed))
-  } else {
-    toasts.show(
-      "Peg {id} is holding the band. Slide it until the band slips free, and then it'll come out."
-    )
+  keep_or_refuse(
+    spotlight.lit_or_own_board.without_peg(id),
+    "Peg {id} is holding the band. Slide it until the band slips free, and then it'll come out.",
+  )
+}
+
+// A change that's refused never begins, so it doesn't stop the song.
+fn keep_or_refuse(take changed: Board?, why_not: Str) {
+  match changed {
+    some(board) => if changes.begin() { changes.keep(Way(board)) }
+    none => if not changes.is_held { toasts.show(why_not) }
   }
 }

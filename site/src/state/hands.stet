@@ -9,6 +9,7 @@ import ../rules/sliding { slide_peg }
 import ../rules/strings { BandString }
 import ../rules/way { Way }
 import ./changes
+import ./double_taps
 import ./editing
 import ./plucking
 import ./ringing
@@ -41,10 +42,6 @@ var hold: Hold? = none
 
 // These are kept by the ids of their pointers.
 var strokes = Map<Int, Stroke>()
-
-// How many presses there have been since one plucked. A double click can't tell by itself, since it
-// doesn't say where its first press was, or that it was on a label or made by a finger.
-var silent_presses = 0
 
 // Where the arrow keys have taken their pointer.
 var arrows_place = Point(0.0, 0.0)
@@ -82,25 +79,32 @@ pub fn press(touch: Touch, label: Int?) {
   cancel(touch.pointer)
   lift_arrows()
 
-  @silent_presses = if label is none { @silent_presses + 1 } else { 0 }
-  can_grab = @hold is none and label is none
+  if label is none { double_taps.count_press() } else { double_taps.count_pluck() }
 
-  if can_grab and spotlight.is_song_playing and grasp_at(touch) is some(grasp) {
-    return play_along(touch, grasp)
-  }
+  // A label grabs nothing, and nor does a second pointer.
+  if label is not none or @hold is not none { return start_stroke(touch, label) }
+  aimed_at = grasp_at(touch) else return start_stroke(touch, none)
+  if spotlight.is_song_playing { return play_along(touch, aimed_at) }
 
-  // A strum lets the pegs go on moving, but they have to be at rest before anything is picked up.
-  if can_grab and grasp_at(touch) is not none {
-    changes.open_lit_step()
-    stage.skip_animation()
-  }
+  // Moving pegs jump to where they were going, so something else may be under the pointer now.
+  stop_song_and_animation()
+  take_hold(touch, grasp_at(touch) else return start_stroke(touch, none))
+}
 
-  if can_grab and grasp_at(touch) is some(grasp) {
-    @hold = Hold { start: touch, grasp }
-    changes.take_hold()
-  } else {
-    @strokes[touch.pointer] = Stroke { last: touch, sounded: label }
-  }
+// A strum lets the song and the pegs go on moving.
+fn start_stroke(touch: Touch, sounded: Int?) {
+  @strokes[touch.pointer] = Stroke { last: touch, sounded }
+}
+
+// The board has to be the player's own, and at rest, before anything on it is picked up.
+fn stop_song_and_animation() {
+  changes.open_lit_step()
+  stage.skip_animation()
+}
+
+fn take_hold(start: Touch, grasp: Grasp) {
+  @hold = Hold { start, grasp }
+  changes.take_hold()
 }
 
 // A span sounds as it's pressed, since it may have gone by the time that it's let go.
@@ -114,15 +118,13 @@ fn play_along(touch: Touch, grasp: Grasp) {
 fn start_dragging(start: Touch, peg_id: Int?, now: Touch) {
   if start.place.distance_to(now.place) < tap_distance + now.allowance() { return }
   @hold = none
-  changes.open_lit_step()
-  stage.skip_animation()
+  stop_song_and_animation()
   grasp = match peg_id {
     some(id) => stage.shown_board.peg(id).map(peg => Grasp.peg(id, peg.center - start.place))
     none => span_within(start.place, F64.infinity())
   }
 
-  @hold = Hold { start, grasp: grasp else return }
-  changes.take_hold()
+  take_hold(start, grasp else return)
   move(now)
 }
 
@@ -162,12 +164,10 @@ pub fn put_back() {
 
 pub fn press_arrows(string: BandString) {
   if @hold is not none { return }
-  changes.open_lit_step()
-  stage.skip_animation()
+  stop_song_and_animation()
   index = stage.in_band_order.find_where(it => it.id == string.id) else return
   @arrows_place = stage.in_band_order[index].span.line.point_at(0.5)
-  @hold = Hold { start: arrows_touch(), grasp: :span(index) }
-  changes.take_hold()
+  take_hold(arrows_touch(), :span(index))
 }
 
 pub fn move_arrows(offset: Point) {
@@ -181,9 +181,8 @@ fn arrows_touch() -> Touch {
   Touch { pointer: arrows, place: @arrows_place, milliseconds: 0.0, is_finger: false }
 }
 
-// If either tap plucked, the player is only playing.
 pub fn double_click(touch: Touch) {
-  if @silent_presses < 2 { return }
+  if not double_taps.were_both_silent { return }
   match grasp_at(touch) {
     none => editing.add_peg(nearest_on_board(touch.place))
     some(:peg(id, _)) => editing.remove_peg(id)
@@ -217,7 +216,7 @@ fn within_box(place: Point) -> Point {
 }
 
 fn let_band_go() {
-  @silent_presses = 0
+  double_taps.count_pluck()
   way = let_go(stage.shown_board) else {
     changes.revert()
     toasts.show("The band needs two pegs to hold it, so that pull was undone.")
@@ -245,6 +244,6 @@ fn strum(stroke: Stroke, now: Touch) {
 }
 
 fn pluck_at(string: BandString, place: Point, strength: F64) {
-  @silent_presses = 0
+  double_taps.count_pluck()
   plucking.pluck(string, strength: strength, fraction: string.span.line.fraction_nearest(place))
 }

@@ -42,8 +42,7 @@ pub fn set_sevenths(is_on: Bool) { @has_sevenths = is_on }
 pub fn chord_on(degree: Degree) -> Chord { degree.chord_in(@tonic, @has_sevenths) }
 
 pub fn tune_up() {
-  if changes.is_held { return }
-  changes.open_lit_step()
+  if not changes.begin() { return }
   var toured = bench.tour_so_far
   way = toured.tune_up() else return notices.say(out_of_reach)
   is_kept = have_same_notes(bench.own_board.band, toured.board().band)
@@ -58,8 +57,7 @@ pub fn tune_up() {
 }
 
 pub fn press_pad(degree: Degree) {
-  if changes.is_held { return }
-  changes.open_lit_step()
+  if not changes.begin() { return }
   chord = chord_on(degree)
   var toured = bench.tour_so_far
   way = toured.tune_to_chord(Goal(chord.root, chord.kind)) else return notices.say(why_not(chord))
@@ -79,8 +77,7 @@ fn why_not(chord: Chord) -> Text {
 
 // The pads take this for a change by hand, so it starts a new tour.
 pub fn seat_pegs() {
-  if changes.is_held { return }
-  changes.open_lit_step()
+  if not changes.begin() { return }
   slide_and_strum(seat(bench.own_board), none)
 
   left = unseated(bench.own_board).map(id => "{id}")
