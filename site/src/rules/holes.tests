@@ -26,7 +26,7 @@ test "a hole that's diagonally next to a taken one has no room, and one that's t
   expect choose_holes([peg_at(2, 149, 105)], staying) == [peg_at(2, 165, 105)]
 }
 
-// This is the ticket's rule in whole numbers, and shares nothing with the code.
+// The nearest hole with room, worked out in whole numbers. This shares nothing with the code.
 fn model_hole(x: Int, y: Int, taken: [(Int, Int)]) -> (Int, Int) {
   var best = (0, 0), least = Int.max_value()
   for column in 0..28 {

@@ -44,7 +44,7 @@ task perform {
     if Clock.monotonic() < note_end {
       @playhead = head
       spotlight.light(head.step)
-      picking.pick_note(head.string(picking.style), head.note)
+      picking.pick_note(head.string(picking.pattern), head.note)
 
       // If that's the page's first sound, the beat starts when it's heard.
       if speaker.is_starting {

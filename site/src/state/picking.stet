@@ -9,9 +9,11 @@ import ./spotlight
 import ./stage
 
 pub var is_playing = false
-pub live style = bench.settings.pattern
-pub live beats_a_minute = bench.settings.tempo
-pub live note_time = 30s / @beats_a_minute
+pub live pattern = bench.settings.pattern
+pub live tempo = bench.settings.tempo
+
+// The tempo is in beats a minute, and a note is half a beat.
+pub live note_time = 30s / @tempo
 
 pub fn toggle() {
   spotlight.stop_song()
@@ -23,7 +25,7 @@ pub fn stop() {
   strum.stop()
 }
 
-pub fn set_style(chosen: Pattern) {
+pub fn set_pattern(chosen: Pattern) {
   bench.set_settings(Settings { ..bench.settings, pattern: chosen })
 }
 
@@ -47,17 +49,17 @@ pub action strum() {
 task pick {
   run while @is_playing
 
-  var beat: Size = 0
+  var note_index: Size = 0
   loop {
-    pick_note(@style.string_at(beat, stage.in_band_order), beat)
-    beat += 1
+    pick_note(@pattern.string_at(note_index, stage.in_band_order), note_index)
+    note_index += 1
     await sleep(@note_time)
   }
 }
 
 // A hidden tab's timers are too slow to keep time, so it rests.
-pub fn pick_note(string: BandString, beat: Size) {
+pub fn pick_note(string: BandString, note_index: Size) {
   if Window.is_visible() {
-    ringing.pluck(string, strength: if beat % 4 == 0 { 0.7 } else { 0.5 })
+    ringing.pluck(string, strength: if note_index % 4 == 0 { 0.7 } else { 0.5 })
   }
 }

@@ -39,7 +39,7 @@ pub fn set_tonic(chosen: Tonic) {
 
 pub fn set_sevenths(is_on: Bool) { @has_sevenths = is_on }
 
-pub fn chord_on(degree: Degree) -> Chord { degree.chord_in(@tonic, @has_sevenths) }
+pub fn chord_of_pad(degree: Degree) -> Chord { degree.chord_in(@tonic, @has_sevenths) }
 
 pub fn tune_up() {
   if not changes.begin() { return }
@@ -58,7 +58,7 @@ pub fn tune_up() {
 
 pub fn press_pad(degree: Degree) {
   if not changes.begin() { return }
-  chord = chord_on(degree)
+  chord = chord_of_pad(degree)
   var toured = bench.tour_so_far
   way = toured.tune_to_chord(Goal(chord.root, chord.kind)) else return notices.say(why_not(chord))
   slide_and_strum(way, toured)

@@ -16,7 +16,7 @@ pub view PickingPanel() {
     </div>
     <label class="setting">
       "Pattern"
-      <select value={picking.style} on.change={picking.set_style(value)}>
+      <select value={picking.pattern} on.change={picking.set_pattern(value)}>
         for choice in Pattern.all {
           <option value={choice.name}>{choice.title}</option>
         }
@@ -28,7 +28,7 @@ pub view PickingPanel() {
         type="range"
         min="50"
         max="200"
-        value={picking.beats_a_minute}
+        value={picking.tempo}
         on.input={picking.set_tempo(value)}
       />
     </label>

@@ -47,7 +47,7 @@ pub view TuningPanel() {
 }
 
 view Pad(degree: Degree) {
-  live chord = tuning.chord_on(degree)
+  live chord = tuning.chord_of_pad(degree)
   live symbol = @chord.symbol(tuning.key_names)
 
   <button
