@@ -1,4 +1,5 @@
 import test_tabs { css, open_tab }
+import ./helpers/acting { choose_shape }
 
 with test_tabs
 
@@ -25,7 +26,7 @@ test "the gauge and the keys' bars are drawn from the band's real lengths" {
 test "on a phone, the chord is named clear of the board, and both are in view" {
   tab = open_tab("/")
   tab.resize(390, 800)
-  for label in ["Shapes", "Harp"] { tab.click(label) }
+  choose_shape(tab, "Harp")
   expect tab.texts(css(".nameplate")) == ["C6add9/E"]
   (name, box) = (tab.bounding_box(css(".nameplate")), tab.bounding_box(css(".box")))
   expect 0.0 <= name.y and name.y + name.height < box.y and box.y + box.height <= 800.0

@@ -1,9 +1,9 @@
 import test_tabs { css, open_tab, wait }
 import ./audio/speaker { Speaker }
-import ./composer {
-  beats, change_step, choose_shape, four_chords, pegs, set_beats, strip, three_shapes,
-}
-import ./player { SilentSpeaker, first_labels, heard, hold_along, labels, text_of }
+import ./helpers/acting { choose_shape, hold_along, press_all }
+import ./helpers/hearing { SilentSpeaker, heard }
+import ./helpers/reading { beats, labels, places, strip, text_of }
+import ./helpers/songs { change_step, four_chords, set_beats, three_shapes }
 
 with test_tabs, Speaker = SilentSpeaker {}
 
@@ -18,13 +18,13 @@ test "an empty strip says how to begin, and K adds the board for four beats" {
 
 test "steps are moved, removed and copied, and undoing that moves no peg" {
   tab = four_chords()
-  were = pegs(tab)
+  were = places(tab)
   expect strip(tab) == "C G/B Am/C F/C"
   change_step(tab, 3, "Move earlier")
   change_step(tab, 4, "Remove")
   expect strip(tab) == "C Am/C G/B"
   for _ in 0..2 { tab.click("Undo") }
-  expect strip(tab) == "C G/B Am/C F/C" and pegs(tab) == were
+  expect strip(tab) == "C G/B Am/C F/C" and places(tab) == were
   change_step(tab, 2, "Copy")
   expect strip(tab) == "C G/B G/B Am/C F/C"
 }
@@ -119,7 +119,7 @@ test "a step is spelled as the labels would spell it, in the key that's chosen" 
 test "the keyboard moves a step from its menu, and the focus goes with it" {
   tab = four_chords()
   tab.press_in("Change step 2", "enter")
-  for key in ["down", "enter"] { tab.press(key) }
+  press_all(tab, "down enter")
   expect strip(tab) == "C Am/C G/B F/C" and tab.is_focused("Change step 3")
 }
 

@@ -1,21 +1,15 @@
-import test_tabs { BrowserTab, css, open_tab, wait }
+import test_tabs { css, open_tab, wait }
 import ./audio/speaker { Speaker }
-import ./player {
-  SilentSpeaker, drag_along, first_labels, first_route, heard, labels, route, text_of,
-}
+import ./helpers/acting { choose_shape, double_click_at, drag_along }
+import ./helpers/hearing { SilentSpeaker, heard }
+import ./helpers/reading { first_labels, first_route, labels, place_of, route, text_of }
 
 with test_tabs, Speaker = SilentSpeaker {}
-
-fn double_click_at(tab: BrowserTab, x: F64, y: F64) {
-  tab.point_at(css("#board"), x, y)
-  tab.double_click(css("#board"))
-}
 
 test "a shape replaces the board and is strummed, and Undo and Redo go back and forth" {
   tab = open_tab("/")
   expect tab.is_disabled("Undo")
-  tab.click("Shapes")
-  tab.click("Triangle")
+  choose_shape(tab, "Triangle")
   wait(1s)
   expect labels(tab) == "E3 C3 A2" and heard() == [110, 131, 165]
   tab.click("Undo")
@@ -35,8 +29,7 @@ test "Undo in the middle of a slide stops it" {
 
 test "a chord with more notes than there are spans says what it needs" {
   tab = open_tab("/")
-  tab.click("Shapes")
-  tab.click("Triangle")
+  choose_shape(tab, "Triangle")
   tab.click("Sevenths")
   tab.click("Tune to G7")
   expect tab.is_visible("G7 needs 4 spans. Hook the band on another peg.")
@@ -82,8 +75,8 @@ test "Undo goes back 200 steps, and no further" {
   tab = open_tab("/#300x300_500x300_100x100-1c180_2c180")
   tab.focus("Peg 3, loose")
   for _ in 0..205 { tab.press("shift+right") }
-  expect tab.attribute(css("#peg-3"), "transform") == "translate(305 100)"
+  expect place_of(tab, 3) == "305x100"
   for _ in 0..200 { tab.click("Undo") }
-  expect tab.attribute(css("#peg-3"), "transform") == "translate(105 100)"
+  expect place_of(tab, 3) == "105x100"
   expect tab.is_disabled("Undo")
 }

@@ -1,8 +1,9 @@
 // Tries the shortcuts at every control that Tab reaches.
 import test_tabs { BrowserTab, css, open_tab, role, wait }
 import ./audio/speaker { Speaker }
-import ./composer { lit, notes_since, settings, strip }
-import ./player { SilentSpeaker, hold_by_finger, labels }
+import ./helpers/acting { hold_by_finger, press_all }
+import ./helpers/hearing { SilentSpeaker, notes_since }
+import ./helpers/reading { labels, lit, settings, strip }
 import ./state/keyboard
 
 with test_tabs, Speaker = SilentSpeaker {}
@@ -19,10 +20,6 @@ fn busy_page() -> BrowserTab {
   tab.click("Copy a link")
   tab.focus("Shapes")
   tab
-}
-
-fn press_all(tab: BrowserTab, keys: Str) {
-  for key in keys.words() { tab.press(key) }
 }
 
 // No time passes between these, so Strum, Play and the song each sound only their first note.

@@ -2,10 +2,9 @@
 // just below it, at (340, 555), and peg 4 dents the top of the band, at (560, 220).
 import test_tabs { css, open_tab, wait }
 import ./audio/speaker { Speaker }
-import ./player {
-  SilentSpeaker, drag_along, first_labels, first_route, heard, hold_along, keys, labels, route,
-  text_of,
-}
+import ./helpers/acting { drag_along, hold_along, press_all }
+import ./helpers/hearing { SilentSpeaker, heard }
+import ./helpers/reading { first_labels, first_route, keys, labels, place_of, route, text_of }
 
 with test_tabs, Speaker = SilentSpeaker {}
 
@@ -136,7 +135,7 @@ test "while a peg is held, U and A do nothing, and a link waits until it's let g
   tab = open_tab("/")
   dragged = "A2 A♭3 C4 C4 F4 A♭4"
   hold_along(tab, [(164.0, 487.0), (40.0, 500.0)])
-  for key in ["u", "a"] { tab.press(key) }
+  press_all(tab, "u a")
   tab.visit("/#300x300_500x300-1c180_2c180")
   wait(500ms)
   expect tab.count(css(".peg")) == 11 and keys(tab) == dragged and tab.count(css(".sour")) == 6
@@ -163,6 +162,6 @@ test "the hint says what the peg that's held can do" {
 test "a peg stays put if the band won't stretch any further, and the hint says so" {
   tab = open_tab("/#105x285_727x285-{List.filled(6, "1c180_2c180").join("_")}")
   hold_along(tab, [(727.0, 285.0), (850.0, 285.0)])
-  expect tab.attribute(css("#peg-2"), "transform") == "translate(727 285)"
+  expect place_of(tab, 2) == "727x285"
   expect text_of(tab, ".hint") == "The band won't stretch any further."
 }

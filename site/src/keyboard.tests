@@ -1,6 +1,8 @@
 import test_tabs { css, open_tab, role, wait }
 import ./audio/speaker { Speaker }
-import ./player { SilentSpeaker, first_labels, heard, hold_along, labels, route, text_of }
+import ./helpers/acting { hold_along }
+import ./helpers/hearing { SilentSpeaker, heard }
+import ./helpers/reading { first_labels, labels, place_of, route, text_of }
 
 with test_tabs, Speaker = SilentSpeaker {}
 
@@ -29,7 +31,7 @@ test "the arrows push a peg into the band, and it can't be deleted until it's fr
   for _ in 0..4 { tab.press("up") }
   tab.press("shift+right")
   tab.press("delete")
-  expect tab.attribute(css("#peg-11"), "transform") == "translate(341 515)"
+  expect place_of(tab, 11) == "341x515"
   expect route(tab) == "1 2 3 4 5 6 11"
   tab.press("down")
   tab.press("delete")
@@ -66,7 +68,7 @@ test "Undo does nothing while the band is being held" {
 test "Alt and Left, which is the browser's Back, doesn't move the peg that has the focus" {
   tab = open_tab("/")
   tab.press_in("Peg 11, loose", "alt+left")
-  expect tab.attribute(css("#peg-11"), "transform") == "translate(340 555)"
+  expect place_of(tab, 11) == "340x555"
 }
 
 test "the page's plain keys do nothing with Alt, Ctrl or Meta" {

@@ -2,7 +2,9 @@
 // between its own span on the left and D4's on the right.
 import test_tabs { BrowserTab, css, open_tab, wait }
 import ./audio/speaker { Speaker }
-import ./player { SilentSpeaker, drag_along, heard, hold_along, route }
+import ./helpers/acting { double_click_at, drag_along, hold_along }
+import ./helpers/hearing { SilentSpeaker, heard }
+import ./helpers/reading { route }
 import ./rules/shapes { Shape }
 
 with test_tabs, Speaker = SilentSpeaker {}
@@ -71,8 +73,7 @@ test "a swipe from a label ends when it's let go, even off the board" {
 test "a double click adds no peg on a label, but still does beside one" {
   tab = open_harp()
   for (y, pegs) in [(312.0, 13), (200.0, 14)] {
-    tab.point_at(css("#board"), 70.0, y)
-    tab.double_click(css("#board"))
+    double_click_at(tab, 70.0, y)
     expect tab.count(css(".peg")) == pegs and heard() == [220, 220]
   }
 }

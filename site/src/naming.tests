@@ -1,13 +1,15 @@
 import test_tabs { BrowserTab, css, open_tab, wait }
 import ./audio/speaker { Speaker }
-import ./player { SilentSpeaker, keys, text_of }
+import ./helpers/acting { choose_shape }
+import ./helpers/hearing { SilentSpeaker }
+import ./helpers/reading { hertz, keys, text_of }
 
 with test_tabs, Speaker = SilentSpeaker {}
 
 fn triangle_in(key: Str) -> BrowserTab {
   tab = open_tab("/")
   tab.resize(390, 800)
-  for label in ["Shapes", "Triangle"] { tab.click(label) }
+  choose_shape(tab, "Triangle")
   tab.type("Key", "Key of {key}")
   tab
 }
@@ -57,11 +59,11 @@ test "choosing a key respells the band at once, and moves no peg" {
   press_pad(tab, "C♯")
   expect_named(tab, "C♯/G♯", "C♯ major over G♯", "G♯2 C♯3 E♯3")
   wait(3s)
-  was = (text_of(tab, ".hertz"), tab.attribute(css(".rubber"), "d"))
+  was = (hertz(tab), tab.attribute(css(".rubber"), "d"))
   tab.type("Key", "Key of C")
   expect_named(tab, "D♭/A♭", "D♭ major over A♭", "A♭2 D♭3 F3")
   wait(1s)
-  expect (text_of(tab, ".hertz"), tab.attribute(css(".rubber"), "d")) == was
+  expect (hertz(tab), tab.attribute(css(".rubber"), "d")) == was
 }
 
 test "G♯m keeps its name outside its key, since A♭m would need three flats" {

@@ -1,10 +1,9 @@
 import test_tabs { BrowserTab, css, open_tab, wait }
 import ./audio/speaker { Speaker }
-import ./composer {
-  change_step, choose_shape, copy_link, four_chords, lit, notes_since, pegs, play_song, set_beats,
-  strip, three_shapes, whole_round,
-}
-import ./player { SilentSpeaker, drag_along, heard, hold_along, keys, text_of }
+import ./helpers/acting { choose_shape, copy_link, drag_along, hold_along, press_all }
+import ./helpers/hearing { SilentSpeaker, heard, notes_since }
+import ./helpers/reading { keys, lit, place_of, places, strip, text_of }
+import ./helpers/songs { change_step, four_chords, play_song, set_beats, three_shapes, whole_round }
 
 with test_tabs, Speaker = SilentSpeaker {}
 
@@ -48,16 +47,16 @@ test "a song of three shapes plays nothing else, and thirty rounds of it leave n
   set_time_limit(8m)
   tab = three_shapes()
   tab.set_frame_rate(4)
-  (harp, saved) = (pegs(tab), ["boards", "songs"].map(key => tab.stored(:local, key)))
+  (harp, saved) = (places(tab), ["boards", "songs"].map(key => tab.stored(:local, key)))
   start = play_song(tab)
   wait(30 * 6m / 132 - 50ms)
   tab.click("Stop song")
   wait(1s)
   expect notes_since(start) == "C3 G3 B3 C4 A2 C3 E3 C3 A2 C3 D3 E3 ".repeat(30).trim()
-  expect pegs(tab) == harp and lit(tab) == ""
+  expect places(tab) == harp and lit(tab) == ""
   expect ["boards", "songs"].map(key => tab.stored(:local, key)) == saved
   tab.click("Undo")
-  expect pegs(tab)[0] == "translate(450.5 97)"
+  expect place_of(tab, 1) == "450.5x97"
 }
 
 test "a sour step stays just as sour after Tune up, a reload or a link" {
@@ -95,7 +94,7 @@ test "the song needs a step, doesn't start during a drag, and stops when its onl
 
 test "Play song stops Play, which doesn't start again after it" {
   tab = open_tab("/")
-  for key in ["k", "p"] { tab.press(key) }
+  press_all(tab, "k p")
   wait(100ms)
   start = play_song(tab)
   wait(500ms)
@@ -135,7 +134,7 @@ fn on_triangle() -> BrowserTab {
   choose_shape(tab, "Triangle")
   tab.press("k")
   for title in ["Harp", "Crown"] { choose_shape(tab, title) }
-  for key in ["ctrl+z", "l"] { tab.press(key) }
+  press_all(tab, "ctrl+z l")
   expect lit(tab) == "Am"
   tab
 }
@@ -221,7 +220,7 @@ test "a step's menu stays on the screen as the song moves on, and then the strip
   tab = open_tab("/")
   tab.resize(390, 800)
   tab.set_frame_rate(10)
-  for key in "k k k k k k k k l".words() { tab.press(key) }
+  press_all(tab, "k k k k k k k k l")
   tab.focus("Change step 1")
   wait(8s)
   tab.press("enter")

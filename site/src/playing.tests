@@ -1,6 +1,7 @@
 import test_tabs { css, open_tab, wait }
 import ./audio/speaker { Speaker }
-import ./player { SilentSpeaker, heard, keys }
+import ./helpers/hearing { SilentSpeaker, heard }
+import ./helpers/reading { keys }
 
 with test_tabs, Speaker = SilentSpeaker {}
 

@@ -1,9 +1,9 @@
 import test_tabs { BrowserTab, css, open_tab, wait }
 import ./audio/speaker { Speaker }
-import ./composer {
-  beats, choose_shape, four_chords, lit, notes_since, pegs, play_song, set_beats, whole_round,
-}
-import ./player { SilentSpeaker, drag_along, heard, hold_along, route, text_of }
+import ./helpers/acting { choose_shape, drag_along, hold_along, press_all }
+import ./helpers/hearing { SilentSpeaker, heard, notes_since }
+import ./helpers/reading { beats, lit, places, route, text_of }
+import ./helpers/songs { four_chords, play_song, set_beats, whole_round }
 
 with test_tabs, Speaker = SilentSpeaker {}
 
@@ -12,7 +12,7 @@ test "a key plays along, and dragging a peg stops the song on its lit step and c
   tab = four_chords()
   _ = play_song(tab)
   wait(4100ms)
-  (earlier, a_minor) = (heard().size, pegs(tab))
+  (earlier, a_minor) = (heard().size, places(tab).cut('_'))
   tab.press("2")
   wait(500ms)
   expect notes_since(earlier) == "A3 A3 C4" and lit(tab) == "Am/C"
@@ -21,7 +21,8 @@ test "a key plays along, and dragging a peg stops the song on its lit step and c
   tab.pointer_down()
   tab.point_at(css("#board"), 60.0, 500.0)
   tab.pointer_up()
-  expect lit(tab) == "" and pegs(tab)[0] != a_minor[0] and pegs(tab)[1..] == a_minor[1..]
+  (dragged, others) = places(tab).cut('_')
+  expect lit(tab) == "" and dragged != a_minor.0 and others == a_minor.1
 
   start = play_song(tab)
   wait(7900ms)
@@ -87,7 +88,7 @@ test "pulling the band by a pointer or the arrows works on the lit step's board"
     drag_along(tab, [(785.0, 300.0), (846.0, 256.0)])
   } else {
     tab.focus("Pluck G3")
-    for key in "{"up ".repeat(6)}{"right ".repeat(6)}enter".words() { tab.press(key) }
+    press_all(tab, "{"up ".repeat(6)}{"right ".repeat(6)}enter")
     wait(500ms)
   }
 
@@ -116,6 +117,6 @@ test "the shortcuts still work just after a step's beats have been chosen" {
   tab = open_tab("/")
   tab.press("k")
   set_beats(tab, 1, 3)
-  for key in ["l", "2"] { tab.press(key) }
+  press_all(tab, "l 2")
   expect notes_since(0) == "C3 G3" and beats(tab) == "3"
 }

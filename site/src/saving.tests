@@ -1,9 +1,9 @@
-import json
 import random
 import test_tabs { BrowserTab, css, open_blank_tab, open_tab, wait }
 import ./audio/speaker { Speaker }
-import ./player { SilentSpeaker, first_labels, keys, labels }
-import ./rules/shelf { SavedBoard }
+import ./helpers/acting { choose_shape, copy_link }
+import ./helpers/hearing { SilentSpeaker }
+import ./helpers/reading { first_labels, keys, labels, place_of, saved_layouts }
 
 with test_tabs, Speaker = SilentSpeaker {}
 
@@ -19,10 +19,7 @@ test "the board outlasts a reload, even in the middle of a slide" {
 test "a link opens the same board for a friend, who can undo it to get their own back" {
   tab = open_tab("/")
   tab.click("Tune to Am")
-  tab.click("Copy a link")
-  (_, some(fragment)) = (tab.copied() else "").cut('#') else panic("no link was copied")
-
-  friend = open_tab("/#{fragment}", browser: "friend")
+  friend = open_tab(copy_link(tab), browser: "friend")
   expect labels(friend) == a_minor
   friend.click("Undo")
   friend.reload()
@@ -85,9 +82,9 @@ test "the last fifty boards outlast a reload, and Undo goes back through them" {
   tab = open_tab("/")
   for x in 400..=451 { tab.visit("/#300x300_{x}x300-1c180_2c180") }
   tab.reload()
-  expect tab.attribute(css("#peg-2"), "transform") == "translate(451 300)"
+  expect place_of(tab, 2) == "451x300"
   for _ in 0..49 { tab.click("Undo") }
-  expect tab.attribute(css("#peg-2"), "transform") == "translate(402 300)"
+  expect place_of(tab, 2) == "402x300"
   expect tab.is_disabled("Undo")
 }
 
@@ -100,7 +97,7 @@ test "a saved board whose home is damaged opens without a word, and the pads wor
   tab.click("Tune to F")
   wait(1s)
   expect keys(tab) == "A2 C3 F3"
-  expect json.decode<List<SavedBoard>>(tab.stored(:local, "boards") else "[]").size == 2
+  expect saved_layouts(tab).size == 2
   tab.click("Undo")
   expect keys(tab) == "A2 C3 E3"
 }
@@ -112,22 +109,20 @@ test "changing a step's board replaces the saved board that it came from" {
   tab.press("k")
   tab.click("Open step 1, Cmaj7")
   tab.press_in("Peg 7, loose", "up")
-  expect json.decode<List<SavedBoard>>(tab.stored(:local, "boards") else "[]").size == 2
+  expect saved_layouts(tab).size == 2
 }
 
 type Deed = nudge | open_link | choose_shape | undo | redo | reload
 
 // Peg 7 is loose on all these boards. So the labels tell which was opened, and its place tells how
 // often that has been nudged.
-fn board_in(tab: BrowserTab) -> (Text, Text?) {
-  (labels(tab), tab.attribute(css("#peg-7"), "transform"))
-}
+fn board_in(tab: BrowserTab) -> (Text, Text) { (labels(tab), place_of(tab, 7)) }
 
 fn carry_out(tab: BrowserTab, deed: Deed) {
   match deed {
     :nudge => tab.press_in("Peg 7, loose", "shift+up")
     :open_link => tab.visit("/#300x300_500x300_50x90_150x90_250x90_350x90_450x90-1c180_2c180")
-    :choose_shape => for label in ["Shapes", "Triangle"] { tab.click(label) }
+    :choose_shape => choose_shape(tab, "Triangle")
     :undo => tab.press("ctrl+z")
     :redo => tab.press("ctrl+shift+z")
     :reload => tab.reload()
@@ -137,7 +132,7 @@ fn carry_out(tab: BrowserTab, deed: Deed) {
 test "whatever two tabs do, a later one can get back each board as it was left" {
   set_time_limit(120s)
   tabs = [open_tab("/"), open_tab("/")]
-  var rng = random.new(each(0..8)), left = Set<(Text, Text?)>()
+  var rng = random.new(each(0..8)), left = Set<(Text, Text)>()
   for _ in 0..25 {
     (tab, deed) = (tabs[rng.below(2)], Deed.all[rng.below(Deed.all.size)])
     was = board_in(tab)
@@ -149,7 +144,7 @@ test "whatever two tabs do, a later one can get back each board as it was left" 
   }
 
   later = open_tab("/")
-  var found: List<(Text, Text?)> = [board_in(later)]
+  var found: List<(Text, Text)> = [board_in(later)]
   while not later.is_disabled("Undo") {
     later.click("Undo")
     found.push(board_in(later))

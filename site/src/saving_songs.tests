@@ -1,11 +1,10 @@
 import random
 import test_tabs { BrowserTab, open_blank_tab, open_tab, wait }
 import ./audio/speaker { Speaker }
-import ./composer {
-  beats, change_step, choose_shape, copy_link, four_chords, set_beats, settings, strip,
-  three_shapes,
-}
-import ./player { SilentSpeaker, heard, text_of }
+import ./helpers/acting { choose_shape, copy_link }
+import ./helpers/hearing { SilentSpeaker, heard }
+import ./helpers/reading { beats, settings, strip, text_of }
+import ./helpers/songs { change_step, four_chords, three_shapes }
 import ./rules/link
 import ./rules/shapes { Shape }
 import ./rules/song { Settings, Song, Tempo }

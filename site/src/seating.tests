@@ -1,27 +1,13 @@
-import test_tabs { BrowserTab, css, open_blank_tab, open_tab, role, wait }
+import test_tabs { css, open_blank_tab, open_tab, role, wait }
 import ./audio/speaker { Speaker }
-import ./composer { choose_shape, copy_link, lit, settings, strip }
-import ./player { SilentSpeaker, first_labels, heard, hold_along, keys, labels, text_of }
+import ./helpers/acting { choose_shape, copy_link, hold_along, press_all }
+import ./helpers/hearing { SilentSpeaker, heard }
+import ./helpers/reading {
+  first_labels, hertz, keys, labels, lit, places, settings, strip, text_of,
+}
 import ./rules/seating { cage }
 
 with test_tabs, Speaker = SilentSpeaker {}
-
-// Where every peg is drawn, written as it is in a link.
-fn places(tab: BrowserTab) -> Text {
-  List
-    .filled_by(tab.count(css(".peg")), i => tab.attribute(css("#peg-{i + 1}"), "transform") else "")
-    .map(it => it.replace("translate(", "").replace(" ", "x").replace(")", ""))
-    .join("_")
-}
-
-fn hertz(tab: BrowserTab) -> Text { text_of(tab, ".hertz").replace(" Hz", "") }
-
-fn press_and_wait(tab: BrowserTab, shortcuts: Str) {
-  for key in shortcuts.words() {
-    tab.press(key)
-    wait(1s)
-  }
-}
 
 const corners = "200x160_680x170_670x400_190x410"
 const seated_corners = "195x165_675x165_675x405_195x405"
@@ -44,7 +30,7 @@ test "seating is one Undo however often it's pressed, and is saved and shared" {
   tab = open_tab("/#{corners}-{around}")
   tab.click("Seat pegs")
   wait(1s)
-  always(() => places(tab) == seated_corners, () => press_and_wait(tab, "h h"))
+  always(() => places(tab) == seated_corners, () => press_all(tab, "h h", pause: 1s))
   tab.click("Undo")
   expect places(tab) == corners and keys(tab) == "C♯3 C♯3 C4 C♯4"
   tab.click("Redo")
@@ -56,9 +42,9 @@ test "seating is one Undo however often it's pressed, and is saved and shared" {
 
 test "H seats the loose pegs too, and Tune up takes pegs out of their holes again" {
   tab = open_tab("/")
-  press_and_wait(tab, "h")
+  press_all(tab, "h", pause: 1s)
   expect places(tab) == seated_shoebox and hertz(tab) == "133 190 247 260 332 379"
-  press_and_wait(tab, "u")
+  press_all(tab, "u", pause: 1s)
   expect keys(tab) == "C3 F♯3 B3 C4 E4 F♯4" and tab.count(css(".sour")) == 0
 }
 
@@ -85,7 +71,7 @@ test "at 1280 by 800 the page needs no scrolling, and the help has the button an
   tab.set_frame_rate(10)
   for key in ["k", "h"] {
     expect tab.bounding_box(css("html")).height <= 800.0
-    press_and_wait(tab, key)
+    press_all(tab, key, pause: 1s)
   }
 
   expect tab.bounding_box(css("html")).height <= 800.0
@@ -102,7 +88,7 @@ test "a peg takes the nearest hole that has room, and one that's in a hole stays
   )
 
   tab = open_tab("/#{corners}_{others}-{around}")
-  press_and_wait(tab, "h")
+  press_all(tab, "h", pause: 1s)
   expect places(tab) == "{seated_corners}_{seated}" and tab.count(css(".toast")) == 0
 }
 
@@ -112,9 +98,9 @@ test "during a song, it stops the song and seats the lit step's board, and chang
   tab.set_frame_rate(10)
   tab.press("k")
   choose_shape(tab, "Triangle")
-  press_and_wait(tab, "k l")
+  press_all(tab, "k l", pause: 1s)
   expect lit(tab) == "Cmaj7"
-  press_and_wait(tab, "h")
+  press_all(tab, "h", pause: 1s)
   expect tab.is_visible("Play song") and places(tab) == seated_shoebox
   expect strip(tab) == "Cmaj7 Am"
 
@@ -129,9 +115,9 @@ test "during a song, it stops the song and seats the lit step's board, and chang
 test "a lit step that's seated already is only opened, and one Undo brings back the player's board" {
   set_time_limit(120s)
   tab = open_tab("/")
-  press_and_wait(tab, "h k")
+  press_all(tab, "h k", pause: 1s)
   choose_shape(tab, "Triangle")
-  press_and_wait(tab, "l h")
+  press_all(tab, "l h", pause: 1s)
   expect tab.is_visible("Play song") and places(tab) == seated_shoebox
   tab.click("Undo")
   expect text_of(tab, ".symbol") == "Am"
@@ -143,36 +129,36 @@ test "it does nothing during a drag, and leaves the key alone" {
   tab.set_frame_rate(10)
   hold_along(tab, [(270.0, 330.0), (300.0, 340.0)])
   (held, earlier) = (places(tab), heard().size)
-  press_and_wait(tab, "h")
+  press_all(tab, "h", pause: 1s)
   expect places(tab) == held and heard().size == earlier
 
   tab.pointer_up()
   tab.type("Key", "Key of G")
-  press_and_wait(tab, "h")
+  press_all(tab, "h", pause: 1s)
   expect places(tab) == seated_shoebox.replace("255x315", "285x345")
   expect settings(tab) == "7 rippling 132"
 }
 
 test "the pads work from the seated board, as they do from one that's made by hand" {
   tab = open_tab("/")
-  press_and_wait(tab, "t h")
+  press_all(tab, "t h", pause: 1s)
   by_hand = open_tab(copy_link(tab), browser: "friend")
-  for player in [tab, by_hand] { press_and_wait(player, "w t") }
+  for player in [tab, by_hand] { press_all(player, "w t", pause: 1s) }
   expect places(tab) == places(by_hand)
 }
 
 test "in the middle of a slide, it seats the pegs from where they were going" {
   (hasty, patient) = (open_tab("/"), open_tab("/", browser: "friend"))
-  press_and_wait(patient, "t h")
+  press_all(patient, "t h", pause: 1s)
   hasty.press("t")
   wait(100ms)
-  press_and_wait(hasty, "h")
+  press_all(hasty, "h", pause: 1s)
   expect places(hasty) == places(patient) and places(hasty) != seated_shoebox
 }
 
 test "the page says so if the band won't stretch to a peg's hole" {
   tab = open_tab("/#105x285_727x285-{List.filled(6, "1c180_2c180").join("_")}")
-  press_and_wait(tab, "h")
+  press_all(tab, "h", pause: 1s)
   expect places(tab) == "105x285_727x285"
   expect tab.is_visible("Peg 2 can't get to a hole. Give it more room, or slacken the band.")
 }
@@ -189,7 +175,7 @@ test "the page says which pegs were left, once, and seats the rest" {
   )
 
   tab = open_tab("/#{corners}_{others}-{around}")
-  press_and_wait(tab, "h h")
+  press_all(tab, "h h", pause: 1s)
   expect places(tab) == "{seated_corners}_{others}"
   expect tab.is_visible(message) and tab.count(css(".toast")) == 1
   tab.click("Undo")
@@ -199,7 +185,7 @@ test "the page says which pegs were left, once, and seats the rest" {
 test "three pegs that were left are all named" {
   others = "{cage}_585x225_645x255_615x315_555x285_600x270_255x225_315x255_285x315_225x285_270x270"
   tab = open_tab("/#{corners}_{others}-{around}")
-  press_and_wait(tab, "h")
+  press_all(tab, "h", pause: 1s)
   expect places(tab) == "{seated_corners}_{others}" and hertz(tab) == "135 135 270 270"
   expect tab.is_visible(
     "Pegs 9, 14 and 19 can't get to holes. Give them more room, or slacken the band."

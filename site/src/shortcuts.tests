@@ -1,8 +1,9 @@
 // The shortcuts, whichever control the player used last.
 import test_tabs { BrowserTab, css, open_tab, role, wait }
 import ./audio/speaker { Speaker }
-import ./composer { lit, notes_since, settings, strip }
-import ./player { SilentSpeaker, drag_along, first_labels, heard, hold_by_finger, keys, labels }
+import ./helpers/acting { drag_along, hold_by_finger, press_all }
+import ./helpers/hearing { SilentSpeaker, heard, notes_since }
+import ./helpers/reading { first_labels, keys, labels, lit, settings, strip }
 
 with test_tabs, Speaker = SilentSpeaker {}
 
@@ -17,7 +18,7 @@ test "after a key is chosen, the letters tune to its chords and add them to the 
   set_time_limit(120s)
   tab = fresh_page()
   tab.type("Key", "Key of G")
-  for key in "q k t k".words() { tab.press(key) }
+  press_all(tab, "q k t k")
   wait(1s)
   expect strip(tab) == "G/B D" and keys(tab) == "D3 F♯3 A3 D4 F♯4 F♯4"
   expect settings(tab) == "7 rippling 132" and tab.is_focused("Key")
@@ -57,7 +58,7 @@ test "the shortcuts work after the Key list is closed with nothing chosen" {
   set_time_limit(120s)
   tab = fresh_page()
   tab.click("Key")
-  for key in "escape 2 k ?".words() { tab.press(key) }
+  press_all(tab, "escape 2 k ?")
   expect notes_since(0) == "G3" and tab.is_visible(role(:dialog))
   tab.press("escape")
   expect strip(tab) == "Cmaj7" and settings(tab) == "0 rippling 132"
@@ -78,7 +79,7 @@ test "the keyboard alone chooses a key and plays in it, and keeps its place" {
 test "the player plays along after choosing a pattern in the middle of the song" {
   set_time_limit(120s)
   tab = fresh_page()
-  for key in "k l".words() { tab.press(key) }
+  press_all(tab, "k l")
   wait(300ms)
   tab.type("Pattern", "Around the band")
   earlier = heard().size
@@ -96,7 +97,7 @@ test "the arrows set the tempo, and a letter leaves it alone" {
   set_time_limit(120s)
   tab = fresh_page()
   tab.press_in("Pattern", "tab")
-  for key in "right q".words() { tab.press(key) }
+  press_all(tab, "right q")
   wait(1s)
   expect notes_since(0) == "C3 G3 C4 C4 E4 G4" and settings(tab) == "0 rippling 133"
 }
@@ -104,7 +105,7 @@ test "the arrows set the tempo, and a letter leaves it alone" {
 test "Escape calls off a finger's drag, though a step that was lifted earlier has the focus" {
   set_time_limit(120s)
   tab = fresh_page()
-  for key in "k k".words() { tab.press(key) }
+  press_all(tab, "k k")
   tab.click(css(".steps > :first-child .sortable-handle"))
   hold_by_finger(tab, (560.0, 220.0), (560.0, 400.0))
   expect labels(tab) != first_labels

@@ -1,7 +1,8 @@
 import test_tabs { BrowserTab, css, open_blank_tab, open_tab, wait }
 import ./audio/speaker { Speaker }
-import ./composer { choose_shape }
-import ./player { SilentSpeaker, drag_along, keys, route, text_of }
+import ./helpers/acting { choose_shape, drag_along }
+import ./helpers/hearing { SilentSpeaker }
+import ./helpers/reading { hertz, keys, route }
 
 with test_tabs, Speaker = SilentSpeaker {}
 
@@ -9,7 +10,7 @@ with test_tabs, Speaker = SilentSpeaker {}
 const in_line = "105x105_285x195_105x555_165x135"
 
 fn expect_three_spans(tab: BrowserTab) {
-  expect route(tab) == "1 2 3" and text_of(tab, ".hertz") == "122 Hz 136 Hz 272 Hz"
+  expect route(tab) == "1 2 3" and hertz(tab) == "122 136 272"
 }
 
 test "a peg that's exactly in line holds the band neither after a pluck nor after a nudge" {

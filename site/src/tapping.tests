@@ -1,7 +1,7 @@
 // A page test's taps never make a double click, so test/taps.py has the rest of this.
 import test_tabs { css, open_blank_tab, wait }
 import ./audio/speaker { Speaker }
-import ./player { SilentSpeaker, heard }
+import ./helpers/hearing { SilentSpeaker, heard }
 
 with test_tabs, Speaker = SilentSpeaker {}
 

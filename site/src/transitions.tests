@@ -1,9 +1,9 @@
 import test_tabs { open_tab, wait }
 import ./audio/speaker { Speaker }
-import ./composer {
-  change_step, choose_shape, four_chords, lit, notes_since, pegs, play_song, whole_round,
-}
-import ./player { SilentSpeaker, heard, keys, route }
+import ./helpers/acting { choose_shape, press_all }
+import ./helpers/hearing { SilentSpeaker, heard, notes_since, plucks }
+import ./helpers/reading { keys, lit, places, route }
+import ./helpers/songs { change_step, four_chords, play_song, whole_round }
 import ./rules/link
 import ./rules/pattern { Pattern }
 import ./rules/samples { dragged_shape, triangle }
@@ -26,14 +26,14 @@ test "the pegs slide at each change, after the last note, which doesn't bend" {
   start = play_song(tab)
   wait(10ms)
   for _ in 0..4 {
-    (before, earlier) = (pegs(tab), retunings())
+    (before, earlier) = (places(tab), retunings())
     wait(1800ms)
-    expect pegs(tab) == before
+    expect places(tab) == before
     wait(160ms)
-    between = pegs(tab)
+    between = places(tab)
     expect retunings() == earlier
     wait(40ms)
-    expect between != before and between != pegs(tab) and retunings() == earlier + [6]
+    expect between != before and between != places(tab) and retunings() == earlier + [6]
   }
 
   expect notes_since(start) == "{whole_round} C3"
@@ -44,7 +44,7 @@ test "a slide that splits or joins a span sounds no extra note" {
   tab.set_frame_rate(20)
   tab.type("Tempo", "120")
   tab.focus("Peg 11, loose")
-  for key in "k up up up up up up up up k".words() { tab.press(key) }
+  press_all(tab, "k up up up up up up up up k")
   start = play_song(tab)
   wait(3800ms)
   expect route(tab) == "1 2 3 4 5 6 11"
@@ -61,13 +61,13 @@ test "a board that can't be slid to is replaced as its step begins, and the old 
     tab.press("k")
   }
 
-  crown = pegs(tab)
+  crown = places(tab)
   tab.press("l")
-  (bow_tie, earlier) = (pegs(tab), retunings())
+  (bow_tie, earlier) = (places(tab), retunings())
   wait(1990ms)
-  expect pegs(tab) == bow_tie
+  expect places(tab) == bow_tie
   wait(20ms)
-  expect pegs(tab) == crown and retunings() == earlier + [0, 7]
+  expect places(tab) == crown and retunings() == earlier + [0, 7]
 }
 
 test "a note that's played along during a slide is in tune, and the beat goes on" {
@@ -101,9 +101,9 @@ test "the pegs slide on from a step that has been removed" {
   tab.click("Play song")
   wait(2100ms)
   change_step(tab, 2, "Remove")
-  before = pegs(tab)
+  before = places(tab)
   wait(1870ms)
-  expect pegs(tab) != before and lit(tab) == ""
+  expect places(tab) != before and lit(tab) == ""
   wait(40ms)
   expect lit(tab) == "Am/C"
 }
@@ -125,10 +125,5 @@ test "in a song of tangles, each note has just the frequency of its span on the 
   tab.set_frame_rate(20)
   tab.press("l")
   wait(16m / tempo - 10ms)
-  played = Speaker.send.calls.filter_map(call => {
-    :pluck(pluck) = call.args.command else return none
-    some(pluck.hertz)
-  })
-
-  expect played == round + round
+  expect plucks() == round + round
 }

@@ -2,8 +2,10 @@ import json
 import random
 import test_tabs { css, open_blank_tab, open_tab, wait }
 import ./audio/speaker { Speaker }
-import ./player {
-  SilentSpeaker, drag_along, first_route, heard, hold_along, keys, labels, route, text_of,
+import ./helpers/acting { drag_along, hold_along, press_all }
+import ./helpers/hearing { SilentSpeaker, heard }
+import ./helpers/reading {
+  falls_short, first_route, keys, labels, out_of_reach, place_of, route, text_of,
 }
 import ./rules/layout
 import ./rules/samples { dragged_shape }
@@ -73,7 +75,7 @@ test "undoing a chord doesn't change the shape that the next is worked out from"
 // A adds a peg, U tunes up, and the letters from Q to Y are chords.
 test "a pad gives the same notes after any detour that leaves the player's shape alone" {
   tab = open_tab("/")
-  for key in ["w", "t"] { tab.press(key) }
+  press_all(tab, "w t")
 
   detour = each(
     "u e y",
@@ -224,10 +226,8 @@ test "a pad doesn't put back a peg that the player has moved since it was last p
   tab.press_in("Peg 8, loose", "up")
   for name in ["Am", "G"] { tab.click("Tune to {name}") }
   wait(1s)
-  expect tab.attribute(css("#peg-8"), "transform") == "translate(270 320)"
+  expect place_of(tab, 8) == "270x320"
 }
-
-const falls_short = "That's as close as this shape can get."
 
 // On this board, C leaves the top span flat.
 const cramped =
@@ -251,10 +251,7 @@ test "a pad says when it leaves a span out of tune, and says nothing otherwise" 
 test "pressing a pad in time keeps one copy of its message in view, until a while after the last" {
   (board, message) = each(
     (cramped, falls_short),
-    (
-      "300x300_500x300-1c180_2c180_1c180_2c180",
-      "The pegs can't get there. Untangle the band a little, or give it more room.",
-    ),
+    ("300x300_500x300-1c180_2c180_1c180_2c180", out_of_reach),
     ("300x300_500x300-1c180_2c180", "C needs 3 spans. Hook the band on another peg."),
   )
 

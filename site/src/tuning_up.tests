@@ -1,13 +1,13 @@
 import test_tabs { BrowserTab, css, open_tab, wait }
 import ./audio/speaker { Speaker }
-import ./player { SilentSpeaker, drag_along, keys, route, text_of }
+import ./helpers/acting { drag_along }
+import ./helpers/hearing { SilentSpeaker }
+import ./helpers/reading { falls_short, keys, out_of_reach, route, text_of }
 import ./rules/layout
 import ./rules/samples { dragged_shape }
 import ./rules/shapes { Shape }
 
 with test_tabs, Speaker = SilentSpeaker {}
-
-const falls_short = "That's as close as this shape can get."
 
 const changed =
   "The notes have changed, since the old ones were out of reach. Undo brings them back."
@@ -81,8 +81,6 @@ test "when the notes are out of reach, Tune up says that it has changed them, an
 
 fn notes_and_route(tab: BrowserTab) -> (Text, Text) { (keys(tab), route(tab)) }
 
-const refused = "The pegs can't get there. Untangle the band a little, or give it more room."
-
 test "on any board, Tune up says just what it has done, and a second press does no more" {
   set_time_limit(120s)
   seed = u16(each(0..30))
@@ -93,7 +91,7 @@ test "on any board, Tune up says just what it has done, and a second press does 
   (now, out) = (notes_and_route(tab), worst_key(tab))
   if was_out <= 30 { expect now == was and out <= was_out }
   if out > 30 {
-    expect now == was and message(tab) == refused
+    expect now == was and message(tab) == out_of_reach
     return
   }
 

@@ -1,14 +1,14 @@
-import json
 import random
-import test_tabs { BrowserTab, css, open_tab }
+import test_tabs { open_tab }
 import ./audio/speaker { Speaker }
-import ./composer { change_step, choose_shape, copy_link, strip }
-import ./player { SilentSpeaker, drag_along }
+import ./helpers/acting { choose_shape, copy_link, drag_along, press_all }
+import ./helpers/hearing { SilentSpeaker }
+import ./helpers/reading { place_of, saved_layouts, saved_scores, strip }
+import ./helpers/songs { change_step }
 import ./rules/layout
 import ./rules/link
 import ./rules/score
 import ./rules/shapes { Shape }
-import ./rules/shelf { SavedBoard, SavedSong }
 
 with test_tabs, Speaker = SilentSpeaker {}
 
@@ -37,32 +37,20 @@ test "a song outlasts another tab's taking it apart and making a new one" {
   expect strip(idle) == was
 }
 
-fn first_peg(tab: BrowserTab) -> Text? { tab.attribute(css("#peg-1"), "transform") }
-
 test "a board outlasts another tab's changing it" {
   set_time_limit(120s)
   first = open_tab("/")
   choose_shape(first, "Star")
   drag_along(first, [(450.5, 97.0), (450.0, 40.0)])
-  was = first_peg(first)
+  was = place_of(first, 1)
   second = open_tab("/")
 
   (busy, idle) = each((second, first), (first, second))
   drag_along(busy, [(450.0, 40.0), (450.0, 200.0)])
   idle.reload()
-  expect first_peg(idle) == first_peg(busy) and first_peg(idle) != was
+  expect place_of(idle, 1) == place_of(busy, 1) and place_of(idle, 1) != was
   idle.click("Undo")
-  expect first_peg(idle) == was
-}
-
-fn saved_layouts(tab: BrowserTab) -> List<Text> {
-  // Until there's a save, every tab opens on the Shoebox.
-  text = tab.stored(:local, "boards") else return [Shape.shoebox.layout_text]
-  json.decode<List<SavedBoard>>(text).map(board => board.layout)
-}
-
-fn saved_scores(tab: BrowserTab) -> List<Text> {
-  json.decode<List<SavedSong>>(tab.stored(:local, "songs") else "[]").map(song => song.score)
+  expect place_of(idle, 1) == was
 }
 
 // There are few places to go, so the tabs often come to the same board or song by different ways.
@@ -100,7 +88,7 @@ test "whatever any tab does, what each open tab shows stays saved" {
 test "two tabs that take turns keep a version each, and not one for every change" {
   set_time_limit(120s)
   first = open_tab("/")
-  for key in ["a", "k"] { first.press(key) }
+  press_all(first, "a k")
   tabs = [first, open_tab("/")]
 
   // They may make just the same changes.
@@ -108,7 +96,7 @@ test "two tabs that take turns keep a version each, and not one for every change
   for _ in 0..10 {
     for i, tab in tabs {
       tab.press_in("Peg 7, loose", directions[i])
-      for key in ["k", "ctrl+z", "ctrl+shift+z"] { tab.press(key) }
+      press_all(tab, "k ctrl+z ctrl+shift+z")
     }
   }
 

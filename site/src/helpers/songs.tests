@@ -1,38 +1,13 @@
-// What page tests use to make songs, and to read the strip.
+// What page tests use to make songs and play them.
 import test_tabs { BrowserTab, css, open_tab, role, wait }
-import ./audio/speaker { Speaker }
-import ./player { heard, text_of }
-import ./rules/note { Note }
-import ./rules/spelling { Spelling }
-
-pub fn strip(tab: BrowserTab) -> Text { text_of(tab, ".step strong") }
-
-pub fn lit(tab: BrowserTab) -> Text { text_of(tab, ".step[aria-current] strong") }
+import ./acting { choose_shape }
+import ./hearing { heard }
 
 // Returns how many notes had been heard before.
 pub fn play_song(tab: BrowserTab) -> Int {
   earlier = heard().size
   tab.click("Play song")
   earlier
-}
-
-// One that's out of tune has a "?" after its name.
-pub fn notes_since(start: Int) -> Text {
-  notes = Speaker.send.calls.filter_map(call => {
-    :pluck(pluck) = call.args.command else return none
-    note = Note.nearest(pluck.hertz)
-    some("{note.name(Spelling.plain())}{if note.is_in_tune() { "" } else { "?" }}")
-  })
-
-  notes[start..].join(" ")
-}
-
-pub fn beats(tab: BrowserTab) -> Text {
-  text_of(tab, ".beats").replace(" beats", "").replace(" beat", "")
-}
-
-pub fn settings(tab: BrowserTab) -> Text {
-  ["Key", "Pattern", "Tempo"].map(label => tab.value(label)).join(" ")
 }
 
 pub fn set_beats(tab: BrowserTab, number: Int, count: Int) {
@@ -43,22 +18,6 @@ pub fn set_beats(tab: BrowserTab, number: Int, count: Int) {
 pub fn change_step(tab: BrowserTab, number: Int, item: Str) {
   tab.click("Change step {number}")
   tab.click(item)
-}
-
-pub fn choose_shape(tab: BrowserTab, title: Str) {
-  tab.click("Shapes")
-  tab.click(title)
-}
-
-pub fn copy_link(tab: BrowserTab) -> Text {
-  tab.click("Copy a link")
-  (_, some(fragment)) = (tab.copied() else "").cut('#') else panic("no link was copied")
-  "/#{fragment}"
-}
-
-// Where each of the first six pegs stands.
-pub fn pegs(tab: BrowserTab) -> List<Text?> {
-  List.filled_by(6, i => tab.attribute(css("#peg-{i + 1}"), "transform"))
 }
 
 pub const whole_round = "C3 G3 C4 C4 E4 G4 E4 C4 B2 G3 B3 B3 D4 G4 D4 B3"
