@@ -1,4 +1,5 @@
-import test_tabs { css, open_tab }
+// The page as a whole: its first screen, its layout and its help.
+import test_tabs { css, open_tab, role }
 import ./helpers/acting { choose_shape }
 
 with test_tabs
@@ -47,4 +48,13 @@ test "nothing that's pressed at random breaks the page" {
   tab = open_tab("/")
   tab.run_random_steps(60)
   expect tab.count(css(".key")) >= 2
+}
+
+test "the help opens and closes" {
+  tab = open_tab("/")
+  tab.click("Help")
+  expect tab.has_text(role(:dialog), "Call off a drag")
+  expect tab.has_text(role(:dialog), "Play or stop the song")
+  tab.click("Close")
+  expect not tab.is_visible(role(:dialog))
 }

@@ -1,3 +1,4 @@
+// Making a song in the strip.
 import test_tabs { css, open_tab, wait }
 import ./audio/speaker { Speaker }
 import ./helpers/acting { choose_shape, hold_along, press_all }

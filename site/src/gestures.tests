@@ -1,3 +1,5 @@
+// Plucking, dragging and pulling, by the mouse or a finger.
+//
 // On the first board, the lowest span runs along the bottom, from peg 6 to peg 1. Peg 11 stands
 // just below it, at (340, 555), and peg 4 dents the top of the band, at (560, 220).
 import test_tabs { css, open_tab, wait }

@@ -1,3 +1,5 @@
+// Gestures that start on a span's label.
+//
 // On Harp, the label A3 is at (85, 312), to the left of its span. The label C4 is at (219, 273),
 // between its own span on the left and D4's on the right.
 import test_tabs { BrowserTab, css, open_tab, wait }

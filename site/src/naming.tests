@@ -1,3 +1,4 @@
+// How notes, chords and keys are spelled on the page.
 import test_tabs { BrowserTab, css, open_tab, wait }
 import ./audio/speaker { Speaker }
 import ./helpers/acting { choose_shape }

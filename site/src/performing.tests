@@ -1,3 +1,4 @@
+// Playing a song, and stopping it.
 import test_tabs { BrowserTab, css, open_tab, wait }
 import ./audio/speaker { Speaker }
 import ./helpers/acting { choose_shape, copy_link, drag_along, hold_along, press_all }

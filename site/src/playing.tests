@@ -1,3 +1,4 @@
+// The spans' keys, Strum and Play.
 import test_tabs { css, open_tab, wait }
 import ./audio/speaker { Speaker }
 import ./helpers/hearing { SilentSpeaker, heard }

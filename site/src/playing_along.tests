@@ -1,9 +1,10 @@
+// What the player can do while the song plays.
 import test_tabs { BrowserTab, css, open_tab, wait }
 import ./audio/speaker { Speaker }
 import ./helpers/acting { choose_shape, drag_along, hold_along, press_all }
 import ./helpers/hearing { SilentSpeaker, heard, notes_since }
-import ./helpers/reading { beats, lit, places, route, text_of }
-import ./helpers/songs { four_chords, play_song, set_beats, whole_round }
+import ./helpers/reading { lit, places, route, text_of }
+import ./helpers/songs { four_chords, play_song, whole_round }
 
 with test_tabs, Speaker = SilentSpeaker {}
 
@@ -111,12 +112,4 @@ test "a pad still remembers its chord after the song has played" {
   for label in ["Stop song", "Sevenths", "Tune to Cmaj7"] { tab.click(label) }
   wait(500ms)
   expect text_of(tab, ".sounding strong") == "Cmaj7"
-}
-
-test "the shortcuts still work just after a step's beats have been chosen" {
-  tab = open_tab("/")
-  tab.press("k")
-  set_beats(tab, 1, 3)
-  press_all(tab, "l 2")
-  expect notes_since(0) == "C3 G3" and beats(tab) == "3"
 }

@@ -1,3 +1,4 @@
+// The Seat pegs button, and its key.
 import test_tabs { css, open_blank_tab, open_tab, role, wait }
 import ./audio/speaker { Speaker }
 import ./helpers/acting { choose_shape, copy_link, hold_along, press_all }

@@ -1,9 +1,12 @@
-// The shortcuts, whichever control the player used last.
+// The keys that work anywhere on the page, whichever control has the focus. Those that act on the
+// peg or the span that has it are in arrows.tests.
 import test_tabs { BrowserTab, css, open_tab, role, wait }
 import ./audio/speaker { Speaker }
-import ./helpers/acting { drag_along, hold_by_finger, press_all }
+import ./helpers/acting { drag_along, hold_along, hold_by_finger, press_all }
 import ./helpers/hearing { SilentSpeaker, heard, notes_since }
-import ./helpers/reading { first_labels, keys, labels, lit, settings, strip }
+import ./helpers/reading { beats, first_labels, keys, labels, lit, settings, strip, text_of }
+import ./helpers/songs { set_beats }
+import ./state/keyboard
 
 with test_tabs, Speaker = SilentSpeaker {}
 
@@ -12,6 +15,34 @@ fn fresh_page() -> BrowserTab {
   tab = open_tab("/")
   tab.set_frame_rate(10)
   tab
+}
+
+test "the number keys pluck from low to high, once for each press" {
+  tab = open_tab("/")
+  tab.press("1")
+  tab.press("7")
+  tab.key_down("6")
+  tab.key_repeat("6")
+  expect heard() == [131, 391]
+}
+
+test "a letter chooses a chord, and the usual keys undo and redo it" {
+  tab = open_tab("/")
+  tab.press("y")
+  wait(1s)
+  tab.press("ctrl+z")
+  expect labels(tab) == first_labels
+  tab.press("ctrl+shift+z")
+  expect text_of(tab, ".symbol") == "Am/C"
+}
+
+test "the page's plain keys do nothing with Alt, Ctrl or Meta" {
+  tab = open_tab("/")
+  (target, modifier) = (each("Peg 11, loose", "Pluck C3"), each("alt", "ctrl", "meta"))
+  for key in "left right up down delete backspace 1 q s p u a k l".words() {
+    tab.press_in(target, "{modifier}+{key}")
+    expect tab.is_disabled("Undo") and labels(tab) == first_labels and heard().is_empty()
+  }
 }
 
 test "after a key is chosen, the letters tune to its chords and add them to the song" {
@@ -102,6 +133,24 @@ test "the arrows set the tempo, and a letter leaves it alone" {
   expect notes_since(0) == "C3 G3 C4 C4 E4 G4" and settings(tab) == "0 rippling 133"
 }
 
+test "the shortcuts still work just after a step's beats have been chosen" {
+  tab = open_tab("/")
+  tab.press("k")
+  set_beats(tab, 1, 3)
+  press_all(tab, "l 2")
+  expect notes_since(0) == "C3 G3" and beats(tab) == "3"
+}
+
+test "Escape calls off a drag, and the rest of that drag does nothing" {
+  tab = open_tab("/")
+  hold_along(tab, [(560.0, 220.0), (560.0, 400.0)])
+  expect labels(tab) != first_labels
+  tab.press("escape")
+  tab.point_at(css("#board"), 500.0, 400.0)
+  tab.pointer_up()
+  expect labels(tab) == first_labels and tab.is_disabled("Undo")
+}
+
 test "Escape calls off a finger's drag, though a step that was lifted earlier has the focus" {
   set_time_limit(120s)
   tab = fresh_page()
@@ -134,4 +183,76 @@ test "if the help is opened during a drag, one Escape closes it and the next cal
   expect not tab.is_visible(role(:dialog)) and labels(tab) != first_labels
   tab.press("escape")
   expect labels(tab) == first_labels
+}
+
+// The tests below try the shortcuts at every control that Tab reaches.
+const control_count = 33
+
+// This shows every kind of control, and none is disabled. The first has the focus.
+fn busy_page() -> BrowserTab {
+  tab = open_tab("/#200x200_600x200_600x500-1c143_2c90_3c127")
+  tab.set_frame_rate(4)
+  press_all(tab, "k a ctrl+z")
+  tab.type("Key", "Key of G")
+  tab.type("Pattern", "Fingerpicking")
+  tab.click("Copy a link")
+  tab.focus("Shapes")
+  tab
+}
+
+// No time passes between these, so Strum, Play and the song each sound only their first note.
+const playing = "1 2 3 4 5 6 7 8 9 0 s p u"
+const composing = "q k w k e k r k t k y k a a ctrl+z ctrl+z ctrl+shift+z"
+const seating = "h"
+const finishing = "l ?"
+
+test "every shortcut does its own job once, and changes no setting, whichever control has the focus" {
+  set_time_limit(120s)
+  tab = busy_page()
+  for _ in 0..each(0..control_count) { tab.press("tab") }
+
+  press_all(tab, playing)
+  expect notes_since(0) == "B♭2? D3 G3 B♭2? B♭2?" and tab.is_visible("In tune")
+  press_all(tab, composing)
+  expect strip(tab) == "Gm/B♭ G/B Am/C Bm C D/A Em/B" and tab.count(css(".peg")) == 4
+  press_all(tab, seating)
+  expect tab.is_visible("Tune up")
+  press_all(tab, finishing)
+  expect notes_since(5) == "B♭2?" and tab.is_visible(role(:dialog))
+  tab.press("escape")
+  expect lit(tab) == "Gm/B♭" and settings(tab) == "7 folk 132"
+}
+
+// This starts at the toast, before that goes. Each control has time to show its tooltip.
+test "Escape calls off a drag, whichever control has the focus" {
+  set_time_limit(8m)
+  tab = busy_page()
+  at_rest = labels(tab)
+  for i in 0..control_count {
+    hold_by_finger(tab, (600.0, 200.0), (700.0, 100.0))
+    match i {
+      0 => tab.focus("Dismiss")
+      1 => tab.focus("Shapes")
+      else => tab.press("tab")
+    }
+
+    wait(400ms)
+    expect labels(tab) != at_rest
+    tab.press("escape")
+    expect labels(tab) == at_rest
+    tab.finger_up()
+  }
+
+  expect tab.is_focused("Change step 1")
+}
+
+test "no shortcut and no control is left out here" {
+  set_time_limit(120s)
+  tried = "{playing} {composing} {seating} {finishing} escape".replace("ctrl", "mod").words().list()
+  listed = keyboard.listed_commands.map(command => command.keys)
+  for key in keyboard.pluck_keys + keyboard.chord_keys + listed { expect tried.has(key) }
+
+  tab = busy_page()
+  for _ in 1..control_count { tab.press("tab") }
+  expect tab.is_focused("Dismiss")
 }

@@ -1,3 +1,4 @@
+// Pegs that are exactly in line with a span.
 import test_tabs { BrowserTab, css, open_blank_tab, open_tab, wait }
 import ./audio/speaker { Speaker }
 import ./helpers/acting { choose_shape, drag_along }

@@ -1,3 +1,4 @@
+// How a song gets from one step's board to the next.
 import test_tabs { open_tab, wait }
 import ./audio/speaker { Speaker }
 import ./helpers/acting { choose_shape, press_all }

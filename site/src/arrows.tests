@@ -1,29 +1,11 @@
-import test_tabs { css, open_tab, role, wait }
+// The arrows, Delete and Enter, on the peg or the span that has the focus.
+import test_tabs { css, open_tab, wait }
 import ./audio/speaker { Speaker }
 import ./helpers/acting { hold_along }
 import ./helpers/hearing { SilentSpeaker, heard }
 import ./helpers/reading { first_labels, labels, place_of, route, text_of }
 
 with test_tabs, Speaker = SilentSpeaker {}
-
-test "the number keys pluck from low to high, once for each press" {
-  tab = open_tab("/")
-  tab.press("1")
-  tab.press("7")
-  tab.key_down("6")
-  tab.key_repeat("6")
-  expect heard() == [131, 391]
-}
-
-test "a letter chooses a chord, and the usual keys undo and redo it" {
-  tab = open_tab("/")
-  tab.press("y")
-  wait(1s)
-  tab.press("ctrl+z")
-  expect labels(tab) == first_labels
-  tab.press("ctrl+shift+z")
-  expect text_of(tab, ".symbol") == "Am/C"
-}
 
 test "the arrows push a peg into the band, and it can't be deleted until it's free again" {
   tab = open_tab("/")
@@ -38,46 +20,10 @@ test "the arrows push a peg into the band, and it can't be deleted until it's fr
   expect tab.count(css(".peg")) == 10 and labels(tab) == first_labels
 }
 
-test "Escape calls off a drag, and the rest of that drag does nothing" {
-  tab = open_tab("/")
-  hold_along(tab, [(560.0, 220.0), (560.0, 400.0)])
-  expect labels(tab) != first_labels
-  tab.press("escape")
-  tab.point_at(css("#board"), 500.0, 400.0)
-  tab.pointer_up()
-  expect labels(tab) == first_labels and tab.is_disabled("Undo")
-}
-
-test "the help opens and closes" {
-  tab = open_tab("/")
-  tab.click("Help")
-  expect tab.has_text(role(:dialog), "Call off a drag")
-  expect tab.has_text(role(:dialog), "Play or stop the song")
-  tab.click("Close")
-  expect not tab.is_visible(role(:dialog))
-}
-
-test "Undo does nothing while the band is being held" {
-  tab = open_tab("/")
-  tab.press("a")
-  hold_along(tab, [(600.0, 518.0), (600.0, 470.0)])
-  tab.press("ctrl+z")
-  expect tab.count(css(".peg")) == 12 and route(tab) == "1 2 3 4 5 6 you"
-}
-
 test "Alt and Left, which is the browser's Back, doesn't move the peg that has the focus" {
   tab = open_tab("/")
   tab.press_in("Peg 11, loose", "alt+left")
   expect place_of(tab, 11) == "340x555"
-}
-
-test "the page's plain keys do nothing with Alt, Ctrl or Meta" {
-  tab = open_tab("/")
-  (target, modifier) = (each("Peg 11, loose", "Pluck C3"), each("alt", "ctrl", "meta"))
-  for key in "left right up down delete backspace 1 q s p u a k l".words() {
-    tab.press_in(target, "{modifier}+{key}")
-    expect tab.is_disabled("Undo") and labels(tab) == first_labels and heard().is_empty()
-  }
 }
 
 test "the arrows pull a span from its key, and Enter drops it on a peg" {

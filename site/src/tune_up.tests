@@ -1,8 +1,9 @@
+// The Tune up button, and its key.
 import test_tabs { BrowserTab, css, open_tab, wait }
 import ./audio/speaker { Speaker }
 import ./helpers/acting { drag_along }
-import ./helpers/hearing { SilentSpeaker }
-import ./helpers/reading { falls_short, keys, out_of_reach, route, text_of }
+import ./helpers/hearing { SilentSpeaker, heard }
+import ./helpers/reading { falls_short, keys, labels, out_of_reach, route, text_of }
 import ./rules/layout
 import ./rules/samples { dragged_shape }
 import ./rules/shapes { Shape }
@@ -36,6 +37,17 @@ fn message(tab: BrowserTab) -> Text {
 }
 
 const e_suspended = "E3 B3 B3 B3 C♯4 E♭4 E4 F♯4"
+
+test "Tune up brings a sour band to the notes on its labels, and strums them" {
+  tab = open_tab("/")
+  expect tab.is_disabled("In tune")
+  drag_along(tab, [(164.0, 487.0), (40.0, 500.0)])
+  expect tab.count(css(".sour")) == 6
+  tab.click("Tune up")
+  wait(1s)
+  expect tab.count(css(".sour")) == 0 and labels(tab) == "C4 C4 A♭4 F4 A♭3 A2"
+  expect heard()[heard().size - 6] == 110
+}
 
 test "Tune up keeps the keys' notes, though others would be better in tune" {
   (shape, peg_id, x, y, notes) = each(

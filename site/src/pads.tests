@@ -1,9 +1,10 @@
+// The chord pads.
 import json
 import random
 import test_tabs { css, open_blank_tab, open_tab, wait }
 import ./audio/speaker { Speaker }
-import ./helpers/acting { drag_along, hold_along, press_all }
-import ./helpers/hearing { SilentSpeaker, heard }
+import ./helpers/acting { choose_shape, drag_along, hold_along, press_all }
+import ./helpers/hearing { SilentSpeaker }
 import ./helpers/reading {
   falls_short, first_route, keys, labels, out_of_reach, place_of, route, text_of,
 }
@@ -15,17 +16,6 @@ import ./rules/tour { Tour }
 import ./rules/tuner { Goal, tune_to_chord }
 
 with test_tabs, Speaker = SilentSpeaker {}
-
-test "Tune up brings a sour band to the notes on its labels, and strums them" {
-  tab = open_tab("/")
-  expect tab.is_disabled("In tune")
-  drag_along(tab, [(164.0, 487.0), (40.0, 500.0)])
-  expect tab.count(css(".sour")) == 6
-  tab.click("Tune up")
-  wait(1s)
-  expect tab.count(css(".sour")) == 0 and labels(tab) == "C4 C4 A♭4 F4 A♭3 A2"
-  expect heard()[heard().size - 6] == 110
-}
 
 test "a pad slides the pegs to its chord, and lights up" {
   tab = open_tab("/")
@@ -270,4 +260,12 @@ test "pressing a pad in time keeps one copy of its message in view, until a whil
 
   wait(2s)
   expect tab.count(css(".toast")) == 0
+}
+
+test "a chord with more notes than there are spans says what it needs" {
+  tab = open_tab("/")
+  choose_shape(tab, "Triangle")
+  tab.click("Sevenths")
+  tab.click("Tune to G7")
+  expect tab.is_visible("G7 needs 4 spans. Hook the band on another peg.")
 }
