@@ -6,7 +6,7 @@ import ./audio/speaker { Speaker }
 import ./helpers/acting { choose_shape, drag_along, hold_along, press_all }
 import ./helpers/hearing { SilentSpeaker }
 import ./helpers/reading {
-  falls_short, first_route, keys, labels, out_of_reach, place_of, route, text_of,
+  a_minor, falls_short, first_route, keys, labels, out_of_reach, place_of, route, text_of,
 }
 import ./rules/layout
 import ./rules/samples { dragged_shape }
@@ -21,7 +21,7 @@ test "a pad slides the pegs to its chord, and lights up" {
   tab = open_tab("/")
   tab.click("Tune to Am")
   wait(1s)
-  expect labels(tab) == "C4 C4 A4 E4 A3 C3" and route(tab) == first_route
+  expect labels(tab) == a_minor and route(tab) == first_route
   expect text_of(tab, ".symbol") == "Am/C" and text_of(tab, ".sounding strong") == "Am"
 }
 
@@ -42,17 +42,17 @@ test "the last of several quick presses wins" {
   }
 
   wait(1s)
-  expect labels(tab) == "C4 C4 A4 E4 A3 C3"
+  expect labels(tab) == a_minor
 }
 
 test "grabbing a peg in the middle of a slide finishes it, and a pad can't move pegs under the hand" {
   tab = open_tab("/")
   tab.click("Tune to Am")
   hold_along(tab, [(190.0, 70.0)])
-  expect labels(tab) == "C4 C4 A4 E4 A3 C3"
+  expect labels(tab) == a_minor
   tab.press_in("Tune to G", "enter")
   wait(1s)
-  expect labels(tab) == "C4 C4 A4 E4 A3 C3"
+  expect labels(tab) == a_minor
 }
 
 test "undoing a chord doesn't change the shape that the next is worked out from" {

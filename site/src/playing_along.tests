@@ -13,7 +13,7 @@ test "a key plays along, and dragging a peg stops the song on its lit step and c
   tab = four_chords()
   _ = play_song(tab)
   wait(4100ms)
-  (earlier, a_minor) = (heard().size, places(tab).cut('_'))
+  (earlier, before) = (heard().size, places(tab).cut('_'))
   tab.press("2")
   wait(500ms)
   expect notes_since(earlier) == "A3 A3 C4" and lit(tab) == "Am/C"
@@ -23,7 +23,7 @@ test "a key plays along, and dragging a peg stops the song on its lit step and c
   tab.point_at(css("#board"), 60.0, 500.0)
   tab.pointer_up()
   (dragged, others) = places(tab).cut('_')
-  expect lit(tab) == "" and dragged != a_minor.0 and others == a_minor.1
+  expect lit(tab) == "" and dragged != before.0 and others == before.1
 
   start = play_song(tab)
   wait(7900ms)

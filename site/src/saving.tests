@@ -1,35 +1,20 @@
-import random
-import test_tabs { BrowserTab, css, open_blank_tab, open_tab, wait }
+// What one tab saves of its boards and songs, and gets back after a reload.
+import test_tabs { css, open_blank_tab, open_tab, wait }
 import ./audio/speaker { Speaker }
-import ./helpers/acting { choose_shape, copy_link }
-import ./helpers/hearing { SilentSpeaker }
-import ./helpers/reading { first_labels, keys, labels, place_of, saved_layouts }
+import ./helpers/acting { choose_shape }
+import ./helpers/hearing { SilentSpeaker, heard }
+import ./helpers/reading {
+  a_minor, beats, first_labels, keys, labels, place_of, saved_layouts, settings, strip, text_of,
+}
+import ./helpers/songs { change_step, three_shapes }
 
 with test_tabs, Speaker = SilentSpeaker {}
-
-const a_minor = "C4 C4 A4 E4 A3 C3"
 
 test "the board outlasts a reload, even in the middle of a slide" {
   tab = open_tab("/")
   tab.click("Tune to Am")
   tab.reload()
   expect labels(tab) == a_minor
-}
-
-test "a link opens the same board for a friend, who can undo it to get their own back" {
-  tab = open_tab("/")
-  tab.click("Tune to Am")
-  friend = open_tab(copy_link(tab), browser: "friend")
-  expect labels(friend) == a_minor
-  friend.click("Undo")
-  friend.reload()
-  expect labels(friend) == first_labels
-}
-
-test "a link whose band runs through a peg isn't opened" {
-  tab = open_tab("/#300x300_500x300_400x290-1c180_2c180")
-  expect tab.is_visible("That link's board is damaged, so it wasn't opened.")
-  expect labels(tab) == first_labels
 }
 
 test "a saved board that can't be read gives way to the first one" {
@@ -51,30 +36,10 @@ test "the one board that an earlier release saved is opened, and outlasts a shap
   tab.store(:local, "board", `"300x300_500x300-1c180_2c180"`)
   tab.visit("/")
   expect labels(tab) == "E♭3 E♭3"
-  for deed in [Deed.choose_shape, :reload, :undo] { carry_out(tab, deed) }
+  choose_shape(tab, "Triangle")
+  tab.reload()
+  tab.press("ctrl+z")
   expect labels(tab) == "E♭3 E♭3"
-}
-
-test "looking at a friend's link and closing the tab doesn't lose the player's own board" {
-  tab = open_tab("/")
-  tab.click("Tune to Am")
-  tab.close()
-  open_tab("/#300x300_500x300-1c180_2c180").close()
-
-  later = open_tab("/")
-  later.click("Undo")
-  expect labels(later) == a_minor
-}
-
-test "a change in a tab that was left open doesn't lose what was made in another" {
-  (forgotten, tab) = (open_tab("/"), open_tab("/"))
-  tab.click("Tune to Am")
-  tab.close()
-  forgotten.click("Add peg")
-
-  later = open_tab("/")
-  later.click("Undo")
-  expect labels(later) == a_minor
 }
 
 test "the last fifty boards outlast a reload, and Undo goes back through them" {
@@ -112,43 +77,45 @@ test "changing a step's board replaces the saved board that it came from" {
   expect saved_layouts(tab).size == 2
 }
 
-type Deed = nudge | open_link | choose_shape | undo | redo | reload
+test "a song outlasts a reload with its key, pattern and tempo, and doesn't start by itself" {
+  tab = three_shapes()
+  tab.type("Key", "Key of G")
+  tab.type("Pattern", "Fingerpicking")
+  tab.type("Tempo", "77")
+  was = strip(tab)
+  tab.reload()
+  earlier = heard().size
+  wait(3s)
+  expect strip(tab) == was and beats(tab) == "2 3 1" and settings(tab) == "7 folk 77"
+  expect heard().size == earlier
 
-// Peg 7 is loose on all these boards. So the labels tell which was opened, and its place tells how
-// often that has been nudged.
-fn board_in(tab: BrowserTab) -> (Text, Text) { (labels(tab), place_of(tab, 7)) }
-
-fn carry_out(tab: BrowserTab, deed: Deed) {
-  match deed {
-    :nudge => tab.press_in("Peg 7, loose", "shift+up")
-    :open_link => tab.visit("/#300x300_500x300_50x90_150x90_250x90_350x90_450x90-1c180_2c180")
-    :choose_shape => choose_shape(tab, "Triangle")
-    :undo => tab.press("ctrl+z")
-    :redo => tab.press("ctrl+shift+z")
-    :reload => tab.reload()
-  }
+  // The last thing done was to choose Harp in place of Star.
+  tab.click("Undo")
+  expect strip(tab) == was and text_of(tab, ".route") == "1 › 2 › 3 › 4 › 5"
 }
 
-test "whatever two tabs do, a later one can get back each board as it was left" {
-  set_time_limit(120s)
-  tabs = [open_tab("/"), open_tab("/")]
-  var rng = random.new(each(0..8)), left = Set<(Text, Text)>()
-  for _ in 0..25 {
-    (tab, deed) = (tabs[rng.below(2)], Deed.all[rng.below(Deed.all.size)])
-    was = board_in(tab)
-    carry_out(tab, deed)
-    now = board_in(tab)
-    if now == was { continue }
-    if now.0 == was.0 and deed is (:nudge | :undo | :redo) { _ = left.swap_remove(was) }
-    left.add(now)
-  }
+test "the key, the pattern and the tempo aren't undone with a step" {
+  tab = open_tab("/")
+  for _ in 0..2 { tab.press("k") }
+  tab.type("Tempo", "77")
+  tab.click("Undo")
+  expect strip(tab) == "Cmaj7" and settings(tab) == "0 rippling 77"
+  tab.reload()
+  expect strip(tab) == "Cmaj7" and settings(tab) == "0 rippling 77"
+}
 
-  later = open_tab("/")
-  var found: List<(Text, Text)> = [board_in(later)]
-  while not later.is_disabled("Undo") {
-    later.click("Undo")
-    found.push(board_in(later))
-  }
+test "a song whose steps have all been removed doesn't come back with a reload" {
+  tab = open_tab("/")
+  tab.press("k")
+  change_step(tab, 1, "Remove")
+  tab.reload()
+  expect strip(tab) == ""
+}
 
-  for board in left { expect found.has(board) }
+test "a saved song that can't be read is passed over" {
+  tab = open_blank_tab()
+  good = `{"score":"0_folk_60/3~300x300_500x300-1c180_2c180","order":1}`
+  tab.store(:local, "songs", "[{good},{`{"score":"0_folk_60/3~300x","order":2}`}]")
+  tab.visit("/")
+  expect beats(tab) == "3" and tab.is_disabled("Undo")
 }

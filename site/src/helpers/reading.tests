@@ -46,6 +46,9 @@ pub fn saved_scores(tab: BrowserTab) -> List<Text> {
 pub const first_route = "1 2 3 4 5 6"
 pub const first_labels = "C4 B3 G4 E4 G3 C3"
 
+// Its labels after the pad Am.
+pub const a_minor = "C4 C4 A4 E4 A3 C3"
+
 // The pads and Tune up share these messages.
 pub const falls_short = "That's as close as this shape can get."
 

@@ -1,5 +1,8 @@
 // What page tests use to make songs and play them.
 import test_tabs { BrowserTab, css, open_tab, role, wait }
+import ../rules/link
+import ../rules/shapes { Shape }
+import ../rules/song { Settings, Song, Tempo }
 import ./acting { choose_shape }
 import ./hearing { heard }
 
@@ -48,4 +51,11 @@ pub fn three_shapes(browser: Str = "tab") -> BrowserTab {
 
   choose_shape(tab, "Harp")
   tab
+}
+
+// A link to a song of one step, which can be told from others by its tempo.
+pub fn link_at(tempo: Tempo) -> Text {
+  var song = Song(settings: Settings { tempo })
+  expect song.add(Shape.shoebox.board())
+  "/#{link.write(Shape.shoebox.board(), song) else ""}"
 }
