@@ -6,12 +6,10 @@ samples, so that a busy machine doesn't change what it hears.
 """
 import cmath
 import math
-import os
-import signal
 import sys
 
 sys.dont_write_bytecode = True
-from support.chromium import browser_on
+from support.chromium import run_tests
 
 # The first board's notes, at a piano's pitches. Its spans are tuned to within 5 cents of them.
 PITCHES = {"C3": 130.81, "G3": 196.00, "B3": 246.94, "C4": 261.63, "E4": 329.63, "G4": 392.00}
@@ -125,15 +123,10 @@ def a_song_that_makes_the_first_sound_starts_on_its_first_note(browser):
         expect_loudest(spectrum(tab, start, after=0.7), PITCHES["G3"], among_cents=50)
 
 
-signal.signal(signal.SIGALRM, lambda *_: sys.exit("Chromium has hung"))
-signal.alarm(240)
-with browser_on(os.environ["SITE"]) as chromium:
-    for test in [
-        a_first_click_sounds_its_note_on_both_sides,
-        a_first_touch_sounds_once_the_finger_lifts,
-        a_ringing_note_rises_when_another_peg_is_pulled,
-        a_strum_has_every_note_without_clipping_and_dies_away,
-        a_song_that_makes_the_first_sound_starts_on_its_first_note,
-    ]:
-        test(chromium)
-        print("passed:", test.__name__.replace("_", " "))
+run_tests([
+    a_first_click_sounds_its_note_on_both_sides,
+    a_first_touch_sounds_once_the_finger_lifts,
+    a_ringing_note_rises_when_another_peg_is_pulled,
+    a_strum_has_every_note_without_clipping_and_dies_away,
+    a_song_that_makes_the_first_sound_starts_on_its_first_note,
+])

@@ -4,13 +4,11 @@
 A page test's taps never make a double click, so only this has the browser make one from touches.
 """
 import collections
-import os
-import signal
 import sys
 import time
 
 sys.dont_write_bytecode = True
-from support.chromium import browser_on
+from support.chromium import run_tests
 
 # On the phone, this board's 135 Hz span runs down the screen, 106 pixels from the left.
 RECTANGLE = "195x165_675x165_675x405_195x405-1c90_2c90_3c90_4c90"
@@ -78,12 +76,7 @@ def wherever_two_taps_land_they_either_pluck_or_add_a_peg(browser):
     assert len(outcomes) == 2
 
 
-signal.signal(signal.SIGALRM, lambda *_: sys.exit("Chromium has hung"))
-signal.alarm(240)
-with browser_on(os.environ["SITE"]) as chromium:
-    for test in [
-        a_double_tap_beside_a_span_only_plucks_it_and_one_further_off_adds_a_peg,
-        wherever_two_taps_land_they_either_pluck_or_add_a_peg,
-    ]:
-        test(chromium)
-        print("passed:", test.__name__.replace("_", " "))
+run_tests([
+    a_double_tap_beside_a_span_only_plucks_it_and_one_further_off_adds_a_peg,
+    wherever_two_taps_land_they_either_pluck_or_add_a_peg,
+])

@@ -6,7 +6,9 @@ import json
 import os
 import pathlib
 import shutil
+import signal
 import subprocess
+import sys
 import tempfile
 import threading
 import time
@@ -68,7 +70,7 @@ class Browser:
         tab.call("Page.enable")
         tab.call("Runtime.enable")
         tab.call("Emulation.setDeviceMetricsOverride", width=1400, height=1000, deviceScaleFactor=1, mobile=False)
-        tab.call("Page.addScriptToEvaluateOnNewDocument", source=(SUPPORT / "tap.js").read_text())
+        tab.call("Page.addScriptToEvaluateOnNewDocument", source=(SUPPORT / "attach_recorder.js").read_text())
         tab.call("Page.navigate", url=self.address)
         tab.wait_for("document.querySelector('#board') != null", "the page didn't load")
         yield tab
@@ -124,3 +126,13 @@ def browser_on(site):
         finally:
             process.terminate()
             process.wait()
+
+
+def run_tests(tests):
+    """Calls each test with a browser on the built site, and stops at the first that fails."""
+    signal.signal(signal.SIGALRM, lambda *_: sys.exit("Chromium has hung"))
+    signal.alarm(240)
+    with browser_on(os.environ["SITE"]) as browser:
+        for test in tests:
+            test(browser)
+            print("passed:", test.__name__.replace("_", " "))
