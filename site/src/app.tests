@@ -1,6 +1,7 @@
 // The page as a whole: its first screen, its layout and its help.
 import test_tabs { css, open_tab, role }
-import ./helpers/acting { choose_shape }
+import ./helpers/acting { choose_shape, press_all }
+import ./helpers/reading { hertz, keys }
 
 with test_tabs
 
@@ -57,4 +58,16 @@ test "the help opens and closes" {
   expect tab.has_text(role(:dialog), "Play or stop the song")
   tab.click("Close")
   expect not tab.is_visible(role(:dialog))
+}
+
+test "the example in README.md gives the notes that it says" {
+  tab = open_tab("/#200x160_680x170_670x400_190x410-1c90_2c90_3c90_4c90")
+  expect keys(tab) == "C♯3 C♯3 C4 C♯4"
+  press_all(tab, "h", pause: 1s)
+  expect keys(tab) == "C♯3 C♯3 C♯4 C♯4" and hertz(tab) == "135 135 270 270"
+  expect tab.texts(css(".cents")) == List.filled(4, "47¢ flat")
+  press_all(tab, "u", pause: 1s)
+  expect keys(tab) == "C♯3 C♯3 C♯4 C♯4" and tab.is_visible("In tune")
+  press_all(tab, "y", pause: 1s)
+  expect keys(tab) == "A2 C3 C4 E4"
 }
