@@ -41,7 +41,7 @@ fn save_board(left: Version, now: Version, order: Int) {
   entry = SavedBoard { ..board, order, tab: @this_tab }
   previous = copy @last_boards.get(now.board_origin)
 
-  // A board is known by its layout, so one that needs no saving has the save of the one it's like.
+  // A step may open a board whose layout has just been saved, and that then counts as its save.
   @last_boards[now.board_origin] = entry
   if was == board { return }
 
